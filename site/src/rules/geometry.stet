@@ -1,0 +1,39 @@
+// Points and rectangles on the ground, in whole centimeters. Seen from in front of the run, x goes
+// to the right and y goes away, from the run's front left corner.
+import json { Json }
+
+pub data Point { x: Int, y: Int }
+
+pub data Rect { left: Int, front: Int, right: Int, back: Int }
+
+// The sides are in the order that someone would walk round them.
+pub table Side | label: Str {
+  front        | "Front"
+  right        | "Right"
+  back         | "Back"
+  left         | "Left"
+}
+
+pub Side is Json
+
+// Whether the side goes from left to right, as the front and the back do.
+pub fn Side.is_across(self) -> Bool { self is :front | :back }
+
+pub fn Rect.between(a: Point, b: Point) -> Rect {
+  Rect { left: min(a.x, b.x), front: min(a.y, b.y), right: max(a.x, b.x), back: max(a.y, b.y) }
+}
+
+pub fn Rect.width(self) -> Int { @right - @left }
+
+pub fn Rect.depth(self) -> Int { @back - @front }
+
+pub fn Rect.middle(self) -> Point { Point { x: (@left + @right) / 2, y: (@front + @back) / 2 } }
+
+pub fn Rect.holds(self, inner: Rect) -> Bool {
+  @left <= inner.left and inner.right <= @right and @front <= inner.front and inner.back <= @back
+}
+
+// Rectangles that only touch don't overlap.
+pub fn Rect.overlaps(self, other: Rect) -> Bool {
+  @left < other.right and other.left < @right and @front < other.back and other.front < @back
+}
