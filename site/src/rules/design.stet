@@ -1,0 +1,172 @@
+// All that a person chooses, and where that puts each thing on the ground. Lengths are in
+// centimeters.
+//
+// A position is kept as it was asked for, and is fitted to the run when it's read. So making the
+// run smaller and then larger again puts everything back.
+import json { Json }
+import ./fence { Fence, LongestPanel, gate_width }
+import ./geometry { Point, Rect, Side }
+import ./outline { Depth, Outline, Width, panel_step }
+import ./parts { Cover, DigGuard, Doghouse, Style }
+
+pub const max_walls = 4
+const wall_thickness = 30
+
+pub type Latitude = F64 where -90.0 <= it <= 90.0, "Give a latitude from -90 to 90."
+pub type Bearing = Int where 0 <= it < 360
+pub type DayOfYear = Int where 1 <= it <= 365
+pub type FenceHeight = Int where 150 <= it <= 240
+pub type Along = Int where 0 <= it <= 1000 and it % panel_step == 0
+pub type Place = Int where 0 <= it <= 1000
+
+pub type DogLength = Int where 80 <= it <= 150
+pub type DogWidth = Int where 50 <= it <= 90
+pub type Jump = Int where 120 <= it <= 200
+pub type Leap = Int where 50 <= it <= 250
+
+// Its length and width are those of the ground that it covers, lying on its side. It can get over
+// anything that's `jump` above where it stands, and `leap` away.
+pub data Dog { length: DogLength = 110, width: DogWidth = 70, jump: Jump = 150, leap: Leap = 120 }
+
+pub type WallGap = Int where 0 <= it <= 500
+pub type WallHeight = Int where 100 <= it <= 900
+pub type WallLength = Int where 100 <= it <= 1200
+pub type WallShift = Int where -500 <= it <= 500
+
+// A wall is parallel to one side of the run. `shift` moves it along from that side's middle.
+pub data Wall {
+  side: Side,
+  gap: WallGap = 100,
+  height: WallHeight = 250,
+  length: WallLength = 500,
+  shift: WallShift = 0,
+}
+
+pub type Walls = List<Wall> where it.size <= max_walls
+
+pub data Styles {
+  front: Style = :mesh,
+  right: Style = :mesh,
+  back: Style = :mesh,
+  left: Style = :mesh,
+}
+
+pub data Design {
+  latitude: Latitude = 45.0,
+  // The compass bearing that the run's front looks out on.
+  facing: Bearing = 180,
+  day: DayOfYear = 202,
+  walls: Walls = [],
+  width: Width = 600,
+  depth: Depth = 400,
+  height: FenceHeight = 180,
+  longest_panel: LongestPanel = 200,
+  styles: Styles = Styles {},
+  gate_side: Side = :front,
+  gate_at: Along = 100,
+  has_double_gate: Bool = true,
+  dig_guard: DigGuard = :apron,
+  cover: Cover = :open,
+  // The cover lies on top of the fence. It spans the run, from this side to `cover_reach` away.
+  cover_side: Side = :left,
+  cover_reach: Along = 200,
+  house: Doghouse = :no_house,
+  house_left: Place = 250,
+  house_front: Place = 160,
+  is_house_turned: Bool = false,
+  dog: Dog = Dog {},
+}
+
+pub Dog is Json
+pub Wall is Json
+pub Styles is Json
+pub Design is Json
+
+pub fn Styles.on(self, side: Side) -> Style {
+  match side {
+    :front => @front
+    :right => @right
+    :back => @back
+    :left => @left
+  }
+}
+
+pub fn Styles.set(edit self, side: Side, style: Style) {
+  match side {
+    :front => @front = style
+    :right => @right = style
+    :back => @back = style
+    :left => @left = style
+  }
+}
+
+pub fn Design.outline(self) -> Outline { Outline { width: @width, depth: @depth } }
+
+pub fn Design.floor(self) -> Rect { @outline().floor() }
+
+pub fn Design.last_gate_place(self) -> Int { @outline().length_of(@gate_side) - gate_width }
+
+pub fn Design.gate_place(self) -> Int { min(@gate_at, @last_gate_place()) }
+
+pub fn Design.fence(self) -> Fence { Fence(@outline(), @longest_panel, @gate_side, @gate_place()) }
+
+// The point that's `along` the gate from its first post, and `out` from the run.
+pub fn Design.by_gate(self, along: Int, out: Int) -> Point {
+  @outline().beside(@gate_side, @gate_place() + along, out)
+}
+
+// The doghouse's size from left to right, and from front to back.
+pub fn Design.house_size(self) -> (Int, Int) {
+  if @is_house_turned { (@house.width, @house.length) } else { (@house.length, @house.width) }
+}
+
+pub fn Design.house_base(self) -> Rect? {
+  claim (result is none) == (@house == :no_house)
+  claim if result is some(base) {
+    @floor().holds(base) and (base.width(), base.depth()) == @house_size()
+  }
+
+  if @house == :no_house { return none }
+  (across, deep) = @house_size()
+  left = min(@house_left, @width - across)
+  front = min(@house_front, @depth - deep)
+  Rect { left, front, right: left + across, back: front + deep }
+}
+
+pub fn Design.full_cover_reach(self) -> Int {
+  if @cover_side.is_across() { @depth } else { @width }
+}
+
+pub fn Design.cover_length(self) -> Int {
+  if @cover == :open { 0 } else { @cover_reach.clamp(panel_step, @full_cover_reach()) }
+}
+
+pub fn Design.covered_area(self) -> Rect? {
+  if @cover == :open { return none }
+  @band(0, @cover_length())
+}
+
+// The part of the run that has nothing over it to keep a dog in.
+pub fn Design.unroofed_area(self) -> Rect? {
+  if not @cover.stops_dog { return @floor() }
+  if @cover_length() == @full_cover_reach() { return none }
+  @band(@cover_length(), @full_cover_reach())
+}
+
+// The ground that's between two distances from the cover's side.
+fn Design.band(self, near: Int, far: Int) -> Rect {
+  outline = @outline()
+  Rect.between(
+    outline.beside(@cover_side, 0, -near),
+    outline.beside(@cover_side, outline.length_of(@cover_side), -far),
+  )
+}
+
+pub fn Design.wall_base(self, wall: Wall) -> Rect {
+  outline = @outline()
+  start = (outline.length_of(wall.side) - wall.length) / 2 + wall.shift
+  Rect.between(
+    outline.beside(wall.side, start, wall.gap),
+    outline.beside(wall.side, start + wall.length, wall.gap + wall_thickness),
+  )
+}
