@@ -48,6 +48,10 @@ pub type Fence {
 // `gate_at` is how far along its side the gate begins.
 pub fn Fence.new(outline: Outline, longest: LongestPanel, gate_side: Side, gate_at: Int) -> Fence {
   require 0 <= gate_at <= outline.length_of(gate_side) - gate_width, gate_at % panel_step == 0
+  claim result.outline == outline
+  claim every piece in result.pieces {
+    not piece.is_gate or piece.start == outline.start_of(gate_side) + gate_at
+  }
 
   gate_start = outline.start_of(gate_side) + gate_at
   var pieces = List<Piece>()
@@ -59,6 +63,7 @@ pub fn Fence.new(outline: Outline, longest: LongestPanel, gate_side: Side, gate_
       if done == 4 { outline.perimeter() } else { outline.start_of(Side.all[done]) },
     )
     invariant pieces.count(piece => piece.is_gate) == if Int(gate_side) < done { 1 } else { 0 }
+    invariant every piece in pieces { not piece.is_gate or piece.start == gate_start }
     invariant every laid: Side {
       Int(laid) >= done or any piece in pieces { piece.start == outline.start_of(laid) }
     }
@@ -91,6 +96,7 @@ fn add_panels(
   claim is_laid_to(pieces, outline, longest, to)
   claim pieces.starts_with(old pieces)
   claim pieces.count(piece => piece.is_gate) == (old pieces).count(piece => piece.is_gate)
+  claim every piece in pieces[(old pieces).size..] { not piece.is_gate }
   claim from == to or any piece in pieces { piece.start == from }
 
   var start = from
@@ -98,6 +104,7 @@ fn add_panels(
     invariant from <= start <= to and (to - start) % panel_step == 0
     invariant is_laid_to(pieces, outline, longest, start) and pieces.starts_with(old pieces)
     invariant pieces.count(piece => piece.is_gate) == (old pieces).count(piece => piece.is_gate)
+    invariant every piece in pieces[(old pieces).size..] { not piece.is_gate }
     invariant from == start or any piece in pieces { piece.start == from }
 
     width = next_width(to - start, longest)
@@ -121,10 +128,30 @@ pub fn Fence.posts(self) -> List<Point> {
     every i in 0..j { result[i] != result[j] }
   }
 
-  claim every corner in @outline.corners() { result.has(corner) }
+  claim every corner in @outline.corners() { result.count(post => post == corner) == 1 }
   claim every piece in @pieces {
     result.has(@outline.point_at(piece.start)) and result.has(@outline.point_at(piece.end()))
   }
 
-  @pieces.map(piece => @outline.point_at(piece.start))
+  posts = @pieces.map(piece => @outline.point_at(piece.start))
+  prove every j in 0..posts.size {
+    every i in 0..j { posts[i] != posts[j] }
+  }
+
+  prove every corner in @outline.corners() { posts.has(corner) }
+  prove every corner in @outline.corners() { posts.count(post => post == corner) == 1 } by {
+    is_counted_once(posts, corner)
+  }
+
+  posts
+}
+
+proof fn is_counted_once(posts: [Point], place: Point) {
+  require every j in 0..posts.size {
+    every i in 0..j { posts[i] != posts[j] }
+  }
+
+  claim posts.count(post => post == place) == if posts.has(place) { 1 } else { 0 }
+
+  if posts.size > 0 { is_counted_once(posts[..posts.size - 1], place) }
 }

@@ -1,0 +1,79 @@
+// The panels and gates as they stand on the ground. The kit list, the shadows and the model all
+// start from these.
+import ./design { Design }
+import ./fence { gate_width }
+import ./geometry { Point, Rect, Side }
+import ./parts { Style }
+
+// The double gate is a porch outside the run's own gate, with a second gate at its far end.
+pub const porch_depth = 150
+
+// `side` is the side of the run that it's on, or that its porch is on.
+pub data Section { from: Point, to: Point, side: Side, style: Style, is_gate: Bool = false }
+
+pub fn Section.width(self) -> Int { (@to.x - @from.x).abs() + (@to.y - @from.y).abs() }
+
+spec fn are_joined(sections: [Section], from: Point, to: Point) -> Bool {
+  sections.size > 0
+    and sections[0].from == from
+    and sections[sections.size - 1].to == to
+    and every i in 1..sections.size { sections[i].from == sections[i - 1].to }
+}
+
+// A gate is always mesh, even in a solid side.
+pub fn round_run(design: Design) -> List<Section> {
+  claim are_joined(result, Point { x: 0, y: 0 }, Point { x: 0, y: 0 })
+  claim result.sum(section => section.width()) == 2 * (design.width + design.depth)
+  claim result.count(section => section.is_gate) == 1
+  claim every section in result {
+    not section.is_gate
+      or (section.from, section.to) == (design.by_gate(0, 0), design.by_gate(gate_width, 0))
+  }
+
+  claim result.size == design.fence().pieces.size
+
+  fence = design.fence()
+  fence.pieces.map(piece => Section {
+    from: fence.outline.point_at(piece.start),
+    to: fence.outline.point_at(piece.end()),
+    side: piece.side,
+    style: if piece.is_gate { :mesh } else { design.styles.on(piece.side) },
+    is_gate: piece.is_gate,
+  })
+}
+
+// The porch starts and ends on the posts that the run's own gate hangs between.
+pub fn round_porch(design: Design) -> List<Section> {
+  claim result.is_empty() == not design.has_double_gate
+  claim result.is_empty() or result.sum(section => section.width()) == 2 * porch_depth + gate_width
+  claim result.is_empty() or result.count(section => section.is_gate) == 1
+  claim every section in result { not section.is_gate or section.width() == gate_width }
+  claim result.is_empty() or are_joined(result, design.by_gate(0, 0), design.by_gate(gate_width, 0))
+
+  if not design.has_double_gate { return [] }
+  side = design.gate_side
+  (first, second) = (design.by_gate(0, porch_depth), design.by_gate(gate_width, porch_depth))
+  [
+    Section { from: design.by_gate(0, 0), to: first, side, style: :mesh },
+    Section { from: first, to: second, side, style: :mesh, is_gate: true },
+    Section { from: second, to: design.by_gate(gate_width, 0), side, style: :mesh },
+  ]
+}
+
+pub fn all(design: Design) -> List<Section> {
+  claim result.sum(section => section.width())
+    == 2 * (design.width + design.depth)
+      + if design.has_double_gate { 2 * porch_depth + gate_width } else { 0 }
+  claim result.count(section => section.is_gate) == if design.has_double_gate { 2 } else { 1 }
+  claim every section in result { not section.is_gate or section.width() == gate_width }
+
+  round_run(design) + round_porch(design)
+}
+
+// The porch's two outer corners. Its other two posts belong to the run.
+pub fn porch_posts(design: Design) -> List<Point> {
+  claim every post in result { not design.floor().holds(Rect.between(post, post)) }
+
+  if not design.has_double_gate { return [] }
+  [design.by_gate(0, porch_depth), design.by_gate(gate_width, porch_depth)]
+}
