@@ -37,3 +37,13 @@ pub fn Rect.holds(self, inner: Rect) -> Bool {
 pub fn Rect.overlaps(self, other: Rect) -> Bool {
   @left < other.right and other.left < @right and @front < other.back and other.front < @back
 }
+
+// Its width or its depth is negative if the two are apart.
+pub fn Rect.shared_with(self, other: Rect) -> Rect {
+  Rect {
+    left: max(@left, other.left),
+    front: max(@front, other.front),
+    right: min(@right, other.right),
+    back: min(@back, other.back),
+  }
+}
