@@ -128,7 +128,7 @@ pub fn Fence.posts(self) -> List<Point> {
     every i in 0..j { result[i] != result[j] }
   }
 
-  claim every corner in @outline.corners() { result.count(post => post == corner) == 1 }
+  claim every corner in @outline.floor().corners() { result.count(post => post == corner) == 1 }
   claim every piece in @pieces {
     result.has(@outline.point_at(piece.start)) and result.has(@outline.point_at(piece.end()))
   }
@@ -138,8 +138,8 @@ pub fn Fence.posts(self) -> List<Point> {
     every i in 0..j { posts[i] != posts[j] }
   }
 
-  prove every corner in @outline.corners() { posts.has(corner) }
-  prove every corner in @outline.corners() { posts.count(post => post == corner) == 1 } by {
+  prove every corner in @outline.floor().corners() { posts.has(corner) }
+  prove every corner in @outline.floor().corners() { posts.count(post => post == corner) == 1 } by {
     is_counted_once(posts, corner)
   }
 

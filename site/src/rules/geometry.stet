@@ -47,3 +47,13 @@ pub fn Rect.shared_with(self, other: Rect) -> Rect {
     back: min(@back, other.back),
   }
 }
+
+// They go counterclockwise from the front left, so each is where one of `Side.all` starts.
+pub fn Rect.corners(self) -> List<Point> {
+  [
+    Point { x: @left, y: @front },
+    Point { x: @right, y: @front },
+    Point { x: @right, y: @back },
+    Point { x: @left, y: @back },
+  ]
+}

@@ -32,7 +32,7 @@ fn count_posts(design: Design) -> Posts {
   claim result.corner == 4
   claim result.corner + result.gate + result.line == sections.round_run(design).size
 
-  corners = design.outline().corners()
+  corners = design.floor().corners()
   hinges = [design.by_gate(0, 0), design.by_gate(gate_width, 0)]
   posts = design.fence().posts()
   var counts = Posts { corner: 0, gate: 0, line: 0, porch: sections.porch_posts(design).size }

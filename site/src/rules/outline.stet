@@ -14,15 +14,6 @@ pub fn Outline.floor(self) -> Rect { Rect { left: 0, front: 0, right: @width, ba
 
 pub fn Outline.perimeter(self) -> Int { 2 * (@width + @depth) }
 
-pub fn Outline.corners(self) -> List<Point> {
-  [
-    Point { x: 0, y: 0 },
-    Point { x: @width, y: 0 },
-    Point { x: @width, y: @depth },
-    Point { x: 0, y: @depth },
-  ]
-}
-
 pub fn Outline.length_of(self, side: Side) -> Int {
   if side.is_across() { @width } else { @depth }
 }

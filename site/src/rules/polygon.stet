@@ -9,15 +9,7 @@ pub data Spot { x: F64, y: F64 }
 pub data Polygon { corners: List<Spot> }
 
 pub fn Polygon.of(rect: Rect) -> Polygon {
-  (left, front, right, back) = (F64(rect.left), F64(rect.front), F64(rect.right), F64(rect.back))
-  Polygon {
-    corners: [
-      Spot { x: left, y: front },
-      Spot { x: right, y: front },
-      Spot { x: right, y: back },
-      Spot { x: left, y: back },
-    ],
-  }
+  Polygon { corners: rect.corners().map(corner => Spot { x: F64(corner.x), y: F64(corner.y) }) }
 }
 
 // The smallest convex polygon that holds all the spots.

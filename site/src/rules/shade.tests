@@ -1,0 +1,46 @@
+import ./design { Styles, Wall }
+
+fn times_of(spells: [Spell]) -> List<(Int, Int)> { spells.map(spell => (spell.from, spell.to)) }
+
+test "a gap runs from the last check that found shade to the next" {
+  spells = spells_from([:dark, :dark, :shaded, :shaded, :exposed, :shaded, :dark])
+  expect times_of(spells) == [(0, 5), (5, 15), (15, 25), (25, 30)]
+  expect spells.map(spell => spell.light) == [:dark, :shaded, :exposed, :shaded]
+}
+
+test "a bare mesh run has no shade from sunrise to sunset" {
+  // The sun is up from 4:17 to 19:43.
+  expect times_of(Day(Design { day: 172 }).gaps()) == [(4 * 60 + 15, 19 * 60 + 45)]
+}
+
+// On the equator at an equinox, the sun goes straight overhead at 15° an hour.
+const on_equator = Design { latitude: 0.0, day: 80 }
+
+test "solid ends shade the morning and the evening, until their shadows are narrower than the dog" {
+  // A 180 cm fence's shadow is 70 cm wide with the sun 21.25° from overhead, or 85 minutes from
+  // noon.
+  design = Design { ..on_equator, styles: Styles { left: :solid, right: :solid } }
+  expect times_of(Day(design).gaps()) == [(720 - 85, 720 + 85)]
+  expect Day(Design { ..design, cover: :dense_cloth }).gaps().is_empty()
+}
+
+test "a cover's shadow counts only while it falls in the run" {
+  // The cover is on the west 2 m. The last 70 cm of its shadow leave the run when the sun is
+  // atan(130 / 180) = 35.8° to the east, or atan(530 / 180) = 71.2° to the west.
+  day = Day(Design { ..on_equator, cover: :dense_cloth })
+  shaded = day.spells.filter(spell => spell.light == :shaded)
+  expect times_of(shaded) == [(720 - 140, 720 + 280)]
+}
+
+test "a wall to the east shades the morning alone" {
+  // The shadow is 170 cm long when the sun is atan(170 / 300) = 29.5° from overhead.
+  day = Day(Design { ..on_equator, walls: [Wall { side: :right, gap: 100, height: 300 }] })
+  expect day.gaps().first()?.from == 720 - 120
+  expect day.gaps().size == 1
+}
+
+test "a polar night has no gaps, and a midnight sun can be one long gap" {
+  night = Day(Design { latitude: 80.0, day: 355 })
+  expect not night.has_sun() and night.exposed_minutes() == 0
+  expect Day(Design { latitude: -90.0, day: 355 }).exposed_minutes() == 24 * 60
+}
