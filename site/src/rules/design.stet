@@ -133,6 +133,16 @@ pub fn Design.house_base(self) -> Rect? {
   Rect { left, front, right: left + across, back: front + deep }
 }
 
+// Puts the doghouse's front left corner as near to `place` as the fence allows.
+pub fn Design.with_house_at(self, place: Point) -> Design {
+  (across, deep) = @house_size()
+  Design {
+    ..self,
+    house_left: place.x.clamp(0, @width - across),
+    house_front: place.y.clamp(0, @depth - deep),
+  }
+}
+
 pub fn Design.full_cover_reach(self) -> Int {
   if @cover_side.is_across() { @depth } else { @width }
 }

@@ -57,3 +57,17 @@ pub fn Rect.corners(self) -> List<Point> {
     Point { x: @left, y: @back },
   ]
 }
+
+// One side, as a rectangle that has no thickness.
+pub fn Rect.edge(self, side: Side) -> Rect {
+  match side {
+    :front => Rect { ..self, back: @front }
+    :right => Rect { ..self, left: @right }
+    :back => Rect { ..self, front: @back }
+    :left => Rect { ..self, right: @left }
+  }
+}
+
+pub fn Rect.nearest_to(self, point: Point) -> Point {
+  Point { x: point.x.clamp(@left, @right), y: point.y.clamp(@front, @back) }
+}

@@ -74,6 +74,8 @@ pub fn Ground.ways(self) -> List<Way> {
   ways
 }
 
+pub fn Ground.is_gate_blocked(self) -> Bool { @ways().is_empty() }
+
 // The open ground on each of the doghouse's four sides. These overlap at the run's corners.
 fn Ground.lanes(self) -> List<Rect> {
   claim every lane in result { is_open(self, lane) }

@@ -1,0 +1,49 @@
+// The ways that a dog could get out of a run, or that its gate couldn't be used.
+import ./design { Design }
+import ./fence { gate_width }
+import ./geometry { Rect, Side }
+import ./reach { Ground }
+import ./sections { porch_depth }
+import ./step { Step }
+
+pub type Hazard =
+  | step(Step)
+  | low_fence
+  | climbable(List<Side>)
+  | digging
+  | single_gate
+  | house_at_gate
+  | wall_at_gate
+
+pub fn find(design: Design) -> List<Hazard> {
+  claim if step.find(design) is some(found) { result.has(:step(found)) }
+
+  var hazards = List<Hazard>()
+  if step.find(design) is some(found) { hazards.push(:step(found)) }
+  if design.height <= design.dog.jump and design.unroofed_area() is not none {
+    hazards.push(:low_fence)
+  }
+
+  ladders =
+    Side.all.filter(side => design.styles.on(side) == :chain_link and is_unroofed(design, side))
+  if not ladders.is_empty() { hazards.push(:climbable(ladders)) }
+  if design.dig_guard == :unguarded { hazards.push(:digging) }
+  if not design.has_double_gate { hazards.push(:single_gate) }
+  if Ground(design).is_gate_blocked() { hazards.push(:house_at_gate) }
+  if design.walls.any(wall => design.wall_base(wall).overlaps(approach(design))) {
+    hazards.push(:wall_at_gate)
+  }
+
+  hazards
+}
+
+// Whether any of a side of the fence has no solid roof on it.
+pub fn is_unroofed(design: Design, side: Side) -> Bool {
+  design.unroofed_area() is some(open) and design.floor().edge(side).holds(open.edge(side))
+}
+
+// The ground that the porch stands on, and that the outermost gate needs to swing open.
+fn approach(design: Design) -> Rect {
+  porch = if design.has_double_gate { porch_depth } else { 0 }
+  Rect.between(design.by_gate(0, 0), design.by_gate(gate_width, porch + gate_width))
+}

@@ -1,0 +1,118 @@
+// Notices when the doghouse's roof is a step over the fence.
+import ./design { Design }
+import ./geometry { Point, Rect, Side }
+import ./reach { Ground }
+
+// The shortest leap from the roof to the top of the run. `side` is the edge of the unroofed area
+// that it lands on, and `rise` is how far above the roof that is.
+pub data Step { from: Point, to: Point, side: Side, rise: Int }
+
+pub fn Step.distance(self) -> Int {
+  F64(squared_distance(@from, @to)).sqrt().round().to_int_clamped()
+}
+
+fn squared_distance(a: Point, b: Point) -> Int {
+  (a.x - b.x) * (a.x - b.x) + (a.y - b.y) * (a.y - b.y)
+}
+
+spec fn is_on(point: Point, area: Rect) -> Bool {
+  area.left <= point.x <= area.right and area.front <= point.y <= area.back
+}
+
+// Whether a dog that stands on the roof at `from` could get out at `to`. That's anywhere on the rim
+// of the unroofed area, since a solid roof's free edge is as good a way out as the fence's top.
+spec fn is_way_out(design: Design, from: Point, to: Point) -> Bool {
+  roof = design.house_base() else return false
+  open = design.unroofed_area() else return false
+  is_on(from, roof)
+    and is_on(to, open)
+    and (to.x == open.left or to.x == open.right or to.y == open.front or to.y == open.back)
+    and design.house.height + design.dog.jump >= design.height
+    and are_within(from, to, design.dog.leap)
+}
+
+pub fn find(design: Design) -> Step? {
+  claim if result is some(step) { is_way_out(design, step.from, step.to) }
+  claim if result is none {
+    every from: Point {
+      every to: Point { not is_way_out(design, from, to) }
+    }
+  }
+
+  roof = try design.house_base()
+  open = try design.unroofed_area()
+  rise = design.height - design.house.height
+  if rise > design.dog.jump { return none }
+
+  steps = Side.all.filter_map(side => {
+    (from, to) = try leap_between(roof, open.edge(side), design.dog.leap)
+    Step { from, to, side, rise }
+  })
+
+  steps.min_by(step => squared_distance(step.from, step.to))
+}
+
+spec fn are_within(a: Point, b: Point, leap: Int) -> Bool {
+  (a.x - b.x) * (a.x - b.x) + (a.y - b.y) * (a.y - b.y) <= leap * leap
+}
+
+// The nearest two points, if they're within a leap of each other.
+fn leap_between(roof: Rect, edge: Rect, leap: Int) -> (Point, Point)? {
+  proved require roof.left <= roof.right and roof.front <= roof.back
+  proved require edge.left <= edge.right and edge.front <= edge.back
+  claim if result is some((from, to)) {
+    is_on(from, roof) and is_on(to, edge) and are_within(from, to, leap)
+  }
+
+  claim if result is none {
+    every a: Point {
+      every b: Point {
+        not (is_on(a, roof) and is_on(b, edge) and are_within(a, b, leap))
+      }
+    }
+  }
+
+  to = edge.nearest_to(roof.middle())
+  from = roof.nearest_to(to)
+  if squared_distance(from, to) <= leap * leap { return (from, to) }
+
+  prove every a: Point {
+    every b: Point {
+      not (is_on(a, roof) and is_on(b, edge) and are_within(a, b, leap))
+    }
+  } by {
+    if is_on(a, roof) and is_on(b, edge) {
+      squares_keep_order(from.x - to.x, a.x - b.x)
+      squares_keep_order(from.y - to.y, a.y - b.y)
+    }
+  }
+
+  none
+}
+
+proof fn squares_keep_order(small: Int, large: Int) {
+  require small.abs() <= large.abs()
+  claim small * small <= large * large
+}
+
+// The doghouse is moved this many centimeters at a time.
+pub const nudge = 10
+
+// The nearest place for the doghouse where it's no step and doesn't block the gate. The result is
+// its front left corner.
+pub fn better_place(design: Design) -> Point? {
+  claim if result is some(place) { find(design.with_house_at(place)) is none }
+
+  base = try design.house_base()
+  here = Point { x: base.left, y: base.front }
+  var places = List<Point>()
+  for x in 0..=design.width - base.width() by nudge {
+    for y in 0..=design.depth - base.depth() by nudge { places.push(Point { x, y }) }
+  }
+
+  places.sort_by(place => squared_distance(place, here))
+  places.first_where(place => {
+    moved = design.with_house_at(place)
+    find(moved) is none and not Ground(moved).is_gate_blocked()
+  })
+}
