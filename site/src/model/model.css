@@ -1,0 +1,17 @@
+.stage {
+  position: relative;
+  height: clamp(22rem, 100dvh - 19.5rem, 44rem);
+  overflow: hidden;
+  background: linear-gradient(transparent, rgb(255 255 255 / 0.55)) #9fd0f0;
+}
+
+.stage > svg {
+  width: 100%;
+  height: 100%;
+  cursor: grab;
+  touch-action: none;
+  user-select: none;
+  outline-offset: -3px;
+}
+
+.overhead { position: absolute; left: 0.75rem; bottom: 0.75rem; }
