@@ -1,10 +1,10 @@
 // Shady Run: plan a dog run, and see whether the dog always has shade in it.
 import ./model/model { Model }
-import ./rules/design { Design }
+import ./plan
 
 view Page() {
   <main>
     <h1>"Shady Run"</h1>
-    <Model design={Design { cover: :dense_cloth }}/>
+    <Model design={plan.current}/>
   </main>
 }

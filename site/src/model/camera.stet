@@ -15,7 +15,7 @@ pub const most_zoom = 3.0
 
 // `turn` is how many degrees the viewer has walked round to the right from the front, and `tilt` is
 // how far they look down.
-pub data Camera { turn: F64 = 28.0, tilt: F64 = 30.0, zoom: F64 = least_zoom }
+pub data Camera { turn: F64 = 28.0, tilt: F64 = 36.0, zoom: F64 = least_zoom }
 
 pub fn Camera.orbit(edit self, turn: F64, tilt: F64) {
   @turn = (@turn + turn).floor_mod(360.0)

@@ -3,6 +3,8 @@ import icons { Icon }
 import extra/gestures
 import extra/zoomable/buttons
 import ../rules/design { Design }
+import ../rules/sun { Sun }
+import ./buildings { Doghouse, Walls }
 import ./camera { Camera, Lens, frame_height, frame_width }
 import ./fencing { Cover, Fencing, Patterns }
 import ./lawn { Compass, Lawn, SideNames }
@@ -33,6 +35,7 @@ fn press_key(event: KeyEvent) {
 
 pub view Model(design: Design) {
   live lens = Lens(@viewpoint, design)
+  live sun = Sun(design, 720)
   live is_overhead = @viewpoint.tilt == camera.overhead
 
   <div class="stage">
@@ -50,9 +53,12 @@ pub view Model(design: Design) {
       <Patterns/>
       <Lawn design={design} lens={@lens}></Lawn>
       <SideNames design={design} lens={@lens}/>
+      <Walls design={design} lens={@lens} sun={@sun} is_near={false}/>
       <Fencing design={design} lens={@lens} is_near={false}/>
+      <Doghouse design={design} lens={@lens} sun={@sun}/>
       <Fencing design={design} lens={@lens} is_near={true}/>
       <Cover design={design} lens={@lens}/>
+      <Walls design={design} lens={@lens} sun={@sun} is_near={true}/>
       <Compass design={design} lens={@lens}/>
     </svg>
     <button

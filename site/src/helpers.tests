@@ -1,0 +1,11 @@
+import json
+import test_tabs { BrowserTab, open_blank_tab }
+import ./rules/design { Design }
+
+// Opens the page as it would be for someone who had saved this design.
+pub fn open_with(design: Design) -> BrowserTab {
+  tab = open_blank_tab()
+  tab.store(:local, "design", json.encode(design))
+  tab.visit("/")
+  tab
+}

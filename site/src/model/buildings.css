@@ -1,0 +1,12 @@
+polygon { stroke-linejoin: round; }
+
+.wall .face { fill: #c2aea4; }
+.wall .face.lit { fill: #f6e7da; }
+.wall .top { fill: #a5877a; }
+.wall.near { opacity: 0.35; pointer-events: none; }
+
+.doghouse .face { fill: #a63d2f; stroke: #a63d2f; }
+.doghouse .face.lit { fill: #d9573f; stroke: #d9573f; }
+.roof { fill: #44505c; stroke: #44505c; stroke-width: 2; }
+.roof.lit { fill: #66757f; stroke: #66757f; }
+.door { fill: #2b1712; stroke: #fbeee2; stroke-width: 3; }

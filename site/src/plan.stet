@@ -1,0 +1,18 @@
+// The design that's being worked on. It's saved in the browser.
+import storage
+import ./rules/design { Design, Wall }
+
+// This has a gap in its shade and a doghouse by the fence, so that there's something to mend.
+pub const example = Design {
+  walls: [Wall { side: :left, gap: 60, height: 280, length: 450 }],
+  gate_at: 400,
+  cover: :dense_cloth,
+  cover_reach: 150,
+  house: :gabled,
+  house_left: 400,
+  house_front: 280,
+}
+
+live saved = storage.slot("design", example)
+
+pub live current = @saved.value
