@@ -1,6 +1,7 @@
 // The design that's being worked on. It's saved in the browser.
 import storage
 import ./rules/design { Design, Wall }
+import ./rules/shade { Day }
 
 // This has a gap in its shade and a doghouse by the fence, so that there's something to mend.
 pub const example = Design {
@@ -16,3 +17,4 @@ pub const example = Design {
 live saved = storage.slot("design", example)
 
 pub live current = @saved.value
+pub live day = Day(@current)

@@ -3,11 +3,12 @@ import icons { Icon }
 import extra/gestures
 import extra/zoomable/buttons
 import ../rules/design { Design }
-import ../rules/sun { Sun }
+import ../playback
 import ./buildings { Doghouse, Walls }
 import ./camera { Camera, Lens, frame_height, frame_width }
 import ./fencing { Cover, Fencing, Patterns }
 import ./lawn { Compass, Lawn, SideNames }
+import ./sunlight { Shadows, Sky }
 
 const degrees_a_pixel = 0.4
 const degrees_a_press = 10.0
@@ -35,10 +36,10 @@ fn press_key(event: KeyEvent) {
 
 pub view Model(design: Design) {
   live lens = Lens(@viewpoint, design)
-  live sun = Sun(design, 720)
+  live sun = playback.sun
   live is_overhead = @viewpoint.tilt == camera.overhead
 
-  <div class="stage">
+  <div class="stage" class.dusk={@sun.altitude < 10.0} class.night={not @sun.is_up()}>
     <svg
       viewBox="{-frame_width / 2.0} {-frame_height / 2.0} {frame_width} {frame_height}"
       role="img"
@@ -51,7 +52,8 @@ pub view Model(design: Design) {
       on.keydown={press_key(event)}
     >
       <Patterns/>
-      <Lawn design={design} lens={@lens}></Lawn>
+      <Lawn design={design} lens={@lens}><Shadows design={design} sun={@sun}/></Lawn>
+      <Sky design={design} lens={@lens} sun={@sun} is_near={false}/>
       <SideNames design={design} lens={@lens}/>
       <Walls design={design} lens={@lens} sun={@sun} is_near={false}/>
       <Fencing design={design} lens={@lens} is_near={false}/>
@@ -60,6 +62,7 @@ pub view Model(design: Design) {
       <Cover design={design} lens={@lens}/>
       <Walls design={design} lens={@lens} sun={@sun} is_near={true}/>
       <Compass design={design} lens={@lens}/>
+      <Sky design={design} lens={@lens} sun={@sun} is_near={true}/>
     </svg>
     <button
       class="small overhead"

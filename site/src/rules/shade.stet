@@ -8,7 +8,7 @@ import ./sun { Sun, minutes_in_day }
 // The day is checked this often, in minutes.
 pub const interval = 5
 
-pub type Light = dark | shaded | exposed
+pub type Light = night | shaded | exposed
 
 // What's worked out once for a design, and then used at each time of its day.
 pub type Survey {
@@ -27,13 +27,13 @@ pub fn Survey.bed_in(self, sun: Sun) -> Bed? {
 
 pub fn Survey.light_at(self, minute: Int) -> Light {
   spec sunlit = shadows.sunlit(@ground.floor, @solids, Sun(@design, minute))
-  claim (result == :dark) == not Sun(@design, minute).is_up()
+  claim (result == :night) == not Sun(@design, minute).is_up()
   claim if result == :shaded {
     any found: Bed { counts_as_shade(found, @ground, sunlit, @design.dog) }
   }
 
   sun = Sun(@design, minute)
-  if not sun.is_up() { return :dark }
+  if not sun.is_up() { return :night }
   if @bed_in(sun) is none { :exposed } else { :shaded }
 }
 
@@ -54,13 +54,13 @@ pub fn Day.gaps(self) -> List<Spell> { @spells.filter(spell => spell.light == :e
 
 pub fn Day.exposed_minutes(self) -> Int { @gaps().sum(gap => gap.length()) }
 
-pub fn Day.has_sun(self) -> Bool { @spells.any(spell => spell.light != :dark) }
+pub fn Day.has_sun(self) -> Bool { @spells.any(spell => spell.light != :night) }
 
 // The time between two checks takes the worse of them, so that a gap is never reported short.
 table between(before: Light, after: Light) -> Light {
   :exposed | _        => :exposed
   _        | :exposed => :exposed
-  :dark    | :dark    => :dark
+  :night   | :night   => :night
   _        | _        => :shaded
 }
 

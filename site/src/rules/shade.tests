@@ -3,9 +3,9 @@ import ./design { Styles, Wall }
 fn times_of(spells: [Spell]) -> List<(Int, Int)> { spells.map(spell => (spell.from, spell.to)) }
 
 test "a gap runs from the last check that found shade to the next" {
-  spells = spells_from([:dark, :dark, :shaded, :shaded, :exposed, :shaded, :dark])
+  spells = spells_from([:night, :night, :shaded, :shaded, :exposed, :shaded, :night])
   expect times_of(spells) == [(0, 5), (5, 15), (15, 25), (25, 30)]
-  expect spells.map(spell => spell.light) == [:dark, :shaded, :exposed, :shaded]
+  expect spells.map(spell => spell.light) == [:night, :shaded, :exposed, :shaded]
 }
 
 test "a bare mesh run has no shade from sunrise to sunset" {

@@ -1,4 +1,4 @@
-// How lengths are written.
+// How lengths, times and directions are written.
 
 pub fn meters(centimeters: Int) -> Text { "{F64(centimeters) / 100.0} m" }
 
@@ -9,3 +9,28 @@ expect meters(35) == "0.35 m"
 pub fn by(first: Int, second: Int) -> Text { "{F64(first) / 100.0} × {meters(second)}" }
 
 expect by(110, 70) == "1.1 × 0.7 m"
+
+pub fn time_of_day(minute: Int) -> Text { "{minute / 60}:{(minute % 60).zero_pad(2)}" }
+
+expect time_of_day(545) == "9:05"
+expect time_of_day(1440) == "24:00"
+
+pub fn duration(minutes: Int) -> Text {
+  match (minutes / 60, minutes % 60) {
+    (0, rest) => "{rest} min"
+    (hours, 0) => "{hours} h"
+    (hours, rest) => "{hours} h {rest} min"
+  }
+}
+
+expect [duration(0), duration(120), duration(125)] == ["0 min", "2 h", "2 h 5 min"]
+
+const compass_points: List<Text> = [
+  "north", "northeast", "east", "southeast", "south", "southwest", "west", "northwest",
+]
+
+pub fn direction(bearing: F64) -> Text {
+  compass_points[(bearing / 45.0).round().to_int_clamped().floor_mod(8)]
+}
+
+expect [direction(22.0), direction(23.0), direction(350.0)] == ["north", "northeast", "north"]

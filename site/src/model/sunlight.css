@@ -1,0 +1,18 @@
+/* The group is faint as a whole, so that it's no darker where shadows overlap. */
+.shadows { fill: #1b2f6b; opacity: 0.42; }
+
+.sun, .track { pointer-events: none; }
+.sun { fill: #ffd84d; }
+.disc { fill: #ffc928; stroke: #fff6cf; stroke-width: 2.5; }
+
+.track circle { fill: #f59e0b; }
+
+.track text {
+  fill: #7a4300;
+  stroke: rgb(255 255 255 / 0.75);
+  stroke-width: 3;
+  paint-order: stroke;
+  font-size: 12px;
+  font-weight: 600;
+  text-anchor: middle;
+}

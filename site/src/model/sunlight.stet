@@ -1,0 +1,49 @@
+// Draws the sun, its path over the yard and the shadows that it casts.
+import ../rules/design { Design }
+import ../rules/shadows
+import ../rules/sun { Sun, minutes_in_day }
+import ./camera { Lens }
+import ./lawn { on_dome }
+
+const minutes_a_dot = 10
+
+// These are the same shadows that the dog's shade is worked out from. They go on the lawn.
+pub view Shadows(design: Design, sun: Sun) {
+  live solids = shadows.solids(design)
+
+  if not sun.is_up() { return }
+  <g class="shadows">
+    for i, solid in @solids key i {
+      corners = solid.shadow(sun).corners
+      <polygon points={corners.map(spot => camera.pair((spot.x, spot.y))).join(" ")}/>
+    }
+  </g>
+}
+
+// The half of the sky that's on the viewer's side, or else the far half.
+pub view Sky(design: Design, lens: Lens, sun: Sun, is_near: Bool) {
+  <Track design={design} lens={lens} is_near={is_near}/>
+  if is_in_half(sun, lens, is_near) {
+    <g class="sun" transform="translate({camera.pair(lens.project(on_dome(lens, sun.toward)))})">
+      <circle r="34" opacity="0.16"/>
+      <circle r="24" opacity="0.3"/>
+      <circle class="disc" r="15"/>
+    </g>
+  }
+}
+
+view Track(design: Design, lens: Lens, is_near: Bool) {
+  <g class="track">
+    for minute in 0..minutes_in_day by minutes_a_dot {
+      passing = Sun(design, minute)
+      if not is_in_half(passing, lens, is_near) { continue }
+      (x, y) = lens.project(on_dome(lens, passing.toward))
+      <circle cx={x} cy={y} r={if minute % 60 == 0 { 3.5 } else { 1.6 }}/>
+      if minute % 180 == 0 { <text x={x} y={y - 10.0}>"{minute / 60}:00"</text> }
+    }
+  </g>
+}
+
+fn is_in_half(sun: Sun, lens: Lens, is_near: Bool) -> Bool {
+  sun.is_up() and (lens.depth_of(on_dome(lens, sun.toward)) < 0.0) == is_near
+}

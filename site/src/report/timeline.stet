@@ -1,0 +1,64 @@
+// The day as a hill that's as high as the sun, colored by whether there's shade. It's also the
+// slider that sets the time.
+import icons { Icon }
+import ../plan
+import ../playback
+import ../rules/design { Design }
+import ../rules/shade { Spell, interval }
+import ../rules/sun { Sun, minutes_in_day }
+import ../rules/units
+
+pub view Timeline() {
+  <div class="timeline">
+    <button
+      class="primary play"
+      aria-label={if playback.is_playing { "Pause" } else { "Play the day" }}
+      on.click={playback.toggle()}
+    >
+      <Icon name={if playback.is_playing { icons.pause } else { icons.play }}/>
+    </button>
+    <div class="chart">
+      <svg viewBox="0 -100 {minutes_in_day} 100" preserveAspectRatio="none" aria-hidden="true">
+        for spell in plan.day.spells key spell.from {
+          <polygon class="spell {spell.light.name}" points={hill(plan.current, spell)}/>
+        }
+      </svg>
+      <input
+        type="range"
+        aria-label="Sun time"
+        aria-valuetext={units.time_of_day(playback.minute)}
+        min="0"
+        max={minutes_in_day}
+        step={interval}
+        value={playback.minute}
+        on.input={playback.go_to(value)}
+      />
+      <Hours/>
+    </div>
+  </div>
+}
+
+pub view Hours() {
+  <div class="hours" aria-hidden="true">
+    for hour in 0..=24 by 3 { <span>"{hour}"</span> }
+  </div>
+}
+
+pub view Legend() {
+  <ul class="legend">
+    <li class="shaded">"Shade to lie in"</li>
+    <li class="exposed">"None"</li>
+    <li class="night">"Night"</li>
+  </ul>
+}
+
+// The hill stands on a band 10 high, so that a spell at dawn can be seen.
+fn hill(design: Design, spell: Spell) -> Text {
+  var points = "{spell.from},0"
+  for minute in spell.from..=spell.to by interval {
+    height = 10.0 + max(Sun(design, minute).altitude, 0.0)
+    points.add(" {minute},-{height.to_fixed(1)}")
+  }
+
+  points + " {spell.to},0"
+}

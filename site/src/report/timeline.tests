@@ -1,0 +1,41 @@
+import test_tabs { css, wait }
+import ../helpers { open_with }
+import ../rules/design { Styles }
+
+with test_tabs
+
+// The sun goes straight overhead, and is up from 6:00 to 18:00.
+const solid_ends = Design { latitude: 0.0, day: 80, styles: Styles { left: :solid, right: :solid } }
+
+test "the hill is marked where the shade is too narrow" {
+  tab = open_with(solid_ends)
+  points = tab.attribute(css(".spell.exposed"), "points") else ""
+  expect points.starts_with("635,0 635,-78.7 ") and points.ends_with(" 805,-78.7 805,0")
+  expect tab.count(css(".spell.shaded")) == 2
+}
+
+test "shadows follow the slider, and there are none at night" {
+  tab = open_with(Design { latitude: 0.0, day: 80, cover: :dense_cloth })
+  tab.type("Sun time", "900")
+
+  // At 15:00 the sun is 45° to the left, so the cover's shadow is 180 cm to the right of it.
+  expect tab.attribute(css(".shadows polygon"), "points")
+    == "180.0,0.3 380.0,0.3 380.0,400.3 180.0,400.3"
+  expect tab.count(css(".sun")) == 1
+  tab.type("Sun time", "1200")
+  expect tab.count(css(".shadows polygon")) == 0 and tab.count(css(".sun")) == 0
+}
+
+test "playing moves the sun, skips the night, and stops when the slider is moved" {
+  tab = open_with(solid_ends)
+  tab.type("Sun time", "1060")
+  tab.click("Play the day")
+  wait(150ms)
+  expect tab.value("Sun time") == "1070"
+  wait(420ms)
+  expect 360 <= (tab.value("Sun time").to_int() else 0) <= 390
+
+  tab.type("Sun time", "600")
+  wait(1s)
+  expect tab.value("Sun time") == "600" and tab.is_visible("Play the day")
+}
