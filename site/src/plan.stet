@@ -5,6 +5,7 @@ import ./rules/shade { Day }
 
 // This has a gap in its shade and a doghouse by the fence, so that there's something to mend.
 pub const example = Design {
+  facing: 20,
   walls: [Wall { side: :left, gap: 60, height: 280, length: 450 }],
   gate_at: 400,
   cover: :dense_cloth,

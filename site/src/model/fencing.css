@@ -5,7 +5,7 @@
 .infill.solid { fill: url(#solid); }
 
 /* Whatever is between the viewer and the dog is drawn faintly. */
-.near .infill.solid { opacity: 0.42; }
+.near .infill { opacity: 0.5; }
 
 .rail, .post, .frame, .cover { stroke-linecap: round; stroke-linejoin: round; vector-effect: non-scaling-stroke; }
 .rail { stroke: #34444c; stroke-width: 1.8; }

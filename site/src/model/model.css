@@ -3,11 +3,12 @@
   height: clamp(22rem, 100dvh - 19.5rem, 44rem);
   overflow: hidden;
   background: linear-gradient(transparent, rgb(255 255 255 / 0.55)) #9fd0f0;
+  --on-sky: #17283d;
   transition: background-color 0.8s;
 }
 
 .stage.dusk { background-color: #f2b48c; }
-.stage.night { background: #1c2547; }
+.stage.night { background: #1c2547; --on-sky: #e8ecff; }
 .stage.night > svg { filter: brightness(0.62) saturate(0.6); }
 
 .stage > svg {

@@ -4,8 +4,10 @@ import extra/gestures
 import extra/zoomable/buttons
 import ../rules/design { Design }
 import ../playback
+import ../rules/shadows { raised }
 import ./buildings { Doghouse, Walls }
 import ./camera { Camera, Lens, frame_height, frame_width }
+import ./dog { BedMarks, Dog }
 import ./fencing { Cover, Fencing, Patterns }
 import ./lawn { Compass, Lawn, SideNames }
 import ./sunlight { Shadows, Sky }
@@ -34,7 +36,7 @@ fn press_key(event: KeyEvent) {
   event.prevent_default()
 }
 
-pub view Model(design: Design) {
+pub view Model(design: Design, children: view()) {
   live lens = Lens(@viewpoint, design)
   live sun = playback.sun
   live is_overhead = @viewpoint.tilt == camera.overhead
@@ -52,18 +54,22 @@ pub view Model(design: Design) {
       on.keydown={press_key(event)}
     >
       <Patterns/>
-      <Lawn design={design} lens={@lens}><Shadows design={design} sun={@sun}/></Lawn>
+      <Lawn design={design} lens={@lens}>
+        <Shadows design={design} sun={@sun}/>
+        if playback.bed is some(bed) { <BedMarks design={design} bed={bed}/> }
+      </Lawn>
       <Sky design={design} lens={@lens} sun={@sun} is_near={false}/>
+      <Compass design={design} lens={@lens}/>
       <SideNames design={design} lens={@lens}/>
       <Walls design={design} lens={@lens} sun={@sun} is_near={false}/>
       <Fencing design={design} lens={@lens} is_near={false}/>
-      <Doghouse design={design} lens={@lens} sun={@sun}/>
+      <Inside design={design} lens={@lens}/>
       <Fencing design={design} lens={@lens} is_near={true}/>
       <Cover design={design} lens={@lens}/>
       <Walls design={design} lens={@lens} sun={@sun} is_near={true}/>
-      <Compass design={design} lens={@lens}/>
       <Sky design={design} lens={@lens} sun={@sun} is_near={true}/>
     </svg>
+    children()
     <button
       class="small overhead"
       aria-pressed={@is_overhead}
@@ -83,4 +89,20 @@ pub view Model(design: Design) {
       on.zoom={@viewpoint.zoom_by(value.sqrt())}
     />
   </div>
+}
+
+// The dog and its house, with the nearer one in front.
+view Inside(design: Design, lens: Lens) {
+  dog_depth = lens.depth_of(raised(dog.place_of(design, playback.bed), 0))
+  is_dog_behind =
+    design.house_base() is some(base) and lens.depth_of(raised(base.middle(), 0)) < dog_depth
+  is_night = not playback.sun.is_up()
+
+  if is_dog_behind {
+    <Dog design={design} lens={lens} bed={playback.bed} is_night={is_night}/>
+  }
+  <Doghouse design={design} lens={lens} sun={playback.sun}/>
+  if not is_dog_behind {
+    <Dog design={design} lens={lens} bed={playback.bed} is_night={is_night}/>
+  }
 }

@@ -1,5 +1,5 @@
 /* The group is faint as a whole, so that it's no darker where shadows overlap. */
-.shadows { fill: #1b2f6b; opacity: 0.42; }
+.shadows { fill: #14379c; opacity: 0.4; }
 
 .sun, .track { pointer-events: none; }
 .sun { fill: #ffd84d; }

@@ -86,3 +86,31 @@ fn find_room(lane: Rect, sunlit: [Rect], across: Int, deep: Int) -> Rect? {
 
   none
 }
+
+// `find` gives a bed that's in a corner of the shade. This moves it toward the middle, to be drawn.
+pub fn Bed.centered(self, ground: Ground, sunlit: [Rect], dog: Dog) -> Bed {
+  proved require counts_as_shade(self, ground, sunlit, dog)
+  claim counts_as_shade(result, ground, sunlit, dog)
+
+  var area = @area
+  for (dx, dy) in [(5, 0), (0, 5), (5, 0)] {
+    invariant counts_as_shade(Bed { area, way: @way }, ground, sunlit, dog)
+
+    steps = (@room(area, dx, dy, sunlit) - @room(area, -dx, -dy, sunlit)) / 2
+    moved = area.moved_by(dx * steps, dy * steps)
+    if @has_shade_at(moved, sunlit) { area = moved }
+  }
+
+  Bed { area, way: @way }
+}
+
+// How many steps an area can take before it leaves the shade or the lane.
+fn Bed.room(self, area: Rect, dx: Int, dy: Int, sunlit: [Rect]) -> Int {
+  var steps = 0
+  while @has_shade_at(area.moved_by(dx * (steps + 1), dy * (steps + 1)), sunlit) { steps += 1 }
+  steps
+}
+
+fn Bed.has_shade_at(self, area: Rect, sunlit: [Rect]) -> Bool {
+  @way.lane.holds(area) and not sunlit.any(patch => patch.overlaps(area))
+}

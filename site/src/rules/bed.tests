@@ -39,3 +39,9 @@ test "shade beyond the doghouse counts only if the dog can squeeze past" {
 test "nothing counts if the doghouse blocks the gate" {
   expect find(Ground { ..run, house: rect(0, 30, 110, 110) }, [], Dog {}) is none
 }
+
+test "a bed is drawn in the middle of its shade" {
+  sunlit = sun_round(rect(100, 20, 310, 190))
+  bed = find(run, sunlit, Dog {}) else panic("there's room")
+  expect bed.centered(run, sunlit, Dog {}).area == rect(150, 70, 260, 140)
+}

@@ -71,3 +71,7 @@ pub fn Rect.edge(self, side: Side) -> Rect {
 pub fn Rect.nearest_to(self, point: Point) -> Point {
   Point { x: point.x.clamp(@left, @right), y: point.y.clamp(@front, @back) }
 }
+
+pub fn Rect.moved_by(self, dx: Int, dy: Int) -> Rect {
+  Rect { left: @left + dx, front: @front + dy, right: @right + dx, back: @back + dy }
+}

@@ -1,6 +1,7 @@
 // Whether the dog has shade, at one moment and through a day.
 import ./bed { Bed, counts_as_shade }
-import ./design { Design, Dog }
+import ./design { Design }
+import ./geometry { Rect }
 import ./reach { Ground }
 import ./shadows { Solid }
 import ./sun { Sun, minutes_in_day }
@@ -22,11 +23,17 @@ pub fn Survey.new(design: Design) -> Survey {
 }
 
 pub fn Survey.bed_in(self, sun: Sun) -> Bed? {
-  bed.find(@ground, shadows.sunlit(@ground.floor, @solids, sun), @design.dog)
+  claim if result is some(found) { counts_as_shade(found, @ground, @sunlit(sun), @design.dog) }
+
+  sunlit = @sunlit(sun)
+  found = try bed.find(@ground, sunlit, @design.dog)
+  found.centered(@ground, sunlit, @design.dog)
 }
 
+fn Survey.sunlit(self, sun: Sun) -> List<Rect> { shadows.sunlit(@ground.floor, @solids, sun) }
+
 pub fn Survey.light_at(self, minute: Int) -> Light {
-  spec sunlit = shadows.sunlit(@ground.floor, @solids, Sun(@design, minute))
+  spec sunlit = @sunlit(Sun(@design, minute))
   claim (result == :night) == not Sun(@design, minute).is_up()
   claim if result == :shaded {
     any found: Bed { counts_as_shade(found, @ground, sunlit, @design.dog) }
@@ -34,7 +41,7 @@ pub fn Survey.light_at(self, minute: Int) -> Light {
 
   sun = Sun(@design, minute)
   if not sun.is_up() { return :night }
-  if @bed_in(sun) is none { :exposed } else { :shaded }
+  if bed.find(@ground, @sunlit(sun), @design.dog) is none { :exposed } else { :shaded }
 }
 
 // A stretch of the day, in minutes.

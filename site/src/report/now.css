@@ -1,0 +1,17 @@
+.now {
+  position: absolute;
+  top: 0.75rem;
+  left: 0.75rem;
+  display: grid;
+  justify-items: start;
+  gap: 0.2rem;
+  color: var(--on-sky);
+  pointer-events: none;
+}
+
+p { margin: 0; font-size: 0.8rem; }
+strong { font-size: 1.9rem; line-height: 1; font-variant-numeric: tabular-nums; }
+
+.finding { padding: 0.2rem 0.6rem; border-radius: 1rem; background: #31508f; color: #fff; font-weight: 600; }
+.finding.exposed { background: #f7a21b; color: #2e1a00; }
+.finding.night { background: #3a456f; }

@@ -1,0 +1,24 @@
+// A caption for the model, which says what it shows at this moment.
+import ../plan
+import ../playback
+import ../rules/units
+
+pub view Now() {
+  (sun, dog) = (playback.sun, plan.current.dog)
+
+  <div class="now">
+    <p class="time"><strong>{units.time_of_day(playback.minute)}</strong>" sun time"</p>
+    if sun.is_up() {
+      <p class="finding" class.exposed={playback.bed is none}>
+        if playback.bed is none {
+          "No shade to lie in"
+        } else {
+          "Shade for a {units.by(dog.length, dog.width)} dog"
+        }
+      </p>
+      <p>"Sun {sun.altitude.to_fixed(0)}° high, in the {units.direction(sun.bearing)}"</p>
+    } else {
+      <p class="finding night">"The sun is down"</p>
+    }
+  </div>
+}
