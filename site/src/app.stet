@@ -1,13 +1,32 @@
 // Shady Run: plan a dog run, and see whether the dog always has shade in it.
+import ./model/husky
 import ./model/model { Model }
 import ./plan
 import ./report/now { Now }
 import ./report/timeline { Timeline }
+import ./report/verdict { Verdict }
 
 view Page() {
-  <main>
-    <h1>"Shady Run"</h1>
-    <Model design={plan.current}><Now/></Model>
-    <Timeline/>
-  </main>
+  <div class="page">
+    <Masthead/>
+    <main>
+      <div class="sheet viewer">
+        <Model design={plan.current}><Now/></Model>
+        <Timeline/>
+      </div>
+      <div class="findings">
+        <Verdict/>
+      </div>
+    </main>
+  </div>
+}
+
+view Masthead() {
+  <header class="masthead">
+    <svg viewBox="-23 -29 46 48" aria-hidden="true"><husky.Head is_asleep={false}/></svg>
+    <hgroup>
+      <h1>"Shady Run"</h1>
+      <p>"Plan a run for a husky, and see if it always has shade to lie in."</p>
+    </hgroup>
+  </header>
 }

@@ -1,0 +1,30 @@
+// The hours that have no dog-sized patch of shade.
+import icons { Icon }
+import ../plan
+import ../playback
+import ../rules/shade { Spell, interval }
+import ../rules/wording { Finding }
+
+pub view Verdict() {
+  live finding = Finding(plan.current, plan.day)
+
+  <section class="verdict" aria-label="Shade">
+    <h2>{@finding.headline}</h2>
+    if not plan.day.gaps().is_empty() {
+      <ul class="gaps" aria-label="Hours with no shade">
+        for gap in plan.day.gaps() key gap.from {
+          <li>
+            <button class="small" title="Show this in the model" on.click={show(gap)}>
+              <Icon name={icons.sun}/>{wording.hours(gap)}
+            </button>
+          </li>
+        }
+      </ul>
+    }
+    <p class="heat"><Icon name={icons.thermometer_sun}/><span>{@finding.warning}</span></p>
+  </section>
+}
+
+fn show(gap: Spell) {
+  playback.go_to(gap.from + gap.length() / interval / 2 * interval)
+}

@@ -1,0 +1,37 @@
+import test_tabs { css }
+import ../helpers { open_with }
+import ../rules/design { Design, Styles }
+
+with test_tabs
+
+const on_equator = Design { latitude: 0.0, day: 80 }
+
+test "each gap is listed, and pressing one shows it in the model" {
+  // The cover's shadow has room for the dog from 9:40 to 16:40. The sun is up from 6:00 to 18:00.
+  tab = open_with(Design { ..on_equator, cover: :dense_cloth })
+  expect tab.texts(css(".verdict h2")) == ["5 h 10 min with no shade on March 21"]
+  expect tab.texts(css(".gaps li")) == ["5:55–9:40", "16:40–18:05"]
+  tab.click("5:55–9:40")
+  expect tab.is_visible("7:45 sun time") and tab.is_visible("No shade to lie in")
+}
+
+test "whatever is found, the page warns of heat and promises no safety" {
+  shady = Design {
+    ..on_equator,
+    cover: :dense_cloth,
+    styles: Styles { left: :solid, right: :solid },
+  }
+
+  for (design, headline) in [
+    (shady, "Shade to lie in all day on March 21"),
+    (on_equator, "12 h 10 min with no shade on March 21"),
+    (Design { latitude: 80.0, day: 355 }, "The sun doesn't rise on December 21"),
+  ] {
+    tab = open_with(design)
+    expect tab.texts(css(".verdict h2")) == [headline]
+    expect tab.has_text(css(".verdict"), "Shade is not proof of a safe temperature.")
+    rest = tab.screen().replace("not proof of a safe temperature", "").lower_ascii()
+    expect not ["safe", "cool", "comfort"].any(word => rest.contains(word))
+    tab.close()
+  }
+}
