@@ -1,4 +1,7 @@
 // Shady Run: plan a dog run, and see whether the dog always has shade in it.
+import icons { Icon }
+import widgets/toasts
+import ./controls/yard { Yard }
 import ./model/husky
 import ./model/model { Model }
 import ./plan
@@ -17,7 +20,9 @@ view Page() {
       <div class="findings">
         <Verdict/>
       </div>
+      <aside class="sheet controls" aria-label="Design"><Yard/></aside>
     </main>
+    <toasts.ToastList/>
   </div>
 }
 
@@ -28,5 +33,23 @@ view Masthead() {
       <h1>"Shady Run"</h1>
       <p>"Plan a run for a husky, and see if it always has shade to lie in."</p>
     </hgroup>
+    <button
+      class="ghost icon"
+      aria-label="Undo"
+      title="Undo"
+      disabled={not plan.can_undo}
+      on.click={plan.go_back()}
+    >
+      <Icon name={icons.undo_2}/>
+    </button>
+    <button
+      class="ghost icon"
+      aria-label="Redo"
+      title="Redo"
+      disabled={not plan.can_redo}
+      on.click={plan.go_forward()}
+    >
+      <Icon name={icons.redo_2}/>
+    </button>
   </header>
 }

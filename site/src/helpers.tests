@@ -9,3 +9,7 @@ pub fn open_with(design: Design) -> BrowserTab {
   tab.visit("/")
   tab
 }
+
+pub fn saved_design(tab: BrowserTab) -> Design {
+  json.decode<Design>(tab.stored(:local, "design") else panic("nothing is saved"))
+}

@@ -1,5 +1,6 @@
-// The design that's being worked on. It's saved in the browser.
+// The design that's being worked on. It's saved in the browser, and its changes can be undone.
 import storage
+import extra/undo
 import ./rules/design { Design, Wall }
 import ./rules/shade { Day }
 
@@ -15,7 +16,50 @@ pub const example = Design {
   house_front: 280,
 }
 
-live saved = storage.slot("design", example)
+live saved = storage.slot("design", example, on.outside_change: forget_changes())
 
-pub live current = @saved.value
+// What the design looks like partway through a drag. It's saved, as one step, when that ends.
+var draft: Design? = none
+var history = undo.History<Design>.new(max_steps: 200)
+
+pub live settled = @saved.value
+pub live current = @draft else @settled
 pub live day = Day(@current)
+pub live can_undo = @history.can_undo()
+pub live can_redo = @history.can_redo()
+
+pub fn preview(make_change: fn(edit Design)) {
+  var design = @current
+  make_change(edit design)
+  @draft = design
+}
+
+pub fn commit() {
+  design = @draft.take() else return
+  if design == @settled { return }
+  @history.record(@settled)
+  @saved.set(design)
+}
+
+pub fn change(make_change: fn(edit Design)) {
+  preview(make_change)
+  commit()
+}
+
+pub fn go_back() {
+  commit()
+  var design = copy @settled
+  if @history.undo(edit design) { @saved.set(design) }
+}
+
+pub fn go_forward() {
+  commit()
+  var design = copy @settled
+  if @history.redo(edit design) { @saved.set(design) }
+}
+
+// Another tab has changed the design, and an undo here would erase its work.
+fn forget_changes() {
+  @draft = none
+  @history.clear()
+}

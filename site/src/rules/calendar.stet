@@ -31,3 +31,12 @@ pub fn date(day: DayOfYear) -> Text {
 
 expect [date(1), date(59), date(60), date(202), date(365)]
   == ["January 1", "February 28", "March 1", "July 21", "December 31"]
+
+pub fn half_a_year_from(day: DayOfYear) -> DayOfYear {
+  month = month_of(day)
+  opposite = Month.all[(Int(month) + 6) % 12]
+  opposite.day(min(day - month.day(1) + 1, opposite.days))
+}
+
+expect [202, 21, 243].map(day => date(half_a_year_from(day)))
+  == ["January 21", "July 21", "February 28"]
