@@ -41,3 +41,7 @@ section.sheet, .findings > section { display: grid; align-content: start; gap: 0
 .pair { display: grid; grid-template-columns: repeat(2, minmax(0, 1fr)); gap: 0.6rem 0.9rem; }
 .pair label { font-weight: 400; }
 .pair select, .pair input[type="number"] { width: 100%; }
+
+.controls [role="tablist"] { margin: 0; padding: 0.3rem 0.6rem 0; }
+.controls [role="tab"] { flex: 1; justify-content: center; }
+.controls [role="tabpanel"] { margin: 0; padding: 0; }

@@ -1,7 +1,7 @@
 // Shady Run: plan a dog run, and see whether the dog always has shade in it.
 import icons { Icon }
 import widgets/toasts
-import ./controls/yard { Yard }
+import ./controls/controls { Controls }
 import ./model/husky
 import ./model/model { Model }
 import ./plan
@@ -20,7 +20,7 @@ view Page() {
       <div class="findings">
         <Verdict/>
       </div>
-      <aside class="sheet controls" aria-label="Design"><Yard/></aside>
+      <Controls/>
     </main>
     <toasts.ToastList/>
   </div>

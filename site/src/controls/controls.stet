@@ -1,0 +1,37 @@
+// All the choices, a tab at a time.
+import widgets/tabs
+import ./enclosure { Enclosure }
+import ./measures { Measures }
+import ./shelter { Shelter }
+import ./yard { Yard }
+
+table Topic | label: Str {
+  yard      | "Yard"
+  fence     | "Fence"
+  shelter   | "Shelter"
+  dog       | "Dog"
+}
+
+pub view Controls() {
+  var topic = Topic.yard
+
+  <aside class="sheet controls" aria-label="Design">
+    <tabs.Tabs
+      id="topics"
+      aria-label="Topics"
+      items={Topic.all}
+      selected={@topic}
+      on.select={@topic = value}
+    >
+      view label(topic) { {topic.label} }
+    </tabs.Tabs>
+    <tabs.Panel id="topics">
+      match @topic {
+        :yard => <Yard/>
+        :fence => <Enclosure/>
+        :shelter => <Shelter/>
+        :dog => <Measures/>
+      }
+    </tabs.Panel>
+  </aside>
+}

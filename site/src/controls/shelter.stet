@@ -1,0 +1,96 @@
+// What goes over the run, and the doghouse that stands in it.
+import ../plan
+import ../rules/geometry { Rect }
+import ../rules/outline { panel_step }
+import ../rules/parts { Cover, Doghouse }
+import ../rules/step { nudge }
+import ../rules/units
+import ./fields { Choices, Group, SideChoices, Slider }
+
+table about(cover: Cover) -> Str {
+  :open        => "Nothing overhead. Only walls, solid panels and the doghouse give shade."
+  :light_cloth => "Half of the sun gets through, so this isn't counted as shade."
+  :dense_cloth => "This counts as shade, but it won't keep a dog in."
+  :solid_roof  => "This counts as shade, and keeps a dog in wherever it covers."
+}
+
+pub view Shelter() {
+  design = plan.current
+
+  <Group title="Roof">
+    <Choices
+      legend="On top of the fence"
+      items={Cover.all}
+      chosen={design.cover}
+      is_paired={true}
+      on.choose={plan.change(it => it.cover = value)}
+    >
+      view label(cover) { {cover.label} }
+    </Choices>
+    <small>{about(design.cover)}</small>
+    if design.cover != :open {
+      <SideChoices
+        legend="It starts from the"
+        chosen={design.cover_side}
+        on.choose={plan.change(it => it.cover_side = value)}
+      />
+      <Slider
+        label="It reaches"
+        amount={design.cover_length()}
+        least={panel_step}
+        most={design.full_cover_reach()}
+        step={panel_step}
+        on.slide={plan.preview(it => it.cover_reach = value)}
+      />
+    }
+  </Group>
+  <Group title="Doghouse">
+    <Choices
+      legend="Kind"
+      items={Doghouse.all}
+      chosen={design.house}
+      is_paired={true}
+      on.choose={plan.change(it => it.house = value)}
+    >
+      view label(house) { {house.label} }
+    </Choices>
+    if design.house_base() is some(base) { <Placing base={base}/> }
+  </Group>
+}
+
+view Placing(base: Rect) {
+  design = plan.current
+  house = design.house
+
+  <small>
+    "It's {units.by(house.length, house.width)}, and {units.meters(house.height)} high. "
+    "Its shadow counts as shade. Its inside doesn't, since that traps heat."
+  </small>
+  <div class="pair">
+    <Slider
+      label="From the left"
+      amount={base.left}
+      least={0}
+      most={design.width - base.width()}
+      step={nudge}
+      on.slide={plan.preview(it => it.house_left = value)}
+    />
+    <Slider
+      label="From the front"
+      amount={base.front}
+      least={0}
+      most={design.depth - base.depth()}
+      step={nudge}
+      on.slide={plan.preview(it => it.house_front = value)}
+    />
+  </div>
+  <label>
+    <input
+      type="checkbox"
+      role="switch"
+      checked={design.is_house_turned}
+      on.change={plan.change(it => it.is_house_turned = checked)}
+    />
+    "Turn it a quarter round"
+  </label>
+}
