@@ -5,6 +5,7 @@ import ./controls/controls { Controls }
 import ./model/husky
 import ./model/model { Model }
 import ./plan
+import ./report/escapes { Escapes }
 import ./report/now { Now }
 import ./report/timeline { Timeline }
 import ./report/verdict { Verdict }
@@ -19,6 +20,7 @@ view Page() {
       </div>
       <div class="findings">
         <Verdict/>
+        <Escapes/>
       </div>
       <Controls/>
     </main>

@@ -41,6 +41,8 @@ pub fn commit() {
   @saved.set(design)
 }
 
+pub fn discard() { @draft = none }
+
 pub fn change(make_change: fn(edit Design)) {
   preview(make_change)
   commit()

@@ -5,7 +5,7 @@ import ./rules/sun { Sun, minutes_in_day }
 
 const time_a_step = 70ms
 
-pub var minute = 14 * 60
+pub var minute = 12 * 60 + 30
 pub var is_playing = false
 
 pub live sun = Sun(plan.current, @minute)

@@ -5,6 +5,8 @@ polygon { stroke-linejoin: round; }
 .wall .top { fill: #a5877a; }
 .wall.near { opacity: 0.35; pointer-events: none; }
 
+.doghouse { cursor: move; }
+.doghouse:hover { filter: brightness(1.15); }
 .doghouse .face { fill: #a63d2f; stroke: #a63d2f; }
 .doghouse .face.lit { fill: #d9573f; stroke: #d9573f; }
 .roof { fill: #44505c; stroke: #44505c; stroke-width: 2; }

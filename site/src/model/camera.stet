@@ -70,6 +70,11 @@ pub fn Lens.depth_of(self, place: Vector) -> F64 {
   (place.y - F64(@middle.y)) * @turn.cos() - (place.x - F64(@middle.x)) * @turn.sin()
 }
 
+// Whether a place is nearer to the viewer than the middle of the yard is.
+pub fn Lens.is_near(self, place: Vector) -> Bool {
+  place.z * @tilt.sin() > @depth_of(place) * @tilt.cos()
+}
+
 pub fn Lens.project(self, place: Vector) -> (F64, F64) {
   across = (place.x - F64(@middle.x)) * @turn.cos() + (place.y - F64(@middle.y)) * @turn.sin()
   up = @depth_of(place) * @tilt.sin() + place.z * @tilt.cos()

@@ -9,10 +9,14 @@
 
 .rail, .post, .frame, .cover { stroke-linecap: round; stroke-linejoin: round; vector-effect: non-scaling-stroke; }
 .rail { stroke: #34444c; stroke-width: 1.8; }
+.rail.over-gate { stroke: #fff; stroke-width: 3; }
 .post { stroke: #27343a; stroke-width: 4; }
 .frame { fill: none; stroke: #fff; stroke-width: 2.2; }
 
 .cover { stroke: #27343a; stroke-width: 2; }
-.cover.light_cloth { fill: #fdf3dc; fill-opacity: 0.3; stroke-dasharray: 5 5; }
-.cover.dense_cloth { fill: #f3e2bd; fill-opacity: 0.55; }
-.cover.solid_roof { fill: url(#ribs); fill-opacity: 0.55; }
+.cover.light_cloth { fill: #1f7a72; fill-opacity: 0.12; stroke-dasharray: 5 5; }
+.cover.dense_cloth { fill: #1f7a72; fill-opacity: 0.34; }
+.cover.solid_roof { fill: url(#ribs); fill-opacity: 0.45; }
+
+/* The doghouse can be dragged through these. */
+.fencing, .cover { pointer-events: none; }

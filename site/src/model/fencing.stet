@@ -64,6 +64,7 @@ view Panel(section: Section, height: Int, lens: Lens) {
   </g>
   <polyline
     class="rail"
+    class.over-gate={section.is_gate}
     points={lens.points([raised(section.from, height), raised(section.to, height)])}
   />
 }

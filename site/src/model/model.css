@@ -21,3 +21,15 @@
 }
 
 .overhead { position: absolute; left: 0.75rem; bottom: 0.75rem; }
+
+.hint {
+  position: absolute;
+  top: 0.75rem;
+  right: 0.9rem;
+  max-width: 9.5rem;
+  margin: 0;
+  color: var(--on-sky);
+  font-size: 0.8rem;
+  text-align: right;
+  pointer-events: none;
+}

@@ -1,45 +1,21 @@
 // The model of the run, which can be turned and zoomed.
 import icons { Icon }
-import extra/gestures
 import extra/zoomable/buttons
 import ../rules/design { Design }
 import ../playback
 import ../rules/shadows { raised }
 import ./buildings { Doghouse, Walls }
-import ./camera { Camera, Lens, frame_height, frame_width }
+import ./camera { Lens, frame_height, frame_width }
 import ./dog { BedMarks, Dog }
 import ./fencing { Cover, Fencing, Patterns }
+import ./handling
 import ./lawn { Compass, Lawn, SideNames }
+import ./leap { Leap }
 import ./sunlight { Shadows, Sky }
 
-const degrees_a_pixel = 0.4
-const degrees_a_press = 10.0
-
-var viewpoint = Camera {}
-var pointers = gestures.Pointers.new()
-
-fn follow(event: PointerEvent) {
-  motion = @pointers.move(event) else return
-  @viewpoint.orbit(-motion.dx * degrees_a_pixel, motion.dy * degrees_a_pixel)
-  @viewpoint.zoom_by(motion.scale)
-}
-
-fn press_key(event: KeyEvent) {
-  match event.key {
-    "ArrowLeft" => @viewpoint.orbit(degrees_a_press, 0.0)
-    "ArrowRight" => @viewpoint.orbit(-degrees_a_press, 0.0)
-    "ArrowUp" => @viewpoint.orbit(0.0, -degrees_a_press)
-    "ArrowDown" => @viewpoint.orbit(0.0, degrees_a_press)
-    else => return
-  }
-
-  event.prevent_default()
-}
-
 pub view Model(design: Design, children: view()) {
-  live lens = Lens(@viewpoint, design)
+  live lens = Lens(handling.viewpoint, design)
   live sun = playback.sun
-  live is_overhead = @viewpoint.tilt == camera.overhead
 
   <div class="stage" class.dusk={@sun.altitude < 10.0} class.night={not @sun.is_up()}>
     <svg
@@ -47,11 +23,11 @@ pub view Model(design: Design, children: view()) {
       role="img"
       aria-label="Model of the run. The arrow keys turn it."
       tabindex="0"
-      on.pointerdown={@pointers.press(event)}
-      on.pointermove={follow(event)}
-      on.pointerup={@pointers.lift(event)}
-      on.pointercancel={@pointers.cancel(event)}
-      on.keydown={press_key(event)}
+      on.pointerdown={handling.press(event)}
+      on.pointermove={handling.follow(event)}
+      on.pointerup={handling.lift(event)}
+      on.pointercancel={handling.cancel(event)}
+      on.keydown={handling.press_key(event)}
     >
       <Patterns/>
       <Lawn design={design} lens={@lens}>
@@ -68,25 +44,27 @@ pub view Model(design: Design, children: view()) {
       <Cover design={design} lens={@lens}/>
       <Walls design={design} lens={@lens} sun={@sun} is_near={true}/>
       <Sky design={design} lens={@lens} sun={@sun} is_near={true}/>
+      <Leap design={design} lens={@lens}/>
     </svg>
     children()
+    <p class="hint">
+      if design.house == :no_house {
+        "Drag to turn the yard."
+      } else {
+        "Drag to turn the yard, or drag the doghouse."
+      }
+    </p>
     <button
       class="small overhead"
-      aria-pressed={@is_overhead}
-      on.click={
-        @viewpoint = if @is_overhead {
-          Camera {}
-        } else {
-          Camera { turn: 0.0, tilt: camera.overhead }
-        }
-      }
+      aria-pressed={handling.is_overhead}
+      on.click={handling.toggle_overhead()}
     >
       <Icon name={icons.map}/>"From above"
     </button>
     <buttons.Buttons
-      can_zoom_in={@viewpoint.zoom < camera.most_zoom}
-      can_zoom_out={@viewpoint.zoom > camera.least_zoom}
-      on.zoom={@viewpoint.zoom_by(value.sqrt())}
+      can_zoom_in={handling.viewpoint.zoom < camera.most_zoom}
+      can_zoom_out={handling.viewpoint.zoom > camera.least_zoom}
+      on.zoom={handling.zoom_by(value.sqrt())}
     />
   </div>
 }
@@ -101,7 +79,12 @@ view Inside(design: Design, lens: Lens) {
   if is_dog_behind {
     <Dog design={design} lens={lens} bed={playback.bed} is_night={is_night}/>
   }
-  <Doghouse design={design} lens={lens} sun={playback.sun}/>
+  <Doghouse
+    design={design}
+    lens={lens}
+    sun={playback.sun}
+    on.pointerdown={handling.pick_up_house(event)}
+  />
   if not is_dog_behind {
     <Dog design={design} lens={lens} bed={playback.bed} is_night={is_night}/>
   }

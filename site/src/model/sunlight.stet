@@ -45,5 +45,5 @@ view Track(design: Design, lens: Lens, sun: Sun, is_near: Bool) {
 }
 
 fn is_in_half(sun: Sun, lens: Lens, is_near: Bool) -> Bool {
-  sun.is_up() and (lens.depth_of(on_dome(lens, sun.toward)) < 0.0) == is_near
+  sun.is_up() and lens.is_near(on_dome(lens, sun.toward)) == is_near
 }

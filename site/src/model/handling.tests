@@ -1,0 +1,64 @@
+import test_tabs { BrowserTab, css }
+import ../helpers { open_with, saved_design }
+import ../rules/design { Design }
+
+with test_tabs
+
+const boxed = Design { house: :sled_box, cover: :dense_cloth, cover_reach: 600 }
+const stage = css(".stage")
+
+// The middle of the doghouse as seen from above, in the stage, and the pixels to a centimeter.
+fn find_house(tab: BrowserTab) -> (F64, F64, F64) {
+  tab.click("From above")
+  (frame, house) = (tab.bounding_box(stage), tab.bounding_box(css(".doghouse")))
+  scale = tab.bounding_box(css(".floor")).width / 600.0
+  (house.x + house.width / 2.0 - frame.x, house.y + house.height / 2.0 - frame.y, scale)
+}
+
+test "the doghouse follows the pointer under a cover, stops at the fence, and moves as one step" {
+  tab = open_with(boxed)
+  (x, y, scale) = find_house(tab)
+  tab.point_at(stage, x, y)
+  tab.pointer_down()
+  tab.point_at(stage, x + 50.0 * scale, y)
+  tab.point_at(stage, x + 100.0 * scale, y - 250.0 * scale)
+  expect tab.is_visible("1 weak spot")
+  tab.pointer_up()
+  expect saved_design(tab) == Design { ..boxed, house_left: 350, house_front: 320 }
+  tab.click("Undo")
+  expect saved_design(tab) == boxed
+}
+
+test "Escape puts the doghouse back" {
+  tab = open_with(boxed)
+  (x, y, scale) = find_house(tab)
+  tab.point_at(stage, x, y)
+  tab.pointer_down()
+  tab.point_at(stage, x, y - 150.0 * scale)
+  tab.press("escape")
+  tab.pointer_up()
+  expect tab.is_visible("No weak spots found") and saved_design(tab) == boxed
+}
+
+test "a touch that's interrupted, or that becomes a pinch, puts the doghouse back" {
+  for is_pinch in [false, true] {
+    tab = open_with(boxed)
+    (x, y, scale) = find_house(tab)
+    tab.finger_down(stage, x, y)
+    tab.finger_move(stage, x, y - 150.0 * scale)
+    expect tab.is_visible("1 weak spot")
+    if is_pinch { tab.finger_down(stage, x + 90.0, y, finger: 2) } else { tab.cancel_touch() }
+    expect tab.is_visible("No weak spots found") and saved_design(tab) == boxed
+    tab.close()
+  }
+}
+
+test "a drag anywhere else turns the model, and changes no design" {
+  tab = open_with(boxed)
+  expect tab.texts(css(".side-name")) == ["Front", "Right"]
+  tab.point_at(stage, 300.0, 20.0)
+  tab.pointer_down()
+  tab.point_at(stage, 450.0, 20.0)
+  tab.pointer_up()
+  expect tab.texts(css(".side-name")) == ["Front", "Left"] and tab.is_disabled("Undo")
+}

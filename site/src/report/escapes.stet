@@ -1,0 +1,53 @@
+// The ways out of the run, each with what to do about it.
+import icons { Icon }
+import ../plan
+import ../rules/hazards { Hazard }
+import ../rules/step
+import ../rules/wording
+
+pub view Escapes() {
+  live found = hazards.find(plan.current)
+
+  <section class="escapes" aria-label="Escapes" id="escapes" tabindex="-1">
+    <h2>
+      if @found.is_empty() {
+        "No weak spots found"
+      } else {
+        {@found.size.with_noun("weak spot", "weak spots")}
+      }
+    </h2>
+    if @found.is_empty() {
+      <p class="muted">
+        "That's after checking the doghouse's roof, the fence's height and footholds, the gate and digging. A husky may still think of something else."
+      </p>
+    }
+    for i, hazard in @found key i {
+      (title, detail) = wording.explain(hazard, plan.current)
+      <div class="hazard">
+        <Icon name={icons.triangle_alert}/>
+        <p><strong>{title}</strong>" {detail}"</p>
+        if hazard is :step(_) { <StepCure/> }
+      </div>
+    }
+  </section>
+}
+
+view StepCure() {
+  live place = step.better_place(plan.current)
+
+  if @place is some(place) {
+    <button
+      class="small"
+      on.click={
+        plan.change(it => it = it.with_house_at(place))
+        Window.focus("escapes")
+      }
+    >
+      "Move it out of range"
+    </button>
+  } else {
+    <p class="cure">
+      "There's nowhere better for it. Try a taller fence, a lower house, a larger run or a solid roof."
+    </p>
+  }
+}

@@ -1,0 +1,59 @@
+import test_tabs { css, open_tab }
+import ../helpers { open_with, saved_design }
+import ../rules/design { Design, Styles, Wall }
+
+with test_tabs
+
+test "a doghouse by the fence is flagged and drawn, until it's moved out of range" {
+  // The 1 m high house ends 30 cm from the back of a 1.8 m fence.
+  tab = open_tab("/")
+  expect tab.texts(css(".hazard p")) == [
+    "The doghouse is a step over the fence. From its roof, the top of the back side is 0.8 m up and 0.3 m away.",
+  ]
+  expect tab.count(css(".leap")) == 1
+
+  tab.click("Move it out of range")
+  expect tab.is_visible("No weak spots found") and tab.count(css(".leap")) == 0
+  expect (saved_design(tab).house_left, saved_design(tab).house_front) == (350, 180)
+}
+
+test "a solid roof's edge is named, and so is a run with no better place" {
+  tab = open_with(Design {
+    width: 300,
+    depth: 200,
+    house: :sled_box,
+    house_left: 0,
+    house_front: 60,
+    cover: :solid_roof,
+    gate_side: :right,
+  })
+
+  expect tab.has_text(css(".hazard"), "the solid roof's edge is 1.1 m up and 0.9 m away.")
+  expect tab.has_text(css(".hazard"), "There's nowhere better for it.")
+  expect not tab.is_visible("Move it out of range")
+}
+
+test "every weak spot is listed" {
+  tab = open_with(Design {
+    height: 150,
+    styles: Styles { right: :chain_link, left: :chain_link },
+    dig_guard: :unguarded,
+    has_double_gate: false,
+    house: :lodge,
+    house_left: 80,
+    house_front: 0,
+    walls: [Wall { side: :front, gap: 50 }],
+  })
+
+  expect tab.is_visible("7 weak spots")
+  expect tab.texts(css(".hazard strong")) == [
+    "The doghouse is a step over the fence.",
+    "The fence is too low.",
+    "Chain link is a ladder.",
+    "Nothing stops digging.",
+    "There's only one gate.",
+    "The doghouse blocks the gate.",
+    "A wall is in the gate's way.",
+  ]
+  expect tab.has_text(css(".escapes"), "on the right and left.")
+}
