@@ -45,3 +45,6 @@ section.sheet, .findings > section { display: grid; align-content: start; gap: 0
 .controls [role="tablist"] { margin: 0; padding: 0.3rem 0.6rem 0; }
 .controls [role="tab"] { flex: 1; justify-content: center; }
 .controls [role="tabpanel"] { margin: 0; padding: 0; }
+
+section.sheet > header { display: flex; flex-wrap: wrap; align-items: center; justify-content: space-between; gap: 0.5rem; }
+.note { margin: 0; color: var(--muted-foreground); font-size: 0.85rem; }

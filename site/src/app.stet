@@ -6,6 +6,7 @@ import ./model/husky
 import ./model/model { Model }
 import ./plan
 import ./report/escapes { Escapes }
+import ./report/kit_list { KitList }
 import ./report/now { Now }
 import ./report/timeline { Timeline }
 import ./report/verdict { Verdict }
@@ -23,6 +24,7 @@ view Page() {
         <Escapes/>
       </div>
       <Controls/>
+      <KitList/>
     </main>
     <toasts.ToastList/>
   </div>

@@ -14,7 +14,7 @@ test "each of the fence's controls sets what it says" {
   tab.type("Width", "750")
   tab.type("Depth", "300")
   choose(tab, "Fence height", "2.1 m")
-  tab.type("Back panels", "Solid boards")
+  tab.type("Back panels", "Solid board")
   tab.type("Left panels", "Chain link")
   choose(tab, "Widest panel you can get", "2.5 m")
   choose(tab, "The gate is on the", "Right")

@@ -4,7 +4,7 @@ import json { Json }
 pub table Style | label: Str {
   mesh          | "Welded mesh"
   chain_link    | "Chain link"
-  solid         | "Solid boards"
+  solid         | "Solid board"
 }
 
 // Light cloth lets half of the sun through, so what lies under it doesn't count as shade.

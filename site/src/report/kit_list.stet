@@ -1,0 +1,41 @@
+// What to buy.
+import browser
+import icons { Icon }
+import extra/data_table { Query }
+import ../plan
+import ../rules/handout
+import ../rules/shopping
+import ../rules/units
+
+// A page of the table holds more lines than any kit has.
+const whole_list = Query { page_size: 100 }
+
+fn download() {
+  Files.download(File([handout.text(plan.current)], "shady-run.txt"))
+}
+
+pub view KitList() {
+  live columns = [
+    data_table.column("item", "Item", sortable: false),
+    data_table.column("size", "Size", sortable: false),
+    data_table.column("count", "How many", sortable: false, numeric: true),
+  ]
+  live table = data_table.table(
+    shopping.list(plan.current),
+    line => "{line.item} {line.size}",
+    @columns,
+    whole_list,
+  )
+
+  <section class="sheet kit" aria-label="Kit list">
+    <header>
+      <h2>"Kit list"</h2>
+      <button class="small" on.click={download()}><Icon name={icons.download}/>"Download"</button>
+    </header>
+    <p class="note">
+      "The panels and the gate close {units.meters(plan.current.outline().perimeter())} of fence with nothing to cut. "
+      "Sizes are from post center to post center. Have a builder check the footings and the roof for wind and snow."
+    </p>
+    <data_table.Table table={@table} label="Kit" cards={false}/>
+  </section>
+}

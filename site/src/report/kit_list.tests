@@ -1,0 +1,83 @@
+import test_tabs { BrowserTab, css, open_tab }
+import ../helpers { open_with }
+import ../rules/design { Design, Styles }
+
+with test_tabs
+
+fn rows(tab: BrowserTab) -> List<Text> {
+  cells = tab.texts(css(".kit tbody :is(td, th)"))
+  cells.chunks(3).map(row => row.join(" | "))
+}
+
+test "the example's kit, counted by hand" {
+  // The front is 2 + 2 m, the gate and 1 m. The back has three panels, and each end has two.
+  tab = open_tab("/")
+  expect tab.has_text(css(".kit"), "close 20 m of fence")
+  expect rows(tab) == [
+    "Welded mesh panel | 2 × 1.8 m | 9",
+    "Welded mesh panel | 1.5 × 1.8 m | 2",
+    "Welded mesh panel | 1 × 1.8 m | 1",
+    "Mesh gate with hinges | 1 × 1.8 m | 2",
+    "Latch with a locking clip |  | 2",
+    "Panel clamp |  | 48",
+    "Corner post | 2.4 m | 4",
+    "Line post | 2.4 m | 5",
+    "Gate post | 2.4 m | 2",
+    "Porch post | 2.4 m | 2",
+    "90% shade cloth | 4 × 1.5 m | 1",
+    "Roof rail | 1.5 m | 5",
+    "Cloth tie |  | 44",
+    "Roll of mesh, to lay flat | 20 × 0.5 m | 1",
+    "Ground peg |  | 40",
+    "Gabled house | 1.2 × 0.9 m | 1",
+  ]
+}
+
+test "a small run's kit leaves out what it has none of, and counts each corner slab once" {
+  tab = open_with(Design {
+    width: 250,
+    depth: 200,
+    height: 240,
+    longest_panel: 250,
+    styles: Styles { back: :solid },
+    gate_at: 0,
+    has_double_gate: false,
+    dig_guard: :pavers,
+    cover: :solid_roof,
+    cover_reach: 250,
+  })
+
+  expect rows(tab) == [
+    "Welded mesh panel | 2 × 2.4 m | 2",
+    "Welded mesh panel | 1.5 × 2.4 m | 1",
+    "Solid board panel | 2.5 × 2.4 m | 1",
+    "Mesh gate with hinges | 1 × 2.4 m | 1",
+    "Latch with a locking clip |  | 1",
+    "Panel clamp |  | 16",
+    "Corner post | 3 m | 4",
+    "Gate post | 3 m | 1",
+    "Solid roof | 2.5 × 2 m | 1",
+    "Roof rail | 2 m | 4",
+    "Paving slab | 0.5 × 0.5 m | 14",
+  ]
+}
+
+test "the download has the kit, the weak spots, the hours and the warning" {
+  tab = open_with(Design {
+    latitude: 0.0,
+    day: 80,
+    cover: :dense_cloth,
+    dig_guard: :skirt,
+    has_double_gate: false,
+  })
+
+  tab.click("Download")
+  lines = tab.downloads()[0].text().lines().map(line => "{line}")
+  expect lines[0] == "Shady Run: 6 × 4 m, at latitude 0°, facing south"
+  expect lines.has("  4 × Corner post, 2.4 m")
+    and lines.has("  1 × Roll of mesh, to bury upright, 20 × 0.5 m")
+  expect lines.has("Weak spot: There's only one gate. A dog can slip past you as you open it.")
+  expect lines[lines.size - 5..lines.size - 2]
+    == ["5 h 10 min with no shade on March 21", "  5:55–9:40 sun time", "  16:40–18:05 sun time"]
+  expect lines[lines.size - 1].starts_with("Shade is not proof of a safe temperature.")
+}

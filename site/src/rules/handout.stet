@@ -1,0 +1,37 @@
+// The plan as plain text, to take to a shop or a builder.
+import ./design { Design }
+import ./hazards
+import ./shade { Day }
+import ./shopping
+import ./units
+import ./wording { Finding, heat_warning }
+
+pub fn text(design: Design) -> Text {
+  claim result.ends_with("{heat_warning}\n")
+
+  day = Day(design)
+  finding = Finding(design, day)
+  var lines: List<Text> = [
+    "Shady Run: {units.by(design.width, design.depth)}, at latitude {design.latitude}°, facing {units.direction(F64(design.facing))}",
+    "",
+    "Kit list",
+  ]
+  for line in shopping.list(design) {
+    lines.push(
+      if line.size.is_empty() {
+        "  {line.count} × {line.item}"
+      } else {
+        "  {line.count} × {line.item}, {line.size}"
+      }
+    )
+  }
+
+  for hazard in hazards.find(design) {
+    (title, detail) = wording.explain(hazard, design)
+    lines.extend(["", "Weak spot: {title} {detail}"])
+  }
+
+  lines.extend(["", finding.headline])
+  for gap in day.gaps() { lines.push("  {wording.hours(gap)} sun time") }
+  "{lines.join("\n")}\n\n{finding.warning}\n"
+}
