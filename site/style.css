@@ -37,7 +37,15 @@ section.sheet, .findings > section { display: grid; align-content: start; gap: 0
 .viewer { overflow: hidden; }
 .findings { display: grid; grid-template-columns: repeat(auto-fit, minmax(min(19rem, 100%), 1fr)); gap: 0.75rem; }
 
-.controls { grid-column: 2; grid-row: 1 / span 2; }
+.controls {
+  grid-column: 2;
+  grid-row: 1 / span 4;
+  position: sticky;
+  top: 0.75rem;
+  max-height: calc(100dvh - 4.75rem);
+  overflow-y: auto;
+}
+
 .pair { display: grid; grid-template-columns: repeat(2, minmax(0, 1fr)); gap: 0.6rem 0.9rem; }
 .pair label { font-weight: 400; }
 .pair select, .pair input[type="number"] { width: 100%; }

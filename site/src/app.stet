@@ -10,12 +10,13 @@ import ./report/kit_list { KitList }
 import ./report/now { Now }
 import ./report/timeline { Timeline }
 import ./report/verdict { Verdict }
+import ./report/year { Year }
 
 view Page() {
   <div class="page">
     <Masthead/>
     <main>
-      <div class="sheet viewer">
+      <div class="sheet viewer" id="viewer">
         <Model design={plan.current}><Now/></Model>
         <Timeline/>
       </div>
@@ -24,6 +25,7 @@ view Page() {
         <Escapes/>
       </div>
       <Controls/>
+      <Year/>
       <KitList/>
     </main>
     <toasts.ToastList/>

@@ -1,0 +1,32 @@
+import test_tabs { css, wait }
+import ../helpers { open_with }
+
+with test_tabs
+
+test "a bare run in the Arctic has no shade for as long as the sun is up" {
+  tab = open_with(Design { latitude: 70.0 })
+  wait(1s)
+
+  // On March 21 the sun is still 0.07° south of the equator, so it rises just after 6:00.
+  totals = tab.texts(css(".month .total"))
+  expect [totals[2], totals[5], totals[11]] == ["12 h", "24 h", "No sun"]
+  expect tab.attribute(css(".month:nth-of-type(3) .exposed"), "title") == "6:00–18:00"
+
+  tab.click("June 21: 24 h")
+  expect tab.is_visible("24 h with no shade on June 21")
+}
+
+test "no total is shown for a design that has since changed" {
+  tab = open_with(Design { latitude: 0.0, cover: :dense_cloth })
+  wait(1s)
+  expect tab.is_visible("March 21: 5 h 10 min")
+  tab.click("Fence")
+  tab.type("Left panels", "Solid board")
+  expect tab.is_visible("March 21: …")
+
+  // This comes while the last change is being worked out.
+  wait(255ms)
+  tab.type("Right panels", "Solid board")
+  wait(1s)
+  expect tab.is_visible("March 21: No gaps")
+}
