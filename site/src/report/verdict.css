@@ -1,3 +1,5 @@
+.verdict { outline: none; }
+
 .gaps { display: flex; flex-wrap: wrap; gap: 0.4rem; margin: 0; padding: 0; list-style: none; }
 .gaps li { margin: 0; }
 .gaps button { border: 0; background: var(--sun); color: #2e1a00; font-weight: 600; }

@@ -4,11 +4,12 @@ import ../plan
 import ../playback
 import ../rules/shade { Spell, interval }
 import ../rules/wording { Finding }
+import ./suggestion { Suggestion }
 
 pub view Verdict() {
   live finding = Finding(plan.current, plan.day)
 
-  <section class="verdict" aria-label="Shade">
+  <section class="verdict" aria-label="Shade" id="verdict" tabindex="-1">
     <h2>{@finding.headline}</h2>
     if not plan.day.gaps().is_empty() {
       <ul class="gaps" aria-label="Hours with no shade">
@@ -22,6 +23,7 @@ pub view Verdict() {
       </ul>
     }
     <p class="heat"><Icon name={icons.thermometer_sun}/><span>{@finding.warning}</span></p>
+    if not plan.day.gaps().is_empty() { <Suggestion/> }
   </section>
 }
 

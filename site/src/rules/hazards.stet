@@ -15,6 +15,15 @@ pub type Hazard =
   | house_at_gate
   | wall_at_gate
 
+// Whether this adds nothing to a hazard that's known already.
+pub fn Hazard.is_covered_by(self, known: Hazard) -> Bool {
+  match (self, known) {
+    (:step(_), :step(_)) => true
+    (:climbable(sides), :climbable(known_sides)) => sides.all(side => known_sides.has(side))
+    else => self == known
+  }
+}
+
 pub fn find(design: Design) -> List<Hazard> {
   claim if step.find(design) is some(found) { result.has(:step(found)) }
 

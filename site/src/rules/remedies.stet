@@ -1,0 +1,68 @@
+// Single changes that might shorten the time with no shade.
+import ./design { Design }
+import ./geometry { Side }
+import ./hazards
+import ./shade { Day }
+import ./units
+
+pub data Remedy { label: Text, design: Design }
+
+// A remedy, and the minutes with no shade that it leaves.
+pub data Advice { remedy: Remedy, exposed_minutes: Int }
+
+// These are roughly in order of cost. None of them adds a weak spot.
+pub fn worth_trying(design: Design) -> List<Remedy> {
+  known = hazards.find(design)
+  remedies = cover_remedies(design) + solid_sides(design)
+  remedies.filter(
+    remedy => hazards.find(remedy.design)
+      .all(hazard => known.any(other => hazard.is_covered_by(other)))
+  )
+}
+
+fn cover_remedies(design: Design) -> List<Remedy> {
+  if not design.cover.gives_shade {
+    return Side.all.map(side => Remedy {
+      label: "Put 2 m of 90% cloth at the {side.name}",
+      design: Design { ..design, cover: :dense_cloth, cover_side: side, cover_reach: 200 },
+    })
+  }
+
+  var remedies = Side.all.filter(side => side != design.cover_side).map(side => Remedy {
+    label: "Start the roof from the {side.name}",
+    design: Design { ..design, cover_side: side },
+  })
+
+  for reach in design.cover_length() + 100
+      ..=min(design.cover_length() + 200, design.full_cover_reach()) by 100 {
+    remedies.push(Remedy {
+      label: "Lengthen the roof to {units.meters(reach)}",
+      design: Design { ..design, cover_reach: reach },
+    })
+  }
+
+  remedies
+}
+
+fn solid_sides(design: Design) -> List<Remedy> {
+  Side.all.filter(side => design.styles.on(side) != :solid).map(side => {
+    var changed = design
+    changed.styles.set(side, :solid)
+    Remedy { label: "Make the {side.name} side solid", design: changed }
+  })
+}
+
+pub fn Remedy.tried(self) -> Advice {
+  Advice { remedy: self, exposed_minutes: Day(@design).exposed_minutes() }
+}
+
+// The first of those that help most, if any helps.
+pub fn best(tried: [Advice], exposed_minutes: Int) -> Advice? {
+  claim (result is none) == every advice in tried { advice.exposed_minutes >= exposed_minutes }
+  claim if result is some(chosen) {
+    tried.has(chosen) and every advice in tried { chosen.exposed_minutes <= advice.exposed_minutes }
+  }
+
+  shortest = try tried.min_by(advice => advice.exposed_minutes)
+  if shortest.exposed_minutes < exposed_minutes { shortest } else { none }
+}
