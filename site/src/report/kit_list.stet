@@ -6,6 +6,7 @@ import ../plan
 import ../rules/handout
 import ../rules/shopping
 import ../rules/units
+import ./layout { Layout }
 
 // A page of the table holds more lines than any kit has.
 const whole_list = Query { page_size: 100 }
@@ -36,6 +37,14 @@ pub view KitList() {
       "The panels and the gate close {units.meters(plan.current.outline().perimeter())} of fence with nothing to cut. "
       "Sizes are from post center to post center. Have a builder check the footings and the roof for wind and snow."
     </p>
-    <data_table.Table table={@table} label="Kit" cards={false}/>
+    <div class="parts">
+      <data_table.Table table={@table} label="Kit" cards={false}/>
+      <figure>
+        <Layout design={plan.current}/>
+        <figcaption class="note">
+          "Panel widths in meters. Each dot is a post, and the filled ones are the corners."
+        </figcaption>
+      </figure>
+    </div>
   </section>
 }

@@ -81,3 +81,9 @@ test "the download has the kit, the weak spots, the hours and the warning" {
     == ["5 h 10 min with no shade on March 21", "  5:55–9:40 sun time", "  16:40–18:05 sun time"]
   expect lines[lines.size - 1].starts_with("Shade is not proof of a safe temperature.")
 }
+
+test "the layout has each panel's width in order from the front left, and each post once" {
+  tab = open_tab("/")
+  expect tab.texts(css(".layout .width")).join(" ") == "2 2 gate 1 2 2 2 2 2 2 2 1.5 gate 1.5"
+  expect (tab.count(css(".layout circle")), tab.count(css(".layout .corner"))) == (13, 4)
+}

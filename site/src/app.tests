@@ -1,0 +1,29 @@
+import test_tabs { css, open_tab, wait }
+import ./helpers { open_with }
+import ./rules/design { Design, Styles, Wall }
+import ./rules/geometry { Side }
+
+with test_tabs
+
+const largest = Design {
+  latitude: 80.0,
+  facing: 35,
+  width: 1000,
+  depth: 600,
+  longest_panel: 150,
+  styles: Styles { front: :solid, right: :solid, back: :solid, left: :solid },
+  walls: Side.all.map(side => Wall { side, gap: 300, height: 400 }),
+  cover: :dense_cloth,
+  house: :lodge,
+}
+
+test "the largest design can be changed and played" {
+  tab = open_with(largest)
+  for day in 170..175 { tab.type("Date", "{day}") }
+  expect tab.is_visible("Shade to lie in all day on June 23")
+  for _ in 0..5 { tab.press_in(css(".stage > svg"), "left") }
+  expect tab.count(css(".post")) == 25
+  tab.click("Play the day")
+  wait(1s)
+  expect tab.is_visible("13:40 sun time")
+}

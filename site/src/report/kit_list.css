@@ -1,0 +1,6 @@
+.parts { display: flex; flex-wrap: wrap; align-items: start; gap: 1rem 1.5rem; }
+.parts > :global(div) { flex: 3 1 20rem; min-width: 0; --row-background: var(--card); }
+.parts :global(td), .parts :global(th) { height: auto; padding-block: 0.35rem; background: none; }
+
+figure { flex: 2 1 16rem; margin: 0.5rem 0 0; }
+figcaption { margin-top: 0.5rem; text-align: center; }
