@@ -1,5 +1,6 @@
 // Shady Run: plan a dog run, and see whether the dog always has shade in it.
 import icons { Icon }
+import widgets/dialog
 import widgets/toasts
 import ./controls/controls { Controls }
 import ./model/husky
@@ -11,8 +12,11 @@ import ./report/now { Now }
 import ./report/timeline { Timeline }
 import ./report/verdict { Verdict }
 import ./report/year { Year }
+import ./sharing
 
 view Page() {
+  task open_shared_design { sharing.open_link() }
+
   <div class="page">
     <Masthead/>
     <main>
@@ -29,6 +33,7 @@ view Page() {
       <KitList/>
     </main>
     <toasts.ToastList/>
+    <dialog.ConfirmDialog/>
   </div>
 }
 
@@ -39,23 +44,23 @@ view Masthead() {
       <h1>"Shady Run"</h1>
       <p>"Plan a run for a husky, and see if it always has shade to lie in."</p>
     </hgroup>
-    <button
-      class="ghost icon"
-      aria-label="Undo"
-      title="Undo"
-      disabled={not plan.can_undo}
-      on.click={plan.go_back()}
-    >
+    <Tool label="Undo" disabled={not plan.can_undo} on.click={plan.go_back()}>
       <Icon name={icons.undo_2}/>
-    </button>
-    <button
-      class="ghost icon"
-      aria-label="Redo"
-      title="Redo"
-      disabled={not plan.can_redo}
-      on.click={plan.go_forward()}
-    >
+    </Tool>
+    <Tool label="Redo" disabled={not plan.can_redo} on.click={plan.go_forward()}>
       <Icon name={icons.redo_2}/>
-    </button>
+    </Tool>
+    <Tool
+      label="Start over"
+      disabled={plan.current == plan.example}
+      on.click={plan.change(it => it = plan.example)}
+    >
+      <Icon name={icons.eraser}/>
+    </Tool>
+    <Tool label="Share" on.click={sharing.copy_link()}><Icon name={icons.link}/></Tool>
   </header>
+}
+
+view Tool(label: Str, children: view(), ...button) {
+  <button class="ghost tool" aria-label={label} ...>children()<span>{label}</span></button>
 }

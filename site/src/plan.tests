@@ -46,3 +46,13 @@ test "a damaged save gives the example, and a full disk doesn't stop the work" {
   tab.type("Date", "100")
   expect tab.is_visible("April 10")
 }
+
+test "starting over brings back the example, and can be undone" {
+  tab = open_tab("/")
+  expect tab.is_disabled("Start over")
+  tab.type("Date", "100")
+  tab.click("Start over")
+  expect saved_design(tab) == example
+  tab.click("Undo")
+  expect saved_design(tab).day == 100
+}

@@ -1,0 +1,42 @@
+import test_tabs { open_tab }
+import ./helpers { open_with, saved_design }
+
+with test_tabs
+
+const theirs = Design { latitude: -37.8, day: 21, width: 850, cover: :solid_roof }
+
+fn link_to(design: Design) -> Text {
+  tab = open_with(design)
+  tab.click("Share")
+  link = tab.copied() else panic("nothing was copied")
+  tab.close()
+  "/?{link.cut('?').1 else ""}"
+}
+
+test "a link opens the same design in another browser, and a reload keeps later changes" {
+  tab = open_tab(link_to(theirs), browser: "friend")
+  expect saved_design(tab) == theirs and tab.address() == "/"
+  tab.type("Date", "30")
+  tab.reload()
+  expect tab.value("Date") == "30"
+}
+
+test "a link asks before it replaces someone's own design" {
+  link = link_to(theirs)
+  mine = Design { day: 100 }
+  tab = open_with(mine)
+  tab.visit(link)
+  tab.click("Keep mine")
+  expect saved_design(tab) == mine
+  tab.visit(link)
+  tab.click("Open it")
+  expect saved_design(tab) == theirs
+  tab.click("Undo")
+  expect saved_design(tab) == mine
+}
+
+test "a link to a run that can't be built is refused" {
+  tab = open_tab("/?plan={`{"width":625}`.percent_encode()}")
+  expect tab.is_visible("That link is damaged, so it wasn't opened.")
+  expect tab.stored(:local, "design") is none
+}
