@@ -8,6 +8,7 @@ import ./model/model { Model }
 import ./plan
 import ./report/escapes { Escapes }
 import ./report/kit_list { KitList }
+import ./report/method { Method }
 import ./report/now { Now }
 import ./report/timeline { Timeline }
 import ./report/verdict { Verdict }
@@ -20,17 +21,20 @@ view Page() {
   <div class="page">
     <Masthead/>
     <main>
-      <div class="sheet viewer" id="viewer">
-        <Model design={plan.current}><Now/></Model>
-        <Timeline/>
+      <div class="workbench">
+        <div class="sheet viewer" id="viewer">
+          <Model design={plan.current}><Now/></Model>
+          <Timeline/>
+        </div>
+        <div class="findings">
+          <Verdict/>
+          <Escapes/>
+        </div>
+        <Controls/>
       </div>
-      <div class="findings">
-        <Verdict/>
-        <Escapes/>
-      </div>
-      <Controls/>
       <Year/>
       <KitList/>
+      <Method/>
     </main>
     <toasts.ToastList/>
     <dialog.ConfirmDialog/>

@@ -27,3 +27,23 @@ test "the largest design can be changed and played" {
   wait(1s)
   expect tab.is_visible("13:40 sun time")
 }
+
+test "every tab fits a phone" {
+  tab = open_with(largest)
+  tab.resize(360, 640)
+  for topic in ["Yard", "Fence", "Shelter", "Dog"] {
+    tab.click(topic)
+    expect not tab.overflows_horizontally(css("html"))
+      and not tab.overflows_horizontally(css(".controls"))
+  }
+}
+
+test "nothing that's pressed at random breaks the page, or takes away the warning" {
+  set_time_limit(2m)
+  tab = open_tab("/")
+  for _ in 0..15 {
+    tab.run_random_steps(10)
+    expect tab.has_text(css(".heat"), "Shade is not proof of a safe temperature.")
+    expect tab.count(css(".post")) == tab.count(css(".layout circle"))
+  }
+}

@@ -20,3 +20,9 @@
 
 /* The doghouse can be dragged through these. */
 .fencing, .cover { pointer-events: none; }
+
+@media (max-width: 36rem) {
+  .rail { stroke-width: 1.2; }
+  .post, .rail.over-gate { stroke-width: 2.4; }
+  .frame, .cover { stroke-width: 1.4; }
+}

@@ -16,3 +16,9 @@ text { text-anchor: middle; dominant-baseline: central; font-weight: 700; }
 .compass-point.north text { fill: #fff; }
 
 .side-name { fill: #2f4a1c; font-size: 12px; letter-spacing: 0.08em; text-transform: uppercase; }
+
+/* The model is about half the size on a phone. */
+@media (max-width: 36rem) {
+  .compass-point circle { r: 17px; }
+  .compass-point text, .side-name { font-size: 20px; }
+}

@@ -33,3 +33,9 @@
   text-align: right;
   pointer-events: none;
 }
+
+@media (max-width: 60rem) {
+  .stage { height: max(38dvh, 16rem); }
+  .hint { display: none; }
+  .overhead { left: 0.5rem; bottom: 0.5rem; }
+}

@@ -16,3 +16,7 @@
   font-weight: 600;
   text-anchor: middle;
 }
+
+@media (max-width: 36rem) {
+  .track text { font-size: 19px; }
+}

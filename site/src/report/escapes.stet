@@ -8,7 +8,7 @@ import ../rules/wording
 pub view Escapes() {
   live found = hazards.find(plan.current)
 
-  <section class="escapes" aria-label="Escapes" id="escapes" tabindex="-1">
+  <section class="sheet escapes" aria-label="Escapes" id="escapes" tabindex="-1">
     <h2>
       if @found.is_empty() {
         "No weak spots found"

@@ -16,7 +16,9 @@ pub view Now() {
           "Shade for a {units.by(dog.length, dog.width)} dog"
         }
       </p>
-      <p>"Sun {sun.altitude.to_fixed(0)}° high, in the {units.direction(sun.bearing)}"</p>
+      <p class="position">
+        "Sun {sun.altitude.to_fixed(0)}° high, in the {units.direction(sun.bearing)}"
+      </p>
     } else {
       <p class="finding night">"The sun is down"</p>
     }

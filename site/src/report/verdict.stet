@@ -9,7 +9,7 @@ import ./suggestion { Suggestion }
 pub view Verdict() {
   live finding = Finding(plan.current, plan.day)
 
-  <section class="verdict" aria-label="Shade" id="verdict" tabindex="-1">
+  <section class="sheet verdict" aria-label="Shade" id="verdict" tabindex="-1">
     <h2>{@finding.headline}</h2>
     if not plan.day.gaps().is_empty() {
       <ul class="gaps" aria-label="Hours with no shade">
