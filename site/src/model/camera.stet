@@ -2,12 +2,16 @@
 // can be drawn in its own centimeters, under one SVG matrix.
 import ../rules/design { Design }
 import ../rules/geometry { Point, Side }
+import ../rules/sections
 import ../rules/shadows { raised }
 import ../rules/sun { Vector }
 
 // The picture's size, in its own units. Its middle is at 0, 0.
 pub const frame_width = 760.0
 pub const frame_height = 560.0
+
+// The least grass beyond the run's corners, in centimeters.
+const lawn_border = 130.0
 
 pub const overhead = 90.0
 pub const least_zoom = 1.0
@@ -52,14 +56,16 @@ pub fn Lens.new(camera: Camera, design: Design) -> Lens {
   }
 }
 
+// The dome over the yard is large enough to hold all that stands in it.
 fn yard_radius(design: Design) -> F64 {
-  middle = design.floor().middle()
-  var radius = F64(middle.x).hypot(F64(middle.y)) + 130.0
-  for wall in design.walls {
-    for corner in design.wall_base(wall).corners() {
-      across = F64(corner.x - middle.x).hypot(F64(corner.y - middle.y))
-      radius = max(radius, max(across + 40.0, across.hypot(F64(wall.height)) * 0.85))
-    }
+  posts = design.floor().corners() + sections.porch_posts(design)
+  tops = posts.map(post => raised(post, design.height)) + design.walls.flat_map(
+    wall => design.wall_base(wall).corners().map(corner => raised(corner, wall.height))
+  )
+  middle = raised(design.floor().middle(), 0)
+  var radius = middle.x.hypot(middle.y) + lawn_border
+  for top in tops {
+    radius = max(radius, (top.x - middle.x).hypot(top.y - middle.y).hypot(top.z))
   }
 
   radius

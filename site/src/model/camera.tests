@@ -21,3 +21,18 @@ test "a move in the picture is undone by the move that it makes on the ground" (
   after = lens.project(Vector { x, y, z: 0.0 })
   expect (after.0 - before.0).is_near(30.0, 0.001) and (after.1 - before.1).is_near(-12.0, 0.001)
 }
+
+test "no wall, post or porch is cut off" (design: Design, turn: u8, tilt: u8) {
+  var camera = Camera {}
+  camera.orbit(F64(turn) * 7.0, F64(tilt) - 40.0)
+  lens = Lens(camera, design)
+  var tops = sections.all(design).map(section => raised(section.from, design.height))
+  for wall in design.walls {
+    tops.append(design.wall_base(wall).corners().map(corner => raised(corner, wall.height)))
+  }
+
+  for top in tops {
+    (x, y) = lens.project(top)
+    expect x.abs() < frame_width / 2.0 and y.abs() < frame_height / 2.0
+  }
+}

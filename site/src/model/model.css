@@ -8,8 +8,8 @@
 }
 
 .stage.dusk { background-color: #f2b48c; }
-.stage.night { background: #1c2547; --on-sky: #e8ecff; }
-.stage.night > svg { filter: brightness(0.62) saturate(0.6); }
+.stage.night { background: #3a4a82; --on-sky: #e8ecff; }
+.stage.night > svg { filter: brightness(0.7) saturate(0.55); }
 
 .stage > svg {
   width: 100%;

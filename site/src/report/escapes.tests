@@ -55,5 +55,6 @@ test "every weak spot is listed" {
     "The doghouse blocks the gate.",
     "A wall is in the gate's way.",
   ]
+  expect tab.has_text(css(".escapes"), "the top of the front side is 0.3 m up and right overhead.")
   expect tab.has_text(css(".escapes"), "on the right and left.")
 }

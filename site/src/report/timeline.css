@@ -25,6 +25,7 @@ input {
     linear-gradient(var(--foreground) 0 0) center / 2px 100% no-repeat;
 }
 
+input:focus-visible { border-radius: 0.4rem; outline: 2px solid var(--primary); outline-offset: 2px; }
 input::-webkit-slider-runnable-track { height: 100%; background: none; }
 input::-moz-range-track { background: none; }
 
@@ -36,6 +37,7 @@ input::-webkit-slider-thumb {
   border: 0;
   border-radius: 0;
   box-shadow: none;
+  outline: none;
   background: var(--thumb);
 }
 

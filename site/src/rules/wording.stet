@@ -52,5 +52,11 @@ pub fn explain(hazard: Hazard, design: Design) -> (Text, Text) {
 fn explain_step(step: Step, design: Design) -> Text {
   is_fence = hazards.is_unroofed(design, step.side)
   goal = if is_fence { "the top of the {step.side.name} side" } else { "the solid roof's edge" }
-  "From its roof, {goal} is {units.meters(step.rise)} up and {units.meters(step.distance())} away."
+  distance = if step.distance() == 0 {
+    "right overhead"
+  } else {
+    "{units.meters(step.distance())} away"
+  }
+
+  "From its roof, {goal} is {units.meters(step.rise)} up and {distance}."
 }
