@@ -137,7 +137,7 @@ pub fn Design.house_base(self) -> Rect? {
 pub fn Design.with_house_at(self, place: Point) -> Design {
   (across, deep) = @house_size()
   Design {
-    ..self,
+    ..copy self,
     house_left: place.x.clamp(0, @width - across),
     house_front: place.y.clamp(0, @depth - deep),
   }

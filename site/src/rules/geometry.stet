@@ -29,12 +29,25 @@ pub fn Rect.depth(self) -> Int { @back - @front }
 
 pub fn Rect.middle(self) -> Point { Point { x: (@left + @right) / 2, y: (@front + @back) / 2 } }
 
+// Whether a rectangle covers the square centimeter that has its front left corner at `at`.
+spec fn covers(rect: Rect, at: Point) -> Bool {
+  rect.left <= at.x < rect.right and rect.front <= at.y < rect.back
+}
+
 pub fn Rect.holds(self, inner: Rect) -> Bool {
+  claim if result {
+    every at: Point { not covers(inner, at) or covers(self, at) }
+  }
+
   @left <= inner.left and inner.right <= @right and @front <= inner.front and inner.back <= @back
 }
 
 // Rectangles that only touch don't overlap.
 pub fn Rect.overlaps(self, other: Rect) -> Bool {
+  claim if not result {
+    every at: Point { not (covers(self, at) and covers(other, at)) }
+  }
+
   @left < other.right and other.left < @right and @front < other.back and other.front < @back
 }
 
