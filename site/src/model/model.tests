@@ -1,4 +1,4 @@
-import test_tabs { css, open_tab }
+import test_tabs { BrowserTab, css, open_tab }
 import ../helpers { open_with }
 import ../rules/design { Wall }
 
@@ -19,4 +19,32 @@ test "a wall is drawn faintly when it's between the viewer and the run" {
   for _ in 0..18 { tab.press_in(css(".stage > svg"), "left") }
   expect (tab.count(css(".wall")), tab.count(css(".wall.near"))) == (2, 2)
   expect tab.count(css(".doghouse")) == 0
+}
+
+// The whole numbers that are nearest to those in an attribute.
+fn numbers_in(tab: BrowserTab, target: Str, name: Str) -> List<Int> {
+  var text = tab.attribute(target, name) else ""
+  for mark in ["translate(", ")", ",", "M", "C"] { text = text.replace(mark, " ") }
+  text.words().list().filter_map(word => word.to_float()?.round().to_int_clamped())
+}
+
+test "from above a run that faces east, the morning sun and the E are in front of it" {
+  // The yard's radius is 255, and a sun that's 45° high is 0.707 of that from the middle.
+  tab = open_with(Design { latitude: 0.0, day: 80, facing: 90 })
+  tab.click("From above")
+  tab.type("Sun time", "540")
+  expect numbers_in(tab, css(".sun"), "transform") == [0, 180]
+  places = ["N", "E", "S", "W"].map(
+    letter => numbers_in(tab, css(".compass-point", text: letter), "transform")
+  )
+  expect places == [[255, 0], [0, 255], [-255, 0], [0, -255]]
+}
+
+test "the leap goes from the doghouse and out over the nearest side" {
+  // A centimeter is 0.52 in the picture. The roof's middle is 140 cm behind the run's, and the
+  // arrow ends 75 cm beyond the back.
+  tab = open_with(Design { house: :sled_box, house_left: 245, house_front: 300 })
+  tab.click("From above")
+  path = numbers_in(tab, css(".arc"), "d")
+  expect path[..2] == [0, -73] and path[6..] == [0, -143]
 }

@@ -86,4 +86,8 @@ test "the layout has each panel's width in order from the front left, and each p
   tab = open_tab("/")
   expect tab.texts(css(".layout .width")).join(" ") == "2 2 gate 1 2 2 2 2 2 2 2 1.5 gate 1.5"
   expect (tab.count(css(".layout circle")), tab.count(css(".layout .corner"))) == (13, 4)
+  gate = ["x1", "y1", "x2", "y2"].map(
+    name => tab.attribute(css(".layout line:nth-of-type(3)"), name) else ""
+  )
+  expect gate == ["400", "0", "500", "0"]
 }

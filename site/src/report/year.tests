@@ -11,6 +11,9 @@ test "a bare run in the Arctic has no shade for as long as the sun is up" {
   totals = tab.texts(css(".month .total"))
   expect [totals[2], totals[5], totals[11]] == ["12 h", "24 h", "No sun"]
   expect tab.attribute(css(".month:nth-of-type(3) .exposed"), "title") == "6:00–18:00"
+  expect (tab.attribute(css(".month:nth-of-type(3) .exposed"), "style") else "").contains(
+    "width: 50%"
+  )
 
   tab.click("June 21: 24 h")
   expect tab.is_visible("24 h with no shade on June 21")
