@@ -26,6 +26,7 @@ pub fn Hazard.is_covered_by(self, known: Hazard) -> Bool {
 
 pub fn find(design: Design) -> List<Hazard> {
   claim if step.find(design) is some(found) { result.has(:step(found)) }
+  claim if step.find(design) is none { not result.any(hazard => hazard is :step(_)) }
 
   var hazards = List<Hazard>()
   if step.find(design) is some(found) { hazards.push(:step(found)) }
