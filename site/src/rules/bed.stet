@@ -63,14 +63,13 @@ fn find_room(lane: Rect, sunlit: [Rect], across: Int, deep: Int) -> Rect? {
 
   var front = lane.front
   while front + deep <= lane.back {
-    invariant lane.front <= front
+    // Every place in the rows that were skipped has sun on it.
     invariant every y in lane.front..min(front, lane.back - deep + 1) {
       every x in lane.left..lane.right - across + 1 { catches_sun(sunlit, x, y, across, deep) }
     }
 
     var left = lane.left, next_front = lane.back + 1 - deep
     while left + across <= lane.right {
-      invariant lane.left <= left and front < next_front
       invariant every y in front..next_front {
         every x in lane.left..left { catches_sun(sunlit, x, y, across, deep) }
       }

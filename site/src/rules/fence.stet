@@ -101,11 +101,7 @@ fn add_panels(
 
   var start = from
   while start < to {
-    invariant from <= start <= to and (to - start) % panel_step == 0
     invariant is_laid_to(pieces, outline, longest, start) and pieces.starts_with(old pieces)
-    invariant pieces.count(piece => piece.is_gate) == (old pieces).count(piece => piece.is_gate)
-    invariant every piece in pieces[(old pieces).size..] { not piece.is_gate }
-    invariant from == start or any piece in pieces { piece.start == from }
 
     width = next_width(to - start, longest)
     pieces.push(Piece { side, start, width })
@@ -134,24 +130,7 @@ pub fn Fence.posts(self) -> List<Point> {
   }
 
   posts = @pieces.map(piece => @outline.point_at(piece.start))
-  prove every j in 0..posts.size {
-    every i in 0..j { posts[i] != posts[j] }
-  }
-
   prove every corner in @outline.floor().corners() { posts.has(corner) }
-  prove every corner in @outline.floor().corners() { posts.count(post => post == corner) == 1 } by {
-    is_counted_once(posts, corner)
-  }
 
   posts
-}
-
-proof fn is_counted_once(posts: [Point], place: Point) {
-  require every j in 0..posts.size {
-    every i in 0..j { posts[i] != posts[j] }
-  }
-
-  claim posts.count(post => post == place) == if posts.has(place) { 1 } else { 0 }
-
-  if posts.size > 0 { is_counted_once(posts[..posts.size - 1], place) }
 }

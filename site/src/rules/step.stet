@@ -76,6 +76,7 @@ fn leap_between(roof: Rect, edge: Rect, leap: Int) -> (Point, Point)? {
   from = roof.nearest_to(to)
   if squared_distance(from, to) <= leap * leap { return (from, to) }
 
+  // No other two points are nearer along either axis, so none are nearer in all.
   prove every a: Point {
     every b: Point {
       not (is_on(a, roof) and is_on(b, edge) and are_within(a, b, leap))
