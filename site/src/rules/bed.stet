@@ -1,7 +1,7 @@
 // Finds somewhere for the dog to lie at full length with no sun on it.
 import ./design { Dog }
 import ./geometry { Rect }
-import ./reach { Ground, Way, can_be_walked, is_open }
+import ./reach { Ground, Way, can_be_walked, is_open, leads_to }
 
 pub data Bed { area: Rect, way: Way }
 
@@ -36,18 +36,33 @@ spec fn has_no_room(lane: Rect, sunlit: [Rect], across: Int, deep: Int) -> Bool 
 pub fn find(ground: Ground, sunlit: [Rect], dog: Dog) -> Bed? {
   claim if result is some(bed) { counts_as_shade(bed, ground, sunlit, dog) }
   claim if result is none {
-    every way in ground.ways() {
-      has_no_room(way.lane, sunlit, dog.length, dog.width)
-        and has_no_room(way.lane, sunlit, dog.width, dog.length)
-    }
+    every bed: Bed { not counts_as_shade(bed, ground, sunlit, dog) }
   }
 
-  for way in ground.ways() {
+  ways = ground.ways()
+  for way in ways {
     if find_room(way.lane, sunlit, dog.length, dog.width) is some(area) { return Bed { area, way } }
     if find_room(way.lane, sunlit, dog.width, dog.length) is some(area) { return Bed { area, way } }
   }
 
+  prove every bed: Bed { not counts_as_shade(bed, ground, sunlit, dog) } by {
+    if counts_as_shade(bed, ground, sunlit, dog) {
+      prove leads_to(ways, bed.area)
+      prove every way in ways { not way.lane.holds(bed.area) } by {
+        has_sun_on_it(bed.area, way.lane, sunlit, dog.length, dog.width)
+        has_sun_on_it(bed.area, way.lane, sunlit, dog.width, dog.length)
+      }
+    }
+  }
+
   none
+}
+
+proof fn has_sun_on_it(area: Rect, lane: Rect, sunlit: [Rect], across: Int, deep: Int) {
+  require has_no_room(lane, sunlit, across, deep)
+  claim if lane.holds(area) and (area.right - area.left, area.back - area.front) == (across, deep) {
+    catches_sun(sunlit, area.left, area.front, across, deep)
+  }
 }
 
 // Slides a rectangle along the lane, a row at a time. Whenever it meets sun, it skips to the far

@@ -34,10 +34,22 @@ spec fn covers(rect: Rect, at: Point) -> Bool {
   rect.left <= at.x < rect.right and rect.front <= at.y < rect.back
 }
 
+spec fn has_area(rect: Rect) -> Bool { rect.left < rect.right and rect.front < rect.back }
+
 pub fn Rect.holds(self, inner: Rect) -> Bool {
   claim if result {
     every at: Point { not covers(inner, at) or covers(self, at) }
   }
+
+  claim if not result and has_area(inner) {
+    any at: Point { covers(inner, at) and not covers(self, at) }
+  }
+
+  spec (first, last) = (
+    Point { x: inner.left, y: inner.front },
+    Point { x: max(inner.right - 1, inner.left), y: max(inner.back - 1, inner.front) },
+  )
+  prove if has_area(inner) { covers(inner, first) and covers(inner, last) }
 
   @left <= inner.left and inner.right <= @right and @front <= inner.front and inner.back <= @back
 }
@@ -46,6 +58,18 @@ pub fn Rect.holds(self, inner: Rect) -> Bool {
 pub fn Rect.overlaps(self, other: Rect) -> Bool {
   claim if not result {
     every at: Point { not (covers(self, at) and covers(other, at)) }
+  }
+
+  claim if result and has_area(self) and has_area(other) {
+    any at: Point { covers(self, at) and covers(other, at) }
+  }
+
+  spec first = Point { x: max(@left, other.left), y: max(@front, other.front) }
+  prove if has_area(self)
+      and has_area(other)
+      and first.x < min(@right, other.right)
+      and first.y < min(@back, other.back) {
+    covers(self, first) and covers(other, first)
   }
 
   @left < other.right and other.left < @right and @front < other.back and other.front < @back

@@ -2,6 +2,7 @@
 import ./design { Design }
 import ./fence { gate_width }
 import ./geometry { Rect }
+import ./sections
 
 // The narrowest gap that the dog will walk through, in centimeters.
 pub const passage = 40
@@ -11,6 +12,17 @@ pub data Ground { floor: Rect, house: Rect?, doorway: Rect }
 
 pub fn Ground.new(design: Design) -> Ground {
   claim result.floor == design.floor() and result.house == design.house_base()
+
+  // The doorway is inside the run, and one of its edges is the gate that's built there.
+  claim result.floor.holds(result.doorway)
+  claim every section in sections.round_run(design) {
+    if section.is_gate {
+      result.doorway.edge(design.gate_side) == Rect.between(section.from, section.to)
+    }
+  }
+
+  claim (result.doorway.width(), result.doorway.depth())
+    == if design.gate_side.is_across() { (gate_width, passage) } else { (passage, gate_width) }
 
   doorway = Rect.between(design.by_gate(0, 0), design.by_gate(gate_width, -passage))
   Ground { floor: design.floor(), house: design.house_base(), doorway }
@@ -31,8 +43,8 @@ spec fn share_room(a: Rect, b: Rect) -> Bool {
     and b.left + passage <= a.right
     and a.front + passage <= b.back
     and b.front + passage <= a.back
-    and min(a.width(), a.depth()) >= passage
-    and min(b.width(), b.depth()) >= passage
+    and min(a.right - a.left, a.back - a.front) >= passage
+    and min(b.right - b.left, b.back - b.front) >= passage
 }
 
 pub spec fn can_be_walked(ground: Ground, way: Way) -> Bool {
@@ -43,14 +55,36 @@ pub spec fn can_be_walked(ground: Ground, way: Way) -> Bool {
     and every i in 1..way.steps.size { share_room(way.steps[i - 1], way.steps[i]) }
 }
 
+pub spec fn leads_to(ways: [Way], area: Rect) -> Bool {
+  any way in ways { way.lane.holds(area) }
+}
+
+spec fn has_lane(ways: [Way], lane: Rect) -> Bool {
+  any way in ways { way.lane == lane }
+}
+
+// Whether each lane that joins `from` has a way to it.
+spec fn is_explored(from: Rect, lanes: [Rect], ways: [Way]) -> Bool {
+  every lane in lanes {
+    if share_room(from, lane) { has_lane(ways, lane) }
+  }
+}
+
 // The ways to all the open ground that the dog can get to. There are none if the gate is blocked.
 pub fn Ground.ways(self) -> List<Way> {
+  claim result.is_empty() == not can_come_in(self)
   claim every way in result { can_be_walked(self, way) }
+
+  // Wherever a walk from the gate may end, by any route at all, one of these leads there.
+  claim every walk: Way {
+    if can_be_walked(self, walk) { leads_to(result, walk.lane) }
+  }
 
   lanes = @lanes()
   var ways = List<Way>()
-  for lane in lanes {
+  for at, lane in lanes {
     invariant every way in ways { can_be_walked(self, way) }
+    invariant is_explored(@doorway, lanes[..at], ways)
 
     if are_joined(@doorway, lane) { ways.push(Way { lane, steps: [lane] }) }
   }
@@ -58,10 +92,14 @@ pub fn Ground.ways(self) -> List<Way> {
   var done = 0
   while done < ways.size {
     invariant every way in ways { can_be_walked(self, way) }
+    invariant is_explored(@doorway, lanes, ways)
+    invariant every i in 0..done { is_explored(ways[i].lane, lanes, ways) }
 
     from = copy ways[done]
-    for lane in lanes {
+    spec before = ways
+    for at, lane in lanes {
       invariant every way in ways { can_be_walked(self, way) }
+      invariant ways.starts_with(before) and is_explored(from.lane, lanes[..at], ways)
 
       if are_joined(from.lane, lane) and not ways.any(way => way.lane == lane) {
         ways.push(Way { lane, steps: from.steps + [lane] })
@@ -71,14 +109,50 @@ pub fn Ground.ways(self) -> List<Way> {
     done += 1
   }
 
+  prove every walk: Way {
+    if can_be_walked(self, walk) { leads_to(ways, walk.lane) }
+  } by {
+    follows_walk(self, lanes, ways, walk, walk.steps.size - 1)
+  }
+
   ways
 }
 
-pub fn Ground.is_gate_blocked(self) -> Bool { @ways().is_empty() }
+// Each step of a walk is in some lane, which joins the lane that the step before it was in.
+proof fn follows_walk(ground: Ground, lanes: [Rect], ways: [Way], walk: Way, step: Int) {
+  require can_be_walked(ground, walk) and 0 <= step < walk.steps.size
+  require every area: Rect {
+    if is_open(ground, area) {
+      any lane in lanes { lane.holds(area) }
+    }
+  }
+
+  require is_explored(ground.doorway, lanes, ways)
+  require every way in ways { is_explored(way.lane, lanes, ways) }
+  claim leads_to(ways, walk.steps[step])
+
+  if step > 0 { follows_walk(ground, lanes, ways, walk, step - 1) }
+}
+
+// Whether the dog has anywhere to stand in the doorway.
+pub spec fn can_come_in(ground: Ground) -> Bool {
+  any place: Rect { is_open(ground, place) and share_room(ground.doorway, place) }
+}
+
+pub fn Ground.is_gate_blocked(self) -> Bool {
+  claim result == not can_come_in(self)
+
+  @ways().is_empty()
+}
 
 // The open ground on each of the doghouse's four sides. These overlap at the run's corners.
 fn Ground.lanes(self) -> List<Rect> {
   claim every lane in result { is_open(self, lane) }
+  claim every area: Rect {
+    if is_open(self, area) {
+      any lane in result { lane.holds(area) }
+    }
+  }
 
   floor = @floor
   house = @house else return [floor]
