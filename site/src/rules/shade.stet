@@ -8,8 +8,27 @@ import ./sun { Sun, minutes_in_day }
 
 // The day is checked this often, in minutes.
 pub const interval = 5
+pub const check_count = minutes_in_day / interval + 1
 
 pub type Light = night | shaded | exposed
+
+// Whether any patch of this design's ground counts as shade for its dog, under this sun.
+pub spec fn has_shade(design: Design, sun: Sun) -> Bool {
+  any found: Bed { is_bed_in(design, sun, found) }
+}
+
+spec fn is_bed_in(design: Design, sun: Sun, found: Bed) -> Bool {
+  sunlit = shadows.sunlit(design.floor(), shadows.solids(design), sun)
+  counts_as_shade(found, Ground(design), sunlit, design.dog)
+}
+
+// What a check of this design at this minute has to find.
+pub spec fn true_light(design: Design, minute: Int) -> Light {
+  opaque
+
+  sun = Sun(design, minute)
+  if not sun.is_up() { :night } else if has_shade(design, sun) { :shaded } else { :exposed }
+}
 
 // What's worked out once for a design, and then used at each time of its day.
 pub type Survey {
@@ -17,13 +36,17 @@ pub type Survey {
   pub readonly ground: Ground,
   pub readonly solids: List<Solid>,
 }
+  claim @ground == Ground(@design) and identical(@solids, shadows.solids(@design))
 
 pub fn Survey.new(design: Design) -> Survey {
+  claim identical(result.design, design)
+
   Survey { design, ground: Ground(design), solids: shadows.solids(design) }
 }
 
 pub fn Survey.bed_in(self, sun: Sun) -> Bed? {
-  claim if result is some(found) { counts_as_shade(found, @ground, @sunlit(sun), @design.dog) }
+  claim if result is some(found) { is_bed_in(@design, sun, found) }
+  claim if result is none { not has_shade(@design, sun) }
 
   sunlit = @sunlit(sun)
   found = try bed.find(@ground, sunlit, @design.dog)
@@ -33,11 +56,7 @@ pub fn Survey.bed_in(self, sun: Sun) -> Bed? {
 fn Survey.sunlit(self, sun: Sun) -> List<Rect> { shadows.sunlit(@ground.floor, @solids, sun) }
 
 pub fn Survey.light_at(self, minute: Int) -> Light {
-  spec sunlit = @sunlit(Sun(@design, minute))
-  claim (result == :night) == not Sun(@design, minute).is_up()
-  claim if result == :shaded {
-    any found: Bed { counts_as_shade(found, @ground, sunlit, @design.dog) }
-  }
+  claim result == true_light(@design, minute)
 
   sun = Sun(@design, minute)
   if not sun.is_up() { return :night }
@@ -49,19 +68,103 @@ pub data Spell { from: Int, to: Int, light: Light }
 
 pub fn Spell.length(self) -> Int { @to - @from }
 
-pub data Day { spells: List<Spell> }
-
-pub fn Day.new(design: Design) -> Day {
-  survey = Survey(design)
-  checks = List.filled_by(minutes_in_day / interval + 1, i => survey.light_at(i * interval))
-  Day { spells: spells_from(checks) }
+// The minutes in the intervals that have a check with no shade at one end or both.
+pub spec fn minutes_in_sun(checks: [Light]) -> Int {
+  interval
+    * range_list(1, checks.size).count(i => checks[i - 1] == :exposed or checks[i] == :exposed)
 }
 
-pub fn Day.gaps(self) -> List<Spell> { @spells.filter(spell => spell.light == :exposed) }
+// Whether the spells fill the time from the first check to the last, in order, and each is a whole
+// number of intervals.
+spec fn fill_day(spells: [Spell], checks: [Light]) -> Bool {
+  spells.size > 0
+    and spells[0].from == 0
+    and spells[spells.size - 1].to == (checks.size - 1) * interval
+    and (every i in 1..spells.size {
+      spells[i].from == spells[i - 1].to and spells[i].light != spells[i - 1].light
+    })
+    and every spell in spells {
+      0 <= spell.from < spell.to <= (checks.size - 1) * interval
+        and spell.from % interval == 0
+        and spell.to % interval == 0
+    }
+}
 
-pub fn Day.exposed_minutes(self) -> Int { @gaps().sum(gap => gap.length()) }
+// Whether a spell says what was found at the ends of each of its intervals.
+spec fn is_true_to(spell: Spell, checks: [Light]) -> Bool {
+  every i in 1..checks.size {
+    if spell.from < i * interval <= spell.to {
+      (spell.light == :exposed) == (checks[i - 1] == :exposed or checks[i] == :exposed)
+        and (spell.light == :night) == (checks[i - 1] == :night and checks[i] == :night)
+    }
+  }
+}
 
-pub fn Day.has_sun(self) -> Bool { @spells.any(spell => spell.light != :night) }
+spec fn tell_of(spells: [Spell], checks: [Light]) -> Bool {
+  fill_day(spells, checks)
+    and (every spell in spells { is_true_to(spell, checks) })
+    and (every i in 1..checks.size {
+      any spell in spells { spell.from < i * interval <= spell.to }
+    })
+    and spells.sum(spell => if spell.light == :exposed { spell.to - spell.from } else { 0 })
+      == minutes_in_sun(checks)
+}
+
+// A day can only be made here, and keeps its design, so it can't be taken for another design's.
+pub type Day {
+  pub readonly design: Design,
+  pub readonly checks: List<Light>,
+  pub readonly spells: List<Spell>,
+}
+  // There's a check for each interval from 0:00 to 24:00, and the spells say what they found.
+  claim @checks.size == check_count
+  claim every i in 0..check_count { @checks[i] == true_light(@design, i * interval) }
+  claim tell_of(@spells, @checks)
+
+pub fn Day.new(design: Design) -> Day {
+  claim identical(result.design, design)
+
+  survey = Survey(design)
+  checks = List.filled_by(check_count, i => survey.light_at(i * interval))
+  Day { design, spells: spells_from(checks), checks }
+}
+
+// These are the hours that the page and the download list.
+pub fn Day.gaps(self) -> List<Spell> {
+  claim result.is_empty() == not @checks.has(:exposed)
+
+  // No check that finds no shade is left out of them.
+  claim every i in 0..check_count {
+    if @checks[i] == :exposed {
+      any gap in result { gap.from <= i * interval <= gap.to }
+    }
+  }
+
+  // Every interval in them has such a check at one end.
+  claim every gap in result { gap.light == :exposed and is_true_to(gap, @checks) }
+  claim result.sum(gap => gap.to - gap.from) == minutes_in_sun(@checks)
+
+  @spells.filter(spell => spell.light == :exposed)
+}
+
+pub fn Day.exposed_minutes(self) -> Int {
+  claim result == minutes_in_sun(@checks)
+  claim (result > 0) == @checks.has(:exposed)
+
+  @gaps().sum(gap => gap.length())
+}
+
+pub fn Day.has_sun(self) -> Bool {
+  claim result == any light in @checks { light != :night }
+
+  prove every spell in @spells {
+    if spell.light != :night {
+      @checks[spell.to / interval - 1] != :night or @checks[spell.to / interval] != :night
+    }
+  }
+
+  @spells.any(spell => spell.light != :night)
+}
 
 // The time between two checks takes the worse of them, so that a gap is never reported short.
 table between(before: Light, after: Light) -> Light {
@@ -74,13 +177,7 @@ table between(before: Light, after: Light) -> Light {
 fn spells_from(checks: [Light]) -> List<Spell> {
   require checks.size >= 2
 
-  // The spells fill the day, in order.
-  claim result.size > 0
-    and result[0].from == 0
-    and result[result.size - 1].to == (checks.size - 1) * interval
-  claim every i in 1..result.size {
-    result[i].from == result[i - 1].to and result[i].light != result[i - 1].light
-  }
+  claim tell_of(result, checks)
 
   // No spell but a gap so much as touches a check that found no shade.
   claim every spell in result {
@@ -91,13 +188,14 @@ fn spells_from(checks: [Light]) -> List<Spell> {
     }
   }
 
-  // The gaps add up to just the intervals that have such a check at one end or both.
-  claim result.sum(spell => if spell.light == :exposed { spell.to - spell.from } else { 0 })
-    == interval
-      * range_list(1, checks.size).count(i => checks[i - 1] == :exposed or checks[i] == :exposed)
-
   var spells = List<Spell>()
   for i in 1..checks.size {
+    invariant if i == 1 { spells.is_empty() } else { fill_day(spells, checks[..i]) }
+    invariant every spell in spells { is_true_to(spell, checks) }
+    invariant every j in 1..i {
+      any spell in spells { spell.from < j * interval <= spell.to }
+    }
+
     light = between(checks[i - 1], checks[i])
     if spells.last() is some(last) and last.light == light {
       spells[spells.size - 1].to = i * interval
