@@ -7,7 +7,7 @@ import ../rules/wording { Finding }
 import ./suggestion { Suggestion }
 
 pub view Verdict() {
-  live finding = Finding(plan.current, plan.day)
+  live finding = Finding(plan.day)
 
   <section class="sheet verdict" aria-label="Shade" id="verdict" tabindex="-1">
     <h2>{@finding.headline}</h2>

@@ -1,4 +1,4 @@
-import test_tabs { css }
+import test_tabs { css, wait }
 import ../helpers { open_with }
 import ../rules/design { Design, Styles }
 
@@ -13,6 +13,15 @@ test "each gap is listed, and pressing one shows it in the model" {
   expect tab.texts(css(".gaps li")) == ["5:55–9:40", "16:40–18:05"]
   tab.click("5:55–9:40")
   expect tab.is_visible("7:45 sun time") and tab.is_visible("No shade to lie in")
+}
+
+test "one check with no shade is enough to be a gap, in the headline and in the year" {
+  // On the Arctic Circle at midwinter, the sun is up at noon and at no other check.
+  tab = open_with(Design { latitude: 66.578, day: 355 })
+  expect tab.texts(css(".verdict h2")) == ["10 min with no shade on December 21"]
+  expect tab.texts(css(".gaps li")) == ["11:55–12:05"]
+  wait(1s)
+  expect tab.is_visible("December 21: 10 min")
 }
 
 test "whatever is found, the page warns of heat and promises no safety" {

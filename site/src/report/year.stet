@@ -4,7 +4,6 @@ import ../rules/calendar { Month }
 import ../rules/design { Design }
 import ../rules/shade { Day }
 import ../rules/sun { minutes_in_day }
-import ../rules/units
 import ../rules/wording
 import ./timeline { Hours, Legend }
 
@@ -55,7 +54,7 @@ fn show(month: Month) {
 }
 
 view MonthRow(month: Month, day: Day?, is_stale: Bool) {
-  total = if not is_stale and day is some(known) { total_for(known) } else { "…" }
+  total = if not is_stale and day is some(known) { wording.total(known) } else { "…" }
 
   <button
     class="plain month"
@@ -75,14 +74,4 @@ view MonthRow(month: Month, day: Day?, is_stale: Bool) {
     </span>
     <span class="total">{total}</span>
   </button>
-}
-
-fn total_for(day: Day) -> Text {
-  if not day.has_sun() {
-    "No sun"
-  } else if day.gaps().is_empty() {
-    "No gaps"
-  } else {
-    units.duration(day.exposed_minutes())
-  }
 }

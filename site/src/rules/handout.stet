@@ -10,7 +10,7 @@ pub fn text(design: Design) -> Text {
   claim result.ends_with("{heat_warning}\n")
 
   day = Day(design)
-  finding = Finding(design, day)
+  finding = Finding(day)
   var lines: List<Text> = [
     "Shady Run: {units.by(design.width, design.depth)}, at latitude {design.latitude}°, facing {units.direction(F64(design.facing))}",
     "",

@@ -16,6 +16,8 @@ expect time_of_day(545) == "9:05"
 expect time_of_day(1440) == "24:00"
 
 pub fn duration(minutes: Int) -> Text {
+  claim if minutes >= 0 { result.size > 0 and result[0].is_digit() }
+
   match (minutes / 60, minutes % 60) {
     (0, rest) => "{rest} min"
     (hours, 0) => "{hours} h"

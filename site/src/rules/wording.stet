@@ -3,8 +3,9 @@
 import ./calendar
 import ./design { Design }
 import ./hazards { Hazard }
-import ./shade { Day, Spell }
+import ./shade { Day, Light, Spell, check_count, has_shade, interval, true_light }
 import ./step { Step }
+import ./sun { Sun }
 import ./units
 
 pub const heat_warning = "Shade is not proof of a safe temperature. A thick-coated dog can overheat in full shade, so give it water, watch it, and bring it indoors on hot or humid days."
@@ -13,8 +14,30 @@ pub const heat_warning = "Shade is not proof of a safe temperature. A thick-coat
 pub type Finding { pub readonly headline: Text, pub readonly warning: Text }
   claim @warning == heat_warning
 
-pub fn Finding.new(design: Design, day: Day) -> Finding {
-  date = calendar.date(design.day)
+spec fn is_ever(design: Design, light: Light) -> Bool {
+  any i in 0..check_count { true_light(design, i * interval) == light }
+}
+
+pub fn Finding.new(day: Day) -> Finding {
+  spec on = calendar.date(day.design.day)
+  claim result.headline
+    == if is_ever(day.design, :exposed) {
+      "{units.duration(day.exposed_minutes())} with no shade on {on}"
+    } else if is_ever(day.design, :shaded) {
+      "Shade to lie in all day on {on}"
+    } else {
+      "The sun doesn't rise on {on}"
+    }
+
+  // It never promises shade to a dog that has none at some check.
+  claim if result.headline.starts_with("Shade") {
+    every i in 0..check_count {
+      sun = Sun(day.design, i * interval)
+      not sun.is_up() or has_shade(day.design, sun)
+    }
+  }
+
+  date = calendar.date(day.design.day)
   headline = if not day.has_sun() {
     "The sun doesn't rise on {date}"
   } else if day.gaps().is_empty() {
@@ -23,7 +46,31 @@ pub fn Finding.new(design: Design, day: Day) -> Finding {
     "{units.duration(day.exposed_minutes())} with no shade on {date}"
   }
 
+  prove if headline.starts_with("Shade") {
+    headline[0] == 'S' and not is_ever(day.design, :exposed)
+  }
+
   Finding { headline, warning: heat_warning }
+}
+
+// The headline in brief, for a row of the year's chart.
+pub fn total(day: Day) -> Text {
+  claim result
+    == if is_ever(day.design, :exposed) {
+      units.duration(day.exposed_minutes())
+    } else if is_ever(day.design, :shaded) {
+      "No gaps"
+    } else {
+      "No sun"
+    }
+
+  if not day.has_sun() {
+    "No sun"
+  } else if day.gaps().is_empty() {
+    "No gaps"
+  } else {
+    units.duration(day.exposed_minutes())
+  }
 }
 
 pub fn hours(spell: Spell) -> Text {
