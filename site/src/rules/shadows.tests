@@ -1,4 +1,7 @@
 import ./design { Styles, Wall }
+import ./parts { Doghouse }
+import ./rays
+import ./samples
 
 // A sun that's 45° high and straight in front, so that each shadow is as long as its thing is tall.
 const from_front = Sun {
@@ -53,47 +56,72 @@ test "a gable's shadow ends where its ridge's does" {
     == [(100.0, 100.0), (190.0, 100.0), (190.0, 290.0), (145.0, 320.0), (100.0, 290.0)]
 }
 
-// A slow model with no polygons in it, which follows a ray from the ground toward the sun. Each
-// thing is made larger by `slack`.
-fn is_hidden(design: Design, x: F64, y: F64, sun: Sun, slack: F64) -> Bool {
-  var boxes = design.walls.map(wall => (design.wall_base(wall), 0, Int(wall.height)))
-  for section in sections.all(design) {
-    if section.style == :solid {
-      boxes.push((Rect.between(section.from, section.to), 0, design.height))
+test "a gable that isn't turned has its ridge from left to right" {
+  // The back eaves are 70 cm high at y = 190, and hide more than the ridge does, at 100 cm and 145.
+  design = Design { house: :gabled, house_left: 100, house_front: 100 }
+  expect solids(design)[0].shadow(from_front) == Polygon.of(rect(100, 100, 220, 260))
+
+  from_left = Sun { ..from_front, toward: Vector { x: -0.5, y: 0.0, z: 0.5 } }
+  expect solids(design)[0].shadow(from_left).corners.map(spot => (spot.x, spot.y))
+    == [(100.0, 100.0), (290.0, 100.0), (320.0, 145.0), (290.0, 190.0), (100.0, 190.0)]
+}
+
+// The first square centimeter, of those that are `spacing` apart, where the rays disagree.
+fn first_mistake(design: Design, sun: Sun, spacing: Int) -> Text? {
+  (patches, things) = (lit_by(design, sun), rays.things_in(design))
+  for column in 3..design.width by spacing {
+    for row in 3..design.depth by spacing {
+      (x, y) = (F64(column) + 0.5, F64(row) + 0.5)
+      if patches.any(
+        patch => patch.left <= column < patch.right and patch.front <= row < patch.back
+      ) {
+        // Sunlight may be rounded outward, by 1 cm sideways and by 10 cm to the front or back.
+        around = [(-1.1, -10.1), (1.1, -10.1), (1.1, 10.1), (-1.1, 10.1)]
+        if things.any(
+          thing => around.all(((dx, dy)) => thing.hides(x + dx, y + dy, sun.toward, 1e-6))
+        ) {
+          return "shade is missed at {column}, {row}"
+        }
+      } else if not things.any(thing => thing.hides(x, y, sun.toward, 0.05)) {
+        return "sun is taken for shade at {column}, {row}"
+      }
     }
   }
 
-  if design.cover is :dense_cloth | :solid_roof and design.covered_area() is some(area) {
-    boxes.push((area, design.height, design.height))
-  }
-
-  if design.house_base() is some(base) { boxes.push((base, 0, design.house.height)) }
-  boxes.any(((base, bottom, top)) => {
-    var enters = 0.0, leaves = F64.infinity()
-    for (start, step, low, high) in [
-      (x, sun.toward.x, base.left, base.right),
-      (y, sun.toward.y, base.front, base.back),
-      (0.0, sun.toward.z, bottom, top),
-    ] {
-      (a, b) = ((F64(low) - slack - start) / step, (F64(high) + slack - start) / step)
-      (enters, leaves) = (max(enters, min(a, b)), min(leaves, max(a, b)))
-    }
-
-    enters <= leaves
-  })
+  none
 }
 
 type Minute = Int where 0 <= it <= 1440
 
-test "ground that a ray of sun reaches is never taken for shade" (design: Design, minute: Minute) {
+test "ground is sunlit just where a ray of sun reaches it" (design: Design, minute: Minute) {
   // Generated times lean toward 0, and the sun is usually up at noon.
   sun = Sun(design, (minute + 720) % 1440)
   if not sun.is_up() { return }
-  patches = lit_by(design, sun)
-  for x in 3..design.width by 23 {
-    for y in 3..design.depth by 23 {
-      if is_hidden(design, F64(x) + 0.5, F64(y) + 0.5, sun, 0.05) { continue }
-      expect patches.any(patch => patch.holds(rect(x, y, x + 1, y + 1)))
+  expect first_mistake(design, sun, 23) is none
+}
+
+test "the rays agree through the day, in ordinary yards" {
+  for seed in 0..120 {
+    design = samples.design_from(seed)
+    for minute in seed..1440 by 120 {
+      sun = Sun(design, minute)
+      if sun.is_up() {
+        expect (seed, minute, first_mistake(design, sun, 19)) == (seed, minute, none)
+      }
+    }
+  }
+}
+
+test "the rays agree for each doghouse, either way round, with the sun on every side" {
+  for house in Doghouse.all {
+    for is_house_turned in [false, true] {
+      design = Design { width: 400, house, is_house_turned, house_left: 140, house_front: 140 }
+      for facing in 0..360 by 30 {
+        // The noon sun is 21° high on the first of these days, and 45° on the second.
+        for day in [355, 80] {
+          expect first_mistake(design, Sun(Design { facing, day }, 720), 7) is none
+        }
+      }
     }
   }
 }

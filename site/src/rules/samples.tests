@@ -1,0 +1,54 @@
+// Generated designs lean toward the ends of their ranges. These are spread evenly, as people's are.
+import random
+import ./design { Design, Dog, Styles, Wall }
+import ./geometry { Side }
+import ./parts { Cover, DigGuard, Doghouse, Style }
+
+pub fn design_from(seed: Int) -> Design {
+  var rng = random.new(u64.wrap(seed))
+  (width, depth) = (200 + 50 * rng.below(17), 200 + 50 * rng.below(9))
+  var walls = List<Wall>()
+  for _ in 0..rng.below(5) {
+    walls.push(Wall {
+      side: Side.all[rng.below(4)],
+      gap: rng.below(300),
+      height: 100 + rng.below(400),
+      length: 100 + rng.below(800),
+      shift: rng.below(601) - 300,
+    })
+  }
+
+  Design {
+    latitude: F64(rng.below(1401) - 700) / 10.0,
+    facing: rng.below(360),
+    day: 1 + rng.below(365),
+    walls,
+    width,
+    depth,
+    height: 150 + rng.below(91),
+    longest_panel: 150 + 50 * rng.below(3),
+    styles: Styles {
+      front: Style.all[rng.below(3)],
+      right: Style.all[rng.below(3)],
+      back: Style.all[rng.below(3)],
+      left: Style.all[rng.below(3)],
+    },
+    gate_side: Side.all[rng.below(4)],
+    gate_at: 50 * rng.below(12),
+    has_double_gate: rng.below(2) == 0,
+    dig_guard: DigGuard.all[rng.below(4)],
+    cover: Cover.all[rng.below(4)],
+    cover_side: Side.all[rng.below(4)],
+    cover_reach: 50 * rng.below(10),
+    house: Doghouse.all[rng.below(4)],
+    house_left: rng.below(width),
+    house_front: rng.below(depth),
+    is_house_turned: rng.below(2) == 0,
+    dog: Dog {
+      length: 80 + rng.below(71),
+      width: 50 + rng.below(41),
+      jump: 120 + rng.below(81),
+      leap: 50 + rng.below(201),
+    },
+  }
+}
