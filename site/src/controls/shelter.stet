@@ -3,7 +3,7 @@ import ../plan
 import ../rules/geometry { Rect }
 import ../rules/outline { panel_step }
 import ../rules/parts { Cover, Doghouse }
-import ../rules/step { nudge }
+import ../rules/placing { nudge }
 import ../rules/units
 import ./fields { Choices, Group, SideChoices, Slider }
 

@@ -2,7 +2,7 @@
 import extra/gestures
 import ../plan
 import ../rules/geometry { Point }
-import ../rules/step { nudge }
+import ../rules/placing { nudge }
 import ./camera { Camera, Lens, frame_height, frame_width }
 
 const degrees_a_pixel = 0.4

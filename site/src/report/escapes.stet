@@ -2,7 +2,7 @@
 import icons { Icon }
 import ../plan
 import ../rules/hazards { Hazard }
-import ../rules/step
+import ../rules/placing
 import ../rules/wording
 
 pub view Escapes() {
@@ -33,17 +33,21 @@ pub view Escapes() {
 }
 
 view StepCure() {
-  live place = step.better_place(plan.current)
+  live better = placing.better_place(plan.current)
 
-  if @place is some(place) {
+  if @better is some(moved) {
     <button
       class="small"
       on.click={
-        plan.change(it => it = it.with_house_at(place))
+        plan.change(it => it = moved)
         Window.focus("escapes")
       }
     >
-      "Move it out of range"
+      if moved.is_house_turned == plan.current.is_house_turned {
+        "Move it out of range"
+      } else {
+        "Turn it and move it out of range"
+      }
     </button>
   } else {
     <p class="cure">

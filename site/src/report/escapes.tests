@@ -17,6 +17,13 @@ test "a doghouse by the fence is flagged and drawn, until it's moved out of rang
   expect (saved_design(tab).house_left, saved_design(tab).house_front) == (350, 180)
 }
 
+test "a doghouse that's out of range only when it's turned is offered that" {
+  // In a run 3.5 m deep, the box leaves 1.2 m on each side this way round, and 1.35 m the other.
+  tab = open_with(Design { depth: 350, house: :sled_box, is_house_turned: true })
+  tab.click("Turn it and move it out of range")
+  expect tab.is_visible("No weak spots found") and not saved_design(tab).is_house_turned
+}
+
 test "a solid roof's edge is named, and so is a run with no better place" {
   tab = open_with(Design {
     width: 300,

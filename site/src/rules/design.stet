@@ -158,6 +158,13 @@ pub fn Design.covered_area(self) -> Rect? {
 
 // The part of the run that has nothing over it to keep a dog in.
 pub fn Design.unroofed_area(self) -> Rect? {
+  claim if result is some(open) {
+    @floor().holds(open)
+      and open.left < open.right
+      and open.front < open.back
+      and (open.left == 0 and open.right == @width or open.front == 0 and open.back == @depth)
+  }
+
   if not @cover.stops_dog { return @floor() }
   if @cover_length() == @full_cover_reach() { return none }
   @band(@cover_length(), @full_cover_reach())

@@ -1,7 +1,8 @@
 // Notices when the doghouse's roof is a step over the fence.
 import ./design { Design }
 import ./geometry { Point, Rect, Side }
-import ./reach { Ground }
+
+part proofs/step
 
 // The shortest leap from the roof to the top of the run. `side` is the edge of the unroofed area
 // that it lands on, and `rise` is how far above the roof that is.
@@ -11,7 +12,7 @@ pub fn Step.distance(self) -> Int {
   F64(squared_distance(@from, @to)).sqrt().round().to_int_clamped()
 }
 
-fn squared_distance(a: Point, b: Point) -> Int {
+pub fn squared_distance(a: Point, b: Point) -> Int {
   (a.x - b.x) * (a.x - b.x) + (a.y - b.y) * (a.y - b.y)
 }
 
@@ -31,13 +32,17 @@ spec fn is_way_out(design: Design, from: Point, to: Point) -> Bool {
     and are_within(from, to, design.dog.leap)
 }
 
+pub spec fn is_step(design: Design) -> Bool {
+  opaque
+
+  any from: Point {
+    any to: Point { is_way_out(design, from, to) }
+  }
+}
+
 pub fn find(design: Design) -> Step? {
   claim if result is some(step) { is_way_out(design, step.from, step.to) }
-  claim if result is none {
-    every from: Point {
-      every to: Point { not is_way_out(design, from, to) }
-    }
-  }
+  claim (result is none) == not is_step(design)
 
   roof = try design.house_base()
   open = try design.unroofed_area()
@@ -96,24 +101,32 @@ proof fn squares_keep_order(small: Int, large: Int) {
   claim small * small <= large * large
 }
 
-// The doghouse is moved this many centimeters at a time.
-pub const nudge = 10
-
-// The nearest place for the doghouse where it's no step and doesn't block the gate. The result is
-// its front left corner.
-pub fn better_place(design: Design) -> Point? {
-  claim if result is some(place) { find(design.with_house_at(place)) is none }
-
-  base = try design.house_base()
-  here = Point { x: base.left, y: base.front }
-  var places = List<Point>()
-  for x in 0..=design.width - base.width() by nudge {
-    for y in 0..=design.depth - base.depth() by nudge { places.push(Point { x, y }) }
+// A doghouse is no step just when it's wholly in one of these.
+pub fn zones_out_of_range(design: Design) -> List<Rect> {
+  claim if design.house_base() is some(base) {
+    is_step(design) == not any zone in result { zone.holds(base) }
   }
 
-  places.sort_by(place => squared_distance(place, here))
-  places.first_where(place => {
-    moved = design.with_house_at(place)
-    find(moved) is none and not Ground(moved).is_gate_blocked()
-  })
+  floor = design.floor()
+  open = design.unroofed_area() else return [floor]
+  if design.house.height + design.dog.jump < design.height { return [floor] }
+  margin = design.dog.leap + 1
+  proof if design.house_base() is some(base) {
+    is_step_if_near(design, base, open)
+    is_no_step_if_far(design, base, open)
+  }
+
+  [
+    Rect {
+      left: open.left + margin,
+      front: open.front + margin,
+      right: open.right - margin,
+      back: open.back - margin,
+    },
+    // These are under a solid roof.
+    Rect { ..floor, right: open.left - margin },
+    Rect { ..floor, left: open.right + margin },
+    Rect { ..floor, back: open.front - margin },
+    Rect { ..floor, front: open.back + margin },
+  ]
 }

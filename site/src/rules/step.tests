@@ -20,9 +20,3 @@ test "cloth doesn't stop a dog, and a solid roof does until its edge is in reach
   expect find(Design { ..covered, cover: :solid_roof, cover_reach: 200 })?.distance() == 90
   expect find(Design { ..boxed, cover: :solid_roof, cover_reach: 600 }) is none
 }
-
-test "a better place is the nearest one, and a narrow run has none" {
-  expect better_place(Design { ..boxed, house_left: 490, house_front: 320 })
-    == Point { x: 360, y: 190 }
-  expect better_place(Design { ..boxed, depth: 300 }) is none
-}

@@ -1,0 +1,35 @@
+import ./design { Dog }
+
+// The box is 110 by 80 cm and 70 cm high. The fence is 180 cm, and the dog jumps 150 and leaps 120.
+const boxed = Design { house: :sled_box, house_left: 250, house_front: 160 }
+
+test "a better place is the nearest one, and a narrow run has none" {
+  expect better_place(Design { ..boxed, house_left: 490, house_front: 320 })
+    == Design { ..boxed, house_left: 360, house_front: 190 }
+  expect better_place(Design { ..boxed, depth: 300 }) is none
+}
+
+test "a place that lies between two nudges is found" {
+  // Its front has to be from 131 to 139 cm, to leave more than 130 cm on each side.
+  narrow = Design { ..boxed, depth: 350, dog: Dog { leap: 130 } }
+  expect better_place(narrow)?.house_front == 139
+}
+
+test "the doghouse is turned if it fits no other way" {
+  turned = Design { ..boxed, depth: 350, is_house_turned: true }
+  expect better_place(turned) == Design { ..turned, is_house_turned: false, house_front: 140 }
+}
+
+test "the nearest place that's no step is passed over if it would block the gate" {
+  // Only x < 130 is out of range of the roof's edge, and the doorway is at y = 150 to 250.
+  design = Design {
+    ..boxed,
+    house_front: 170,
+    cover: :solid_roof,
+    cover_reach: 250,
+    gate_side: :left,
+    gate_at: 150,
+  }
+
+  expect better_place(design) == Design { ..design, house_left: 10, house_front: 190 }
+}
