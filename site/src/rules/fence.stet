@@ -48,7 +48,7 @@ pub type Fence {
 // `gate_at` is how far along its side the gate begins.
 pub fn Fence.new(outline: Outline, longest: LongestPanel, gate_side: Side, gate_at: Int) -> Fence {
   require 0 <= gate_at <= outline.length_of(gate_side) - gate_width, gate_at % panel_step == 0
-  claim result.outline == outline
+  claim result.outline == outline and result.longest == longest
   claim every piece in result.pieces {
     not piece.is_gate or piece.start == outline.start_of(gate_side) + gate_at
   }

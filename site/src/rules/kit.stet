@@ -12,12 +12,48 @@ pub data Posts { corner: Int, gate: Int, line: Int, porch: Int }
 
 pub data Kit { panels: List<Stack>, gates: Int, posts: Posts }
 
+// How many of the sections are panels of this style and width.
+pub spec fn panels_like(everything: [Section], style: Style, width: Int) -> Int {
+  everything.count(
+    section => not section.is_gate and section.style == style and section.width() == width
+  )
+}
+
+// Whether each kind of panel that's built has one stack, of just as many, and there's no other.
+pub spec fn are_stacks_of(stacks: [Stack], everything: [Section]) -> Bool {
+  (every stack in stacks {
+    0 < stack.count == panels_like(everything, stack.style, stack.width)
+  })
+    and (every section in everything {
+      section.is_gate or any stack in stacks {
+        stack.style == section.style and stack.width == section.width()
+      }
+    })
+    and (every j in 0..stacks.size {
+      every i in 0..j {
+        stacks[i].style != stacks[j].style or stacks[i].width != stacks[j].width
+      }
+    })
+    and stacks.sum(stack => stack.count) == everything.count(section => not section.is_gate)
+}
+
+// There's one post to each joint, and the four at the corners are counted once.
+pub spec fn are_posts_of(posts: Posts, design: Design) -> Bool {
+  posts.corner == 4
+    and posts.gate >= 0
+    and posts.line >= 0
+    and posts.corner + posts.gate + posts.line == sections.round_run(design).size
+    and posts.porch == if design.has_double_gate { 2 } else { 0 }
+}
+
 pub fn Kit.new(design: Design) -> Kit {
   // What's bought is exactly as long as the fence is, porch and all.
   claim length_of(result.panels) + result.gates * gate_width
     == 2 * (design.width + design.depth)
       + if design.has_double_gate { 2 * porch_depth + gate_width } else { 0 }
   claim result.gates == if design.has_double_gate { 2 } else { 1 }
+  claim are_stacks_of(result.panels, sections.all(design))
+  claim are_posts_of(result.posts, design)
 
   everything = sections.all(design)
   Kit {
@@ -28,9 +64,7 @@ pub fn Kit.new(design: Design) -> Kit {
 }
 
 fn count_posts(design: Design) -> Posts {
-  // There's one post to each joint, and the four at the corners are counted once.
-  claim result.corner == 4
-  claim result.corner + result.gate + result.line == sections.round_run(design).size
+  claim are_posts_of(result, design)
 
   corners = design.floor().corners()
   hinges = [design.by_gate(0, 0), design.by_gate(gate_width, 0)]
@@ -68,9 +102,12 @@ fn stack_panels(everything: [Section]) -> List<Stack> {
 
   claim length_of(result) + everything.count(section => section.is_gate) * gate_width
     == everything.sum(section => section.width())
+  claim are_stacks_of(result, everything)
 
   var stacks = List<Stack>()
-  for section in everything {
+  for done, section in everything {
+    invariant are_stacks_of(stacks, everything[..done])
+
     if section.is_gate { continue }
     (style, width) = (section.style, section.width())
     if stacks.find_where(stack => stack.style == style and stack.width == width) is some(at) {
