@@ -2,8 +2,11 @@
 import fields
 import ./design { Design }
 import ./fence { gate_width }
-import ./kit { Kit }
+import ./kit { Kit, are_posts_of, are_stacks_of, panels_like }
+import ./sections { Section }
 import ./units
+
+part proofs/shopping
 
 // How much of a post is in the ground, and how wide a roll of guard mesh is, in centimeters.
 const post_footing = 60
@@ -19,24 +22,86 @@ pub data Line { count: Int, item: Text, size: Text = "" }
 
 pub Line is fields.Fields
 
-pub fn list(design: Design) -> List<Line> {
-  kit = Kit(design)
-  lines = fence_lines(design, kit)
-    + post_lines(design, kit)
-    + cover_lines(design)
-    + guard_lines(design)
-    + house_lines(design)
-  lines.filter(line => line.count > 0)
+// How many of an item someone would buy who followed the list.
+spec fn bought(lines: [Line], item: Str) -> Int {
+  lines.sum(line => if line.item == item { line.count } else { 0 })
 }
 
-fn fence_lines(design: Design, kit: Kit) -> List<Line> {
-  panels = kit.panels.map(stack => Line {
+spec fn panels_bought(lines: [Line]) -> Int {
+  lines.sum(line => if line.item.ends_with(" panel") { line.count } else { 0 })
+}
+
+// Whether the line names this panel's style and size, and asks for as many as are built.
+spec fn is_line_for(line: Line, panel: Section, design: Design) -> Bool {
+  not panel.is_gate
+    and line.item == "{panel.style.label} panel"
+    and line.size == units.by(panel.width(), design.height)
+    and line.count == panels_like(sections.all(design), panel.style, panel.width())
+}
+
+pub fn list(design: Design) -> List<Line> {
+  spec built = sections.all(design)
+
+  // Each panel that's built has its line, and no other panel is bought.
+  claim every section in built {
+    section.is_gate or any line in result { is_line_for(line, section, design) }
+  }
+
+  claim panels_bought(result) == built.count(section => not section.is_gate)
+  claim every line in result { line.count > 0 }
+
+  spec gate_count = if design.has_double_gate { 2 } else { 1 }
+  claim bought(result, "Mesh gate with hinges") == gate_count
+  claim bought(result, "Latch with a locking clip") == gate_count
+  claim every line in result {
+    line.item != "Mesh gate with hinges" or line.size == units.by(gate_width, design.height)
+  }
+
+  // There's a post for each joint, and each corner's is bought once.
+  claim bought(result, "Corner post") == 4
+  claim bought(result, "Line post") + bought(result, "Gate post")
+    == sections.round_run(design).size - 4
+  claim bought(result, "Porch post") == if design.has_double_gate { 2 } else { 0 }
+
+  kit = Kit(design)
+  (panels, gates) = (panel_lines(design, kit), gate_lines(design, kit))
+  (posts, others) = (post_lines(design, kit), extras(design))
+  proof adds_up(panels, gates, posts, others)
+  (panels + gates + posts + others).filter(line => line.count > 0)
+}
+
+fn panel_lines(design: Design, kit: Kit) -> List<Line> {
+  proved require are_stacks_of(kit.panels, sections.all(design))
+  claim every section in sections.all(design) {
+    section.is_gate or any line in result { is_line_for(line, section, design) }
+  }
+
+  claim are_all(result, :panel)
+  claim panels_bought(result) == kit.panels.sum(stack => stack.count)
+
+  kit.panels.map(stack => Line {
     count: stack.count,
     item: "{stack.style.label} panel",
     size: units.by(stack.width, design.height),
   })
+}
 
-  panels + [
+fn extras(design: Design) -> List<Line> {
+  claim are_all(result, :other)
+
+  cover_lines(design) + guard_lines(design) + house_lines(design)
+}
+
+fn gate_lines(design: Design, kit: Kit) -> List<Line> {
+  proved require kit.gates >= 0 and every stack in kit.panels { stack.count > 0 }
+  claim are_all(result, :gate)
+  claim bought(result, "Mesh gate with hinges") == kit.gates
+  claim bought(result, "Latch with a locking clip") == kit.gates
+  claim every line in result {
+    line.item != "Mesh gate with hinges" or line.size == units.by(gate_width, design.height)
+  }
+
+  [
     Line {
       count: kit.gates,
       item: "Mesh gate with hinges",
@@ -48,6 +113,13 @@ fn fence_lines(design: Design, kit: Kit) -> List<Line> {
 }
 
 fn post_lines(design: Design, kit: Kit) -> List<Line> {
+  proved require are_posts_of(kit.posts, design)
+  claim are_all(result, :post)
+  claim bought(result, "Corner post") == kit.posts.corner
+  claim bought(result, "Line post") == kit.posts.line
+  claim bought(result, "Gate post") == kit.posts.gate
+  claim bought(result, "Porch post") == kit.posts.porch
+
   size = units.meters(design.height + post_footing)
   [
     Line { count: kit.posts.corner, item: "Corner post", size },
@@ -59,6 +131,8 @@ fn post_lines(design: Design, kit: Kit) -> List<Line> {
 
 // Rails span the cover the short way, with one at each end.
 fn cover_lines(design: Design) -> List<Line> {
+  claim are_all(result, :other)
+
   area = design.covered_area() else return []
   (long, short) = (max(area.width(), area.depth()), min(area.width(), area.depth()))
   ties = if design.cover == :solid_roof { 0 } else { 2 * (long + short) / tie_spacing }
@@ -70,6 +144,8 @@ fn cover_lines(design: Design) -> List<Line> {
 }
 
 fn guard_lines(design: Design) -> List<Line> {
+  claim are_all(result, :other)
+
   perimeter = design.outline().perimeter()
   roll = units.by(perimeter, mesh_width)
   match design.dig_guard {
@@ -91,6 +167,8 @@ fn guard_lines(design: Design) -> List<Line> {
 }
 
 fn house_lines(design: Design) -> List<Line> {
+  claim are_all(result, :other)
+
   house = design.house
   if house == :no_house { return [] }
   [Line { count: 1, item: house.label, size: units.by(house.length, house.width) }]

@@ -17,3 +17,13 @@ test "every time of day reads back as its minute" {
     }
   }
 }
+
+test "every size that a panel can have reads back to the centimeter" {
+  for width in 50..=250 by 50 {
+    for height in 150..=240 {
+      [first, "×", second, "m"] = by(width, height).words().list() else panic("that's no size")
+      expect [first, second].map(word => ((word.to_float() else 0.0) * 100.0).round())
+        == [F64(width), F64(height)]
+    }
+  }
+}

@@ -1,0 +1,71 @@
+import ./geometry { Side }
+import ./parts { Style }
+import ./samples
+
+// A line of the kit, as someone in a shop would read it. `width` is 0 if it gives no size.
+data Order { count: Int, item: Text, width: Int }
+
+fn orders_in(handout: Str) -> List<Order> {
+  handout.lines().filter_map(line => {
+    (count, rest) = line.trim().cut_text(" × ")
+    (item, size) = (try rest).cut_text(", ")
+    meters = (size else "").cut(' ').0.to_float() else 0.0
+    Order { count: try count.to_int(), item, width: (meters * 100.0).round().to_int_clamped() }
+  })
+}
+
+// The stretches that have to be filled with panels of a style, worked out from the design alone.
+fn stretches_of(design: Design, style: Style) -> List<Int> {
+  var stretches: List<Int> = if design.has_double_gate and style == :mesh { [150, 150] } else { [] }
+  styles = design.styles
+  for (side, length, chosen) in [
+    (Side.front, Int(design.width), styles.front),
+    (Side.right, Int(design.depth), styles.right),
+    (Side.back, Int(design.width), styles.back),
+    (Side.left, Int(design.depth), styles.left),
+  ] {
+    if chosen != style { continue }
+    gate = min(design.gate_at, length - 100)
+    if side == design.gate_side {
+      stretches.extend([gate, length - gate - 100])
+    } else {
+      stretches.push(length)
+    }
+  }
+
+  stretches
+}
+
+test "what the download says to buy builds each style's stretches, with the fewest panels" {
+  for seed in 0..60 {
+    design = samples.design_from(seed)
+    orders = orders_in(text(design))
+    for style in Style.all {
+      panels = orders.filter(order => order.item == "{style.label} panel")
+      stretches = stretches_of(design, style)
+      expect panels.sum(order => order.count * order.width) == stretches.sum()
+      expect panels.sum(order => order.count)
+        == stretches.sum(length => length.ceil_div(design.longest_panel))
+    }
+
+    // A ring has as many posts as sections, and the porch shares two of the run's.
+    hung =
+      orders.filter(order => order.item.ends_with(" panel") or order.item.starts_with("Mesh gate"))
+    expect orders.filter(order => order.item.ends_with(" post")).sum(order => order.count)
+      == hung.sum(order => order.count) - if design.has_double_gate { 1 } else { 0 }
+  }
+}
+
+test "the download leaves out no line of the kit, no weak spot and no gap" {
+  for seed in 60..90 {
+    design = samples.design_from(seed)
+    (handout, day) = (text(design), Day(design))
+    lines = handout.lines()
+    expect orders_in(handout).map(order => order.count)
+      == shopping.list(design).map(line => line.count)
+    expect lines.count(line => line.starts_with("Weak spot: ")) == hazards.find(design).size
+    expect lines.has(Finding(day).headline)
+    expect lines.filter(line => line.ends_with(" sun time")).join("")
+      == day.gaps().map(gap => "  {wording.hours(gap)} sun time").join("")
+  }
+}
