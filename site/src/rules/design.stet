@@ -5,7 +5,7 @@
 // run smaller and then larger again puts everything back.
 import json { Json }
 import ./fence { Fence, LongestPanel, gate_width }
-import ./geometry { Point, Rect, Side }
+import ./geometry { Point, Rect, Side, covers }
 import ./outline { Depth, Outline, Width, panel_step }
 import ./parts { Cover, DigGuard, Doghouse, Style }
 
@@ -126,6 +126,12 @@ pub fn Design.house_base(self) -> Rect? {
     @floor().holds(base) and (base.width(), base.depth()) == @house_size()
   }
 
+  // It's where it was put, or else against the fence.
+  claim if result is some(base) {
+    (base.left == @house_left or base.left < @house_left and base.right == @width)
+      and (base.front == @house_front or base.front < @house_front and base.back == @depth)
+  }
+
   if @house == :no_house { return none }
   (across, deep) = @house_size()
   left = min(@house_left, @width - across)
@@ -151,13 +157,36 @@ pub fn Design.cover_length(self) -> Int {
   if @cover == :open { 0 } else { @cover_reach.clamp(panel_step, @full_cover_reach()) }
 }
 
+// Whether the cover is over a square centimeter of the run. It's at least one panel step long.
+spec fn is_under_cover(design: Design, at: Point) -> Bool {
+  distance = match design.cover_side {
+    :front => at.y
+    :right => design.width - 1 - at.x
+    :back => design.depth - 1 - at.y
+    :left => at.x
+  }
+
+  design.cover != :open and distance < max(design.cover_reach, panel_step)
+}
+
 pub fn Design.covered_area(self) -> Rect? {
+  claim every at: Point {
+    (result is some(area) and covers(area, at))
+      == (covers(@floor(), at) and is_under_cover(self, at))
+  }
+
   if @cover == :open { return none }
   @band(0, @cover_length())
 }
 
 // The part of the run that has nothing over it to keep a dog in.
 pub fn Design.unroofed_area(self) -> Rect? {
+  claim every at: Point {
+    (result is some(open) and covers(open, at))
+      == (covers(@floor(), at) and not (@cover == :solid_roof and is_under_cover(self, at)))
+  }
+
+  // It goes right across the run, one way or the other.
   claim if result is some(open) {
     @floor().holds(open)
       and open.left < open.right

@@ -30,7 +30,7 @@ pub fn Rect.depth(self) -> Int { @back - @front }
 pub fn Rect.middle(self) -> Point { Point { x: (@left + @right) / 2, y: (@front + @back) / 2 } }
 
 // Whether a rectangle covers the square centimeter that has its front left corner at `at`.
-spec fn covers(rect: Rect, at: Point) -> Bool {
+pub spec fn covers(rect: Rect, at: Point) -> Bool {
   rect.left <= at.x < rect.right and rect.front <= at.y < rect.back
 }
 

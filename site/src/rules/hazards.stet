@@ -2,9 +2,9 @@
 import ./design { Design }
 import ./fence { gate_width }
 import ./geometry { Rect, Side }
-import ./reach { Ground }
+import ./reach { Ground, can_come_in }
 import ./sections { porch_depth }
-import ./step { Step }
+import ./step { Step, is_step }
 
 pub type Hazard =
   | step(Step)
@@ -26,7 +26,8 @@ pub fn Hazard.is_covered_by(self, known: Hazard) -> Bool {
 
 pub fn find(design: Design) -> List<Hazard> {
   claim if step.find(design) is some(found) { result.has(:step(found)) }
-  claim if step.find(design) is none { not result.any(hazard => hazard is :step(_)) }
+  claim result.any(hazard => hazard is :step(_)) == is_step(design)
+  claim result.has(:house_at_gate) == not can_come_in(Ground(design))
 
   var hazards = List<Hazard>()
   if step.find(design) is some(found) { hazards.push(:step(found)) }

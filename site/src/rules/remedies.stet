@@ -3,6 +3,7 @@ import ./design { Design }
 import ./geometry { Side }
 import ./hazards
 import ./shade { Day }
+import ./step { is_step }
 import ./units
 
 pub data Remedy { label: Text, design: Design }
@@ -10,8 +11,23 @@ pub data Remedy { label: Text, design: Design }
 // A remedy, and the minutes with no shade that it leaves.
 pub data Advice { remedy: Remedy, exposed_minutes: Int }
 
+// Whether the two are the same but for their cover and the style of their panels.
+spec fn is_refit_of(changed: Design, design: Design) -> Bool {
+  identical(changed, Design {
+    ..design,
+    cover: changed.cover,
+    cover_side: changed.cover_side,
+    cover_reach: changed.cover_reach,
+    styles: changed.styles,
+  })
+}
+
 // These are roughly in order of cost. None of them adds a weak spot.
 pub fn worth_trying(design: Design) -> List<Remedy> {
+  // More shade is never bought with a step over the fence, or by changing the dog or its yard.
+  claim every remedy in result { is_step(design) or not is_step(remedy.design) }
+  claim every remedy in result { is_refit_of(remedy.design, design) }
+
   known = hazards.find(design)
   remedies = cover_remedies(design) + solid_sides(design)
   remedies.filter(
@@ -21,6 +37,8 @@ pub fn worth_trying(design: Design) -> List<Remedy> {
 }
 
 fn cover_remedies(design: Design) -> List<Remedy> {
+  claim every remedy in result { is_refit_of(remedy.design, design) }
+
   if not design.cover.gives_shade {
     return Side.all.map(side => Remedy {
       label: "Put 2 m of 90% cloth at the {side.name}",
@@ -45,6 +63,8 @@ fn cover_remedies(design: Design) -> List<Remedy> {
 }
 
 fn solid_sides(design: Design) -> List<Remedy> {
+  claim every remedy in result { is_refit_of(remedy.design, design) }
+
   Side.all.filter(side => design.styles.on(side) != :solid).map(side => {
     var changed = design
     changed.styles.set(side, :solid)

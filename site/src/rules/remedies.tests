@@ -1,3 +1,5 @@
+import ./design { Styles }
+
 test "a roof isn't moved off a doghouse that it keeps from being a step" {
   design = Design {
     cover: :solid_roof,
@@ -15,4 +17,13 @@ test "a roof isn't moved off a doghouse that it keeps from being a step" {
     "Make the back side solid",
     "Make the left side solid",
   ]
+}
+
+test "a roof isn't moved off chain link that it keeps from being climbed" {
+  design = Design { cover: :solid_roof, styles: Styles { left: :chain_link } }
+  expect not worth_trying(design).any(remedy => remedy.design.cover_side != :left)
+
+  // It's no better if another side can be climbed already.
+  worse = Design { ..design, styles: Styles { left: :chain_link, back: :chain_link } }
+  expect not worth_trying(worse).any(remedy => remedy.design.cover_side != :left)
 }
