@@ -47,6 +47,8 @@ pub fn find(ground: Ground, sunlit: [Rect], dog: Dog) -> Bed? {
 
   prove every bed: Bed { not counts_as_shade(bed, ground, sunlit, dog) } by {
     if counts_as_shade(bed, ground, sunlit, dog) {
+      // Some way leads to any bed that counts, but each way's lane has sun wherever the bed might
+      // be.
       prove leads_to(ways, bed.area)
       prove every way in ways { not way.lane.holds(bed.area) } by {
         has_sun_on_it(bed.area, way.lane, sunlit, dog.length, dog.width)
@@ -108,8 +110,6 @@ pub fn Bed.centered(self, ground: Ground, sunlit: [Rect], dog: Dog) -> Bed {
 
   var area = @area
   for (dx, dy) in [(5, 0), (0, 5), (5, 0)] {
-    invariant counts_as_shade(Bed { area, way: @way }, ground, sunlit, dog)
-
     steps = (@room(area, dx, dy, sunlit) - @room(area, -dx, -dy, sunlit)) / 2
     moved = area.moved_by(dx * steps, dy * steps)
     if @has_shade_at(moved, sunlit) { area = moved }

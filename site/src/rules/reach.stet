@@ -82,23 +82,18 @@ pub fn Ground.ways(self) -> List<Way> {
 
   lanes = @lanes()
   var ways = List<Way>()
-  for at, lane in lanes {
-    invariant every way in ways { can_be_walked(self, way) }
-    invariant is_explored(@doorway, lanes[..at], ways)
-
+  for lane in lanes {
     if are_joined(@doorway, lane) { ways.push(Way { lane, steps: [lane] }) }
   }
 
   var done = 0
   while done < ways.size {
     invariant every way in ways { can_be_walked(self, way) }
-    invariant is_explored(@doorway, lanes, ways)
     invariant every i in 0..done { is_explored(ways[i].lane, lanes, ways) }
 
     from = copy ways[done]
     spec before = ways
     for at, lane in lanes {
-      invariant every way in ways { can_be_walked(self, way) }
       invariant ways.starts_with(before) and is_explored(from.lane, lanes[..at], ways)
 
       if are_joined(from.lane, lane) and not ways.any(way => way.lane == lane) {

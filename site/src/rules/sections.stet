@@ -50,13 +50,17 @@ pub fn round_run(design: Design) -> List<Section> {
   }
 
   fence = design.fence()
-  fence.pieces.map(piece => Section {
+  built = fence.pieces.map(piece => Section {
     from: fence.outline.point_at(piece.start),
     to: fence.outline.point_at(piece.end()),
     side: piece.side,
     style: if piece.is_gate { :mesh } else { design.styles.on(piece.side) },
     is_gate: piece.is_gate,
   })
+
+  // No piece bends, so each is as wide on the ground as it is along the outline.
+  prove every i in 0..built.size { built[i].width() == fence.pieces[i].width }
+  built
 }
 
 // The porch starts and ends on the posts that the run's own gate hangs between.

@@ -88,6 +88,7 @@ fn leap_between(roof: Rect, edge: Rect, leap: Int) -> (Point, Point)? {
     }
   } by {
     if is_on(a, roof) and is_on(b, edge) {
+      // The argument is the same for each axis.
       squares_keep_order(from.x - to.x, a.x - b.x)
       squares_keep_order(from.y - to.y, a.y - b.y)
     }

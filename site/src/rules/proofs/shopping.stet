@@ -62,6 +62,8 @@ proof fn adds_up_item(panels: [Line], gates: [Line], posts: [Line], others: [Lin
   has_none(panels, :panel, item)
   has_none(gates, :gate, item)
   has_none(posts, :post, item)
+
+  // Nor can an item be among the extras.
   has_none(others, :other, item)
 }
 

@@ -38,8 +38,6 @@ proof fn is_step_if_near(design: Design, roof: Rect, open: Rect) {
   claim if not is_far(roof, open, design.dog.leap) { is_step(design) }
 
   (x, y) = (roof.left, roof.front)
-  prove open.left <= x <= open.right and open.left <= roof.right <= open.right
-    or open.front <= y <= open.back and open.front <= roof.back <= open.back
   leaps_straight(design, roof, open, Point { x: open.left, y })
   leaps_straight(design, roof, open, Point { x: open.right, y })
   leaps_straight(design, roof, open, Point { x, y: open.front })
@@ -59,6 +57,5 @@ proof fn leaps_straight(design: Design, roof: Rect, open: Rect, to: Point) {
 
   if is_on(to, open) and (from.x == to.x or from.y == to.y) and distance <= design.dog.leap {
     squares_keep_order(distance, design.dog.leap)
-    prove is_way_out(design, from, to)
   }
 }
