@@ -1,6 +1,6 @@
 import test_tabs { css, open_tab }
 import ../helpers { open_with, saved_design }
-import ../rules/design { Design, Styles, Wall }
+import ../rules/design { Design, Dog, Styles, Wall }
 
 with test_tabs
 
@@ -22,6 +22,14 @@ test "a doghouse that's out of range only when it's turned is offered that" {
   tab = open_with(Design { depth: 350, house: :sled_box, is_house_turned: true })
   tab.click("Turn it and move it out of range")
   expect tab.is_visible("No weak spots found") and not saved_design(tab).is_house_turned
+}
+
+test "a place between two of the slider's marks is offered, kept and shown" {
+  tab = open_with(Design { depth: 350, house: :sled_box, dog: Dog { leap: 130 } })
+  tab.click("Move it out of range")
+  tab.click("Shelter")
+  expect tab.is_visible("No weak spots found") and tab.is_visible("1.39 m")
+  expect saved_design(tab).house_front == 139
 }
 
 test "a solid roof's edge is named, and so is a run with no better place" {
