@@ -23,33 +23,52 @@ The design is saved in your browser, and **Share** copies a link that holds it.
 
 **Shade counts only where the dog can reach it and lie down fully.**
 - Proved: a patch that counts is the dog's full size, inside the fence and clear of the doghouse. It
-  touches none of the ground that was found to be sunlit, and there's a way to it from the doorway
-  that's 40 cm wide throughout.
-- Proved: if the ground that was found to be reachable has such a patch, parallel to the fence, one
-  is found. A check that finds none always lies in a reported gap, and the gaps add up to just the
+  touches none of the ground that was found to be sunlit, and there's a way to it that's 40 cm wide
+  throughout, from the doorway, which is just inside the gate that's built.
+- Proved: if there's such a patch, parallel to the fence, by any route, one is found. That holds for
+  the model's bed and for each check of the day, from 0:00 to 24:00, and each uses this design's own
+  ground, dog, shadows and sun.
+- Proved: a check that finds no patch always lies in a listed gap, and the gaps are just the
   five-minute intervals that begin or end with such a check.
-- Only tested: where the sun is, against known values; which ground is sunlit, against a model that
-  follows rays; and that all the reachable ground is found, against a model that walks from the gate.
+- Proved: the headline and the year's totals give the time in those gaps, if there are any. They say
+  "Shade to lie in all day" or "No gaps" just when the sun is up at some check, and every such check
+  finds a patch.
+- Only tested: where the sun is, against known values and an almanac's formula; and which things
+  cast shadows and which ground is sunlit, against rays through a yard that's built separately from
+  the design. The rays check both that no sun is taken for shade and that no one thing's shadow is
+  missed, beyond the rounding. The proofs take those answers as they come. How a time, a duration or
+  a date is written is only tested too.
 
 **Shade is never presented as proof of a safe temperature.**
 - Proved: every finding about a day carries the warning about heat, and the download ends with it.
-- Only tested: that the page shows the warning whatever it finds, and that the results say nothing
-  else of being safe, cool or comfortable.
+- Only tested: the warning's words, that the page shows it whatever it finds, and that the results
+  say nothing else of being safe, cool or comfortable.
 
 **Panels and gates close the perimeter exactly, and every corner post is counted once.**
 - Proved: the panels and one gate go all the way round, with no gap or overlap, in widths that are
-  multiples of 50 cm. None bends round a corner. The double gate's porch starts and ends on that
-  gate's posts.
-- Proved: each joint of the run has one post, no two are in the same place, and exactly four are
-  counted as corners. The kit's panels and gates add up to the length of the fence and the porch.
-- Only tested: each panel's style, the porch's two posts, the rest of the kit, and the printed lines.
+  multiples of 50 cm and no wider than was asked. None bends round a corner, and a panel has its side's
+  style. The double gate's porch starts and ends on that gate's posts, and has two of its own.
+- Proved: each joint of the run has one post, and no two are in the same place.
+- Proved: the shopping list has a line for each style and width of panel that's built, with just
+  that many, and no more panels in all. It has each gate and its latch, four corner posts, a post
+  for each other joint, and the porch's posts.
+- Only tested: how a size is written, looking up the style that was chosen for a side, that the
+  fewest panels are used, which posts are called gate posts, the rest of the kit, and that the table
+  and the download show the whole list.
 
 **A doghouse roof that's a step over the fence is noticed.**
 - Proved: it's among the weak spots just when some point of the roof is within the dog's jump and
-  leap of the rim of the unroofed area.
-- Only tested: which area a solid roof leaves open, and the other weak spots.
+  leap of the rim of the unroofed area, which is all of the run that no solid roof lies over.
+- Proved: a better place for it is no step, leaves the dog room to come in at the gate, and changes
+  nothing else. If none is offered there is none, to the centimeter and either way round.
+- Proved: a doghouse is said to block the gate just when the dog has no room in the doorway. No
+  change that's tried for more shade makes the doghouse a step.
+- Only tested: that the better place is a near one, the other weak spots, that no suggestion adds
+  one of those, and the time that a suggestion says it leaves.
 
-All that the page draws, and its controls, saving, undo and links, are only tested.
+All that the page draws, and its controls, saving, undo and links, are only tested. That includes
+passing the current design to the rules, and showing their answers. A proof says nothing of a call
+that panics, and ranges such as a run's size are checked at run time as a design is read or changed.
 
 ## What it assumes
 
@@ -65,6 +84,8 @@ The brief left these open.
 - The dog scrambles up 1.5 m and leaps across 1.2 m unless you say otherwise. Those are guesses. The
   whole of a gabled roof is taken to be as high as its ridge. Cloth doesn't stop a dog, and a solid
   roof's free edge is a way out.
+- The doghouse is moved out of range to the nearest 10 cm mark that will do. It's put between two
+  marks only if none will, and is turned a quarter round only if it fits no other way.
 - Moving the latitude across the equator moves the date by six months, to keep the season.
 - Runs are rectangles, from 2 × 2 m to 10 × 6 m, with up to four walls that are parallel to a side.
   Sizes are metric and from post center to post center. The kit is generic, and isn't engineered
@@ -73,8 +94,9 @@ The brief left these open.
 ## The code
 
 In site/src, rules/ has the geometry, the shade, the kit and their claims, with no vars or views.
-plan.stet and playback.stet hold the state. model/ draws the yard, controls/ has the choices, and
-report/ has the findings.
+Its longer lemmas are in rules/proofs/, and rules/rays.tests is the slow model of the shadows, which
+must never call the code that it checks. plan.stet and playback.stet hold the state. model/ draws
+the yard, controls/ has the choices, and report/ has the findings.
 
 It uses Stet's look, icons, tabs, toasts, dialog, extra/data_table, extra/gestures, extra/undo and
 extra/zoomable's buttons. It leaves out extra/zoomable's frame, where a drag pans, since here a drag
