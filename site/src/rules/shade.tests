@@ -39,6 +39,20 @@ test "a wall to the east shades the morning alone" {
   expect day.gaps().size == 1
 }
 
+test "a gap of a few minutes, between one shadow and the next, is found" {
+  // The wall's shadow is too narrow once the sun is atan(130 / 280) = 24.9° from overhead, just
+  // after 10:20. The cover's isn't wide enough until atan(80 / 180) = 24.0°, just after 10:24.
+  design = Design {
+    ..on_equator,
+    walls: [Wall { side: :right, gap: 60, height: 280 }],
+    styles: Styles { left: :solid },
+    cover: :dense_cloth,
+    cover_reach: 150,
+  }
+
+  expect times_of(Day(design).gaps()) == [(10 * 60 + 20, 10 * 60 + 25)]
+}
+
 test "a polar night has no gaps, and a midnight sun can be one long gap" {
   night = Day(Design { latitude: 80.0, day: 355 })
   expect not night.has_sun() and night.exposed_minutes() == 0
