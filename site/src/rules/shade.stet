@@ -140,7 +140,14 @@ pub fn Day.gaps(self) -> List<Spell> {
     }
   }
 
-  // Every interval in them has such a check at one end.
+  // Nor is any minute of the day at which the dog has none, however the checks are spaced.
+  claim every minute in 0..=24 * 60 {
+    if true_light(@design, minute) == :exposed {
+      any gap in result { gap.from <= minute <= gap.to }
+    }
+  }
+
+  // Every interval in them has a check with no shade at one end.
   claim every gap in result { gap.light == :exposed and is_true_to(gap, @checks) }
   claim result.sum(gap => gap.to - gap.from) == minutes_in_sun(@checks)
 

@@ -29,10 +29,10 @@ pub fn Finding.new(day: Day) -> Finding {
       "The sun doesn't rise on {on}"
     }
 
-  // It never promises shade to a dog that has none at some check.
+  // It never promises shade to a dog that has none at some minute of the day.
   claim if result.headline.starts_with("Shade") {
-    every i in 0..check_count {
-      sun = Sun(day.design, i * interval)
+    every minute in 0..=24 * 60 {
+      sun = Sun(day.design, minute)
       not sun.is_up() or has_shade(day.design, sun)
     }
   }
