@@ -26,10 +26,10 @@ The design is saved in your browser, and **Share** copies a link that holds it.
   touches none of the ground that was found to be sunlit, and there's a way to it that's 40 cm wide
   throughout, from the doorway, which is just inside the gate that's built.
 - Proved: if there's such a patch, parallel to the fence, by any route, one is found. That holds for
-  the model's bed and for each check of the day, from 0:00 to 24:00, and each uses this design's own
+  the model's bed and for a check at each minute from 0:00 to 24:00, and each uses this design's own
   ground, dog, shadows and sun.
-- Proved: a check that finds no patch always lies in a listed gap, and the gaps are just the
-  five-minute intervals that begin or end with such a check.
+- Proved: a minute that has sun and no patch always lies in a listed gap, and the gaps are just the
+  one-minute intervals that begin or end at such a minute.
 - Proved: the headline and the year's totals give the time in those gaps, if there are any. They say
   "Shade to lie in all day" or "No gaps" just when the sun is up at some check, and every such check
   finds a patch.
@@ -80,7 +80,7 @@ The brief left these open.
   sun may touch its back. It lies parallel to the fence, and slanted edges of sunlight are rounded
   outward, so a patch that only just fits may go uncounted.
 - Times are sun time, with the sun highest at 12:00. All the time that the sun is up counts, however
-  low it is. A gap that starts and ends between two checks, five minutes apart, is missed.
+  low it is. A gap that starts and ends between two checks, a minute apart, is missed.
 - The dog scrambles up 1.5 m and leaps across 1.2 m unless you say otherwise. Those are guesses. The
   whole of a gabled roof is taken to be as high as its ridge. Cloth doesn't stop a dog, and a solid
   roof's free edge is a way out.

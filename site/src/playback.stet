@@ -1,8 +1,10 @@
 // The time of day that the model shows.
 import ./plan
-import ./rules/shade { Survey, interval }
+import ./rules/shade { Survey }
 import ./rules/sun { Sun, minutes_in_day }
 
+// The slider and the playing sun move this far at a time.
+pub const minutes_a_step = 5
 const time_a_step = 70ms
 
 pub var minute = 12 * 60 + 30
@@ -29,10 +31,10 @@ task play {
 
 // The night is skipped, unless there's nothing else.
 fn next_minute() -> Int {
-  for ahead in interval..=minutes_in_day by interval {
+  for ahead in minutes_a_step..=minutes_in_day by minutes_a_step {
     later = (@minute + ahead) % minutes_in_day
     if Sun(plan.current, later).is_up() { return later }
   }
 
-  (@minute + interval) % minutes_in_day
+  (@minute + minutes_a_step) % minutes_in_day
 }

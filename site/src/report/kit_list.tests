@@ -78,7 +78,7 @@ test "the download has the kit, the weak spots, the hours and the warning" {
     and lines.has("  1 × Roll of mesh, to bury upright, 20 × 0.5 m")
   expect lines.has("Weak spot: There's only one gate. A dog can slip past you as you open it.")
   expect lines[lines.size - 5..lines.size - 2]
-    == ["5 h 10 min with no shade on March 21", "  5:55–9:40 sun time", "  16:40–18:05 sun time"]
+    == ["4 h 55 min with no shade on March 21", "  5:59–9:37 sun time", "  16:44–18:01 sun time"]
   expect lines[lines.size - 1].starts_with("Shade is not proof of a safe temperature.")
 }
 

@@ -1,6 +1,5 @@
 // What the findings rest on.
 import ../rules/reach { passage }
-import ../rules/shade { interval }
 
 pub view Method() {
   <section class="sheet" aria-label="How shade is counted">
@@ -21,7 +20,7 @@ pub view Method() {
       <div>
         <dt>"In sun time"</dt>
         <dd>
-          "The sun is highest at 12:00, which in summer is often 13:00 or later by your clock. Shade is checked every {interval} minutes."
+          "The sun is highest at 12:00, which in summer is often 13:00 or later by your clock. Shade is checked every minute."
         </dd>
       </div>
       <div>

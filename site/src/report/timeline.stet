@@ -2,9 +2,9 @@
 // slider that sets the time.
 import icons { Icon }
 import ../plan
-import ../playback
+import ../playback { minutes_a_step }
 import ../rules/design { Design }
-import ../rules/shade { Spell, interval }
+import ../rules/shade { Spell }
 import ../rules/sun { Sun, minutes_in_day }
 import ../rules/units
 
@@ -29,7 +29,7 @@ pub view Timeline() {
         aria-valuetext={units.time_of_day(playback.minute)}
         min="0"
         max={minutes_in_day}
-        step={interval}
+        step={minutes_a_step}
         value={playback.minute}
         on.input={playback.go_to(value)}
       />
@@ -55,7 +55,8 @@ pub view Legend() {
 // The hill stands on a band 10 high, so that a spell at dawn can be seen.
 fn hill(design: Design, spell: Spell) -> Text {
   var points = "{spell.from},0"
-  for minute in spell.from..=spell.to by interval {
+  for step in spell.from..spell.to + minutes_a_step by minutes_a_step {
+    minute = min(step, spell.to)
     height = 10.0 + max(Sun(design, minute).altitude, 0.0)
     points.add(" {minute},-{height.to_fixed(1)}")
   }

@@ -14,6 +14,12 @@ test "the hill is marked where the shade is too narrow" {
   expect tab.count(css(".spell.shaded")) == 2
 }
 
+test "a mark begins and ends with its gap, even between two of the slider's steps" {
+  tab = open_with(Design { day: 172 })
+  points = tab.attribute(css(".spell.exposed"), "points") else ""
+  expect points.starts_with("257,0 257,-10.0 ") and points.ends_with(" 1183,-10.0 1183,0")
+}
+
 test "shadows follow the slider, and there are none at night" {
   tab = open_with(Design { latitude: 0.0, day: 80, cover: :dense_cloth })
   tab.type("Sun time", "900")

@@ -7,21 +7,21 @@ with test_tabs
 const on_equator = Design { latitude: 0.0, day: 80 }
 
 test "each gap is listed, and pressing one shows it in the model" {
-  // The cover's shadow has room for the dog from 9:40 to 16:40. The sun is up from 6:00 to 18:00.
+  // The cover's shadow has room for the dog from 9:37 to 16:44. The sun is up from 6:00 to 18:00.
   tab = open_with(Design { ..on_equator, cover: :dense_cloth })
-  expect tab.texts(css(".verdict h2")) == ["5 h 10 min with no shade on March 21"]
-  expect tab.texts(css(".gaps li")) == ["5:55–9:40", "16:40–18:05"]
-  tab.click("5:55–9:40")
-  expect tab.is_visible("7:45 sun time") and tab.is_visible("No shade to lie in")
+  expect tab.texts(css(".verdict h2")) == ["4 h 55 min with no shade on March 21"]
+  expect tab.texts(css(".gaps li")) == ["5:59–9:37", "16:44–18:01"]
+  tab.click("5:59–9:37")
+  expect tab.is_visible("7:48 sun time") and tab.is_visible("No shade to lie in")
 }
 
 test "one check with no shade is enough to be a gap, in the headline and in the year" {
   // On the Arctic Circle at midwinter, the sun is up at noon and at no other check.
-  tab = open_with(Design { latitude: 66.578, day: 355 })
-  expect tab.texts(css(".verdict h2")) == ["10 min with no shade on December 21"]
-  expect tab.texts(css(".gaps li")) == ["11:55–12:05"]
+  tab = open_with(Design { latitude: 66.58, day: 355 })
+  expect tab.texts(css(".verdict h2")) == ["2 min with no shade on December 21"]
+  expect tab.texts(css(".gaps li")) == ["11:59–12:01"]
   wait(1s)
-  expect tab.is_visible("December 21: 10 min")
+  expect tab.is_visible("December 21: 2 min")
 }
 
 test "whatever is found, the page warns of heat and promises no safety" {
@@ -33,7 +33,7 @@ test "whatever is found, the page warns of heat and promises no safety" {
 
   for (design, headline) in [
     (shady, "Shade to lie in all day on March 21"),
-    (on_equator, "12 h 10 min with no shade on March 21"),
+    (on_equator, "12 h 2 min with no shade on March 21"),
     (Design { latitude: 80.0, day: 355 }, "The sun doesn't rise on December 21"),
   ] {
     tab = open_with(design)

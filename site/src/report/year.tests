@@ -22,7 +22,7 @@ test "a bare run in the Arctic has no shade for as long as the sun is up" {
 test "no total is shown for a design that has since changed" {
   tab = open_with(Design { latitude: 0.0, cover: :dense_cloth })
   wait(1s)
-  expect tab.is_visible("March 21: 5 h 10 min")
+  expect tab.is_visible("March 21: 4 h 55 min")
   tab.click("Fence")
   tab.type("Left panels", "Solid board")
   expect tab.is_visible("March 21: …")

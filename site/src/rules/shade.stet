@@ -7,7 +7,7 @@ import ./shadows { Solid }
 import ./sun { Sun, minutes_in_day }
 
 // The day is checked this often, in minutes.
-pub const interval = 5
+pub const interval = 1
 pub const check_count = minutes_in_day / interval + 1
 
 pub type Light = night | shaded | exposed

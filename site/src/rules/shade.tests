@@ -4,13 +4,13 @@ fn times_of(spells: [Spell]) -> List<(Int, Int)> { spells.map(spell => (spell.fr
 
 test "a gap runs from the last check that found shade to the next" {
   spells = spells_from([:night, :night, :shaded, :shaded, :exposed, :shaded, :night])
-  expect times_of(spells) == [(0, 5), (5, 15), (15, 25), (25, 30)]
+  expect times_of(spells) == [(0, 1), (1, 3), (3, 5), (5, 6)]
   expect spells.map(spell => spell.light) == [:night, :shaded, :exposed, :shaded]
 }
 
 test "a bare mesh run has no shade from sunrise to sunset" {
   // The sun is up from 4:17 to 19:43.
-  expect times_of(Day(Design { day: 172 }).gaps()) == [(4 * 60 + 15, 19 * 60 + 45)]
+  expect times_of(Day(Design { day: 172 }).gaps()) == [(4 * 60 + 17, 19 * 60 + 43)]
 }
 
 // On the equator at an equinox, the sun goes straight overhead at 15° an hour.
@@ -29,13 +29,13 @@ test "a cover's shadow counts only while it falls in the run" {
   // atan(130 / 180) = 35.8° to the east, or atan(530 / 180) = 71.2° to the west.
   day = Day(Design { ..on_equator, cover: :dense_cloth })
   shaded = day.spells.filter(spell => spell.light == :shaded)
-  expect times_of(shaded) == [(720 - 140, 720 + 280)]
+  expect times_of(shaded) == [(720 - 143, 720 + 284)]
 }
 
 test "a wall to the east shades the morning alone" {
   // The shadow is 170 cm long when the sun is atan(170 / 300) = 29.5° from overhead.
   day = Day(Design { ..on_equator, walls: [Wall { side: :right, gap: 100, height: 300 }] })
-  expect day.gaps().first()?.from == 720 - 120
+  expect day.gaps().first()?.from == 720 - 119
   expect day.gaps().size == 1
 }
 
