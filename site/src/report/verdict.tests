@@ -15,6 +15,27 @@ test "each gap is listed, and pressing one shows it in the model" {
   expect tab.is_visible("7:48 sun time") and tab.is_visible("No shade to lie in")
 }
 
+test "a gap that has an instant of shade in its middle is shown at a time with none" {
+  // The doghouse's shadow is just as wide as the dog, which fits only when it falls square, at
+  // noon.
+  tab = open_with(Design {
+    latitude: 27.4,
+    day: 319,
+    depth: 600,
+    height: 150,
+    styles: Styles { left: :solid, right: :solid },
+    house: :lodge,
+    house_left: 120,
+    house_front: 370,
+    is_house_turned: true,
+  })
+
+  tab.type("Sun time", "720")
+  expect tab.texts(css(".now .finding")) == ["Shade for a 1.1 × 0.7 m dog"]
+  tab.click("11:54–12:06")
+  expect tab.texts(css(".now .finding")) == ["No shade to lie in"]
+}
+
 test "one check with no shade is enough to be a gap, in the headline and in the year" {
   // On the Arctic Circle at midwinter, the sun is up at noon and at no other check.
   tab = open_with(Design { latitude: 66.58, day: 355 })
