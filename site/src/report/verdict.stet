@@ -2,7 +2,7 @@
 import icons { Icon }
 import ../plan
 import ../playback
-import ../rules/shade { Spell, interval }
+import ../rules/shade { Spell }
 import ../rules/wording { Finding }
 import ./suggestion { Suggestion }
 
@@ -27,6 +27,4 @@ pub view Verdict() {
   </section>
 }
 
-fn show(gap: Spell) {
-  playback.go_to(gap.from + gap.length() / interval / 2 * interval)
-}
+fn show(gap: Spell) { playback.go_to(plan.day.minute_to_show(gap)) }

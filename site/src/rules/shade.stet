@@ -154,6 +154,14 @@ pub fn Day.gaps(self) -> List<Spell> {
   @spells.filter(spell => spell.light == :exposed)
 }
 
+// The minute at which to show a gap in the model.
+pub fn Day.minute_to_show(self, gap: Spell) -> Int {
+  require @gaps().has(gap)
+  claim gap.from <= result <= gap.to and true_light(@design, result) == :exposed
+
+  gap.from + gap.length() / interval / 2 * interval
+}
+
 pub fn Day.exposed_minutes(self) -> Int {
   claim result == minutes_in_sun(@checks)
   claim (result > 0) == @checks.has(:exposed)
