@@ -29,7 +29,7 @@ The design is saved in your browser, and **Share** copies a link that holds it.
   the model's bed and for a check at each minute from 0:00 to 24:00, and each uses this design's own
   ground, dog, shadows and sun.
 - Proved: a minute that has sun and no patch always lies in a listed gap, and the gaps are just the
-  one-minute intervals that begin or end at such a minute.
+  one-minute intervals that begin or end at such a minute. A gap is shown at one of those minutes.
 - Proved: the headline and the year's totals give the time in those gaps, if there are any. They say
   "Shade to lie in all day" or "No gaps" just when the sun is up at some check, and every such check
   finds a patch.

@@ -159,7 +159,9 @@ pub fn Day.minute_to_show(self, gap: Spell) -> Int {
   require @gaps().has(gap)
   claim gap.from <= result <= gap.to and true_light(@design, result) == :exposed
 
-  gap.from + gap.length() / interval / 2 * interval
+  // A gap may hold a lone check that found shade, but never two in a row.
+  middle = (gap.from + gap.to) / 2 / interval
+  interval * if @checks[middle] == :exposed { middle } else { middle + 1 }
 }
 
 pub fn Day.exposed_minutes(self) -> Int {
