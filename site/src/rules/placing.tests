@@ -33,3 +33,20 @@ test "the nearest place that's no step is passed over if it would block the gate
 
   expect better_place(design) == Design { ..design, house_left: 10, house_front: 190 }
 }
+
+test "the nearest place is passed over if the dog couldn't get past it" {
+  // The lodge takes 150 cm of the run's 200. Straight to the left, it would leave 20 and 30 cm, and
+  // shut the dog in the 60 cm by the gate.
+  design = Design {
+    depth: 200,
+    cover: :solid_roof,
+    cover_reach: 300,
+    gate_side: :left,
+    house: :lodge,
+    house_left: 400,
+    house_front: 20,
+    is_house_turned: true,
+  }
+
+  expect better_place(design).map(moved => (moved.house_left, moved.house_front)) == some((60, 10))
+}
