@@ -1,7 +1,7 @@
 // Finds a place for the doghouse where it's no step over the fence, and doesn't block the gate.
 import ./design { Design }
 import ./geometry { Point, Rect }
-import ./reach { Ground, can_come_in, is_open }
+import ./reach { Ground, can_come_in, can_roam, is_open }
 import ./step { is_step, squared_distance }
 
 // The doghouse is moved this many centimeters at a time, unless it fits only between two of them.
@@ -30,6 +30,9 @@ pub fn better_place(design: Design) -> Design? {
   claim if result is some(moved) {
     is_moved_from(moved, design) and not is_step(moved) and can_come_in(Ground(moved))
   }
+
+  // It never shuts the dog out of a part of the run.
+  claim if result is some(moved) { can_roam(Ground(moved)) }
 
   // There's no good place at all, to the centimeter and either way round.
   claim if result is none and design.house != :no_house {

@@ -140,6 +140,15 @@ pub fn Ground.is_gate_blocked(self) -> Bool {
   @ways().is_empty()
 }
 
+// Whether the dog can walk from the gate to every place that's large enough for it to stand in.
+pub spec fn can_roam(ground: Ground) -> Bool {
+  every place: Rect {
+    if is_open(ground, place) and min(place.width(), place.depth()) >= passage {
+      any way: Way { can_be_walked(ground, way) and way.lane.holds(place) }
+    }
+  }
+}
+
 // The open ground on each of the doghouse's four sides. These overlap at the run's corners.
 fn Ground.lanes(self) -> List<Rect> {
   claim every lane in result { is_open(self, lane) }
