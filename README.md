@@ -59,8 +59,9 @@ The design is saved in your browser, and **Share** copies a link that holds it.
 **A doghouse roof that's a step over the fence is noticed.**
 - Proved: it's among the weak spots just when some point of the roof is within the dog's jump and
   leap of the rim of the unroofed area, which is all of the run that no solid roof lies over.
-- Proved: a better place for it is no step, leaves the dog room to come in at the gate, and changes
-  nothing else. If none is offered there is none, to the centimeter and either way round.
+- Proved: a better place for it is no step, lets the dog walk from the gate to all the ground that
+  it fits in, and changes no other choice. If none is offered there is none, to the centimeter and
+  either way round. The doghouse takes its shadow with it, so the move may open a gap in the shade.
 - Proved: a doghouse is said to block the gate just when the dog has no room in the doorway. No
   change that's tried for more shade makes the doghouse a step.
 - Only tested: that the better place is a near one, the other weak spots, that no suggestion adds

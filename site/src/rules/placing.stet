@@ -1,4 +1,4 @@
-// Finds a place for the doghouse where it's no step over the fence, and doesn't block the gate.
+// Finds a place for the doghouse where it's no step over the fence, and isn't in the dog's way.
 import ./design { Design }
 import ./geometry { Point, Rect }
 import ./reach { Ground, can_come_in, can_roam, is_open }
@@ -9,6 +9,11 @@ pub const nudge = 10
 
 spec fn is_well_placed(design: Design) -> Bool {
   not is_step(design) and can_come_in(Ground(design))
+}
+
+// A place that walls off a part of the run is never offered. There's always another.
+spec fn is_worth_offering(design: Design) -> Bool {
+  is_well_placed(design) and not Ground(design).is_divided()
 }
 
 // Whether `moved` is the same design, but for where the doghouse stands.
@@ -46,7 +51,10 @@ pub fn better_place(design: Design) -> Design? {
 
 fn slid_clear(design: Design) -> Design? {
   require design.house != :no_house
-  claim if result is some(moved) { is_slid_from(moved, design) and is_well_placed(moved) }
+  claim if result is some(moved) {
+    is_slid_from(moved, design) and is_well_placed(moved) and can_roam(Ground(moved))
+  }
+
   claim if result is none {
     every other: Design { not (is_slid_from(other, design) and is_well_placed(other)) }
   }
@@ -58,16 +66,23 @@ fn slid_clear(design: Design) -> Design? {
 // Each of the places is for the doghouse's front left corner.
 fn nearest_good(design: Design, places: [Point]) -> Design? {
   require design.house != :no_house
-  claim if result is some(moved) { is_slid_from(moved, design) and is_well_placed(moved) }
+  claim if result is some(moved) {
+    is_slid_from(moved, design) and is_well_placed(moved) and can_roam(Ground(moved))
+  }
+
   claim if result is none {
-    every place in places { not is_well_placed(design.with_house_at(place)) }
+    every place in places { not is_worth_offering(design.with_house_at(place)) }
   }
 
   base = design.house_base() else panic("there's a doghouse")
   here = Point { x: base.left, y: base.front }
   for place in places.sorted_by(place => squared_distance(place, here)) {
     moved = design.with_house_at(place)
-    if step.find(moved) is none and not Ground(moved).is_gate_blocked() { return moved }
+    ground = Ground(moved)
+    if step.find(moved) is none and not ground.is_gate_blocked() and not ground.is_divided() {
+      proof reach.roams_unless_divided(ground)
+      return moved
+    }
   }
 
   none
@@ -89,7 +104,7 @@ fn zone_ends(design: Design) -> List<Point> {
   require design.house != :no_house
   claim every other: Design {
     if is_slid_from(other, design) and is_well_placed(other) {
-      any place in result { is_well_placed(design.with_house_at(place)) }
+      any place in result { is_worth_offering(design.with_house_at(place)) }
     }
   }
 
@@ -100,8 +115,8 @@ fn zone_ends(design: Design) -> List<Point> {
   prove every other: Design {
     if is_slid_from(other, design) and is_well_placed(other) {
       any i in 0..zones.size {
-        is_well_placed(design.with_house_at(firsts[i]))
-          or is_well_placed(design.with_house_at(lasts[i]))
+        is_worth_offering(design.with_house_at(firsts[i]))
+          or is_worth_offering(design.with_house_at(lasts[i]))
       }
     }
   } by {
@@ -109,8 +124,8 @@ fn zone_ends(design: Design) -> List<Point> {
       prove step.zones_out_of_range(other) == zones
       prove every i in 0..zones.size {
         if zones[i].holds(base) {
-          is_well_placed(design.with_house_at(firsts[i]))
-            or is_well_placed(design.with_house_at(lasts[i]))
+          is_worth_offering(design.with_house_at(firsts[i]))
+            or is_worth_offering(design.with_house_at(lasts[i]))
         }
       } by {
         an_end_will_do(design, other, zones[i], firsts[i], lasts[i])
@@ -128,7 +143,8 @@ proof fn an_end_will_do(design: Design, other: Design, zone: Rect, first: Point,
   require first.x == zone.left and first.y == zone.front
   require last.x == zone.right - design.house_size().0
     and last.y == zone.back - design.house_size().1
-  claim is_well_placed(design.with_house_at(first)) or is_well_placed(design.with_house_at(last))
+  claim is_worth_offering(design.with_house_at(first))
+    or is_worth_offering(design.with_house_at(last))
 
   (near, far) = (design.with_house_at(first), design.with_house_at(last))
   prove step.zones_out_of_range(near) == step.zones_out_of_range(design)
@@ -136,6 +152,7 @@ proof fn an_end_will_do(design: Design, other: Design, zone: Rect, first: Point,
   prove near.house_base() is some(at) and zone.holds(at)
   prove far.house_base() is some(at) and zone.holds(at)
   prove not is_step(near) and not is_step(far)
+  prove not Ground(near).is_divided() and not Ground(far).is_divided()
   prove every place: Rect {
     if is_open(Ground(other), place) { is_open(Ground(near), place) or is_open(Ground(far), place) }
   }

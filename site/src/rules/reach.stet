@@ -4,6 +4,8 @@ import ./fence { gate_width }
 import ./geometry { Rect }
 import ./sections
 
+part proofs/reach
+
 // The narrowest gap that the dog will walk through, in centimeters.
 pub const passage = 40
 
@@ -140,13 +142,25 @@ pub fn Ground.is_gate_blocked(self) -> Bool {
   @ways().is_empty()
 }
 
+spec fn can_reach(ground: Ground, place: Rect) -> Bool {
+  any way: Way { can_be_walked(ground, way) and way.lane.holds(place) }
+}
+
 // Whether the dog can walk from the gate to every place that's large enough for it to stand in.
 pub spec fn can_roam(ground: Ground) -> Bool {
   every place: Rect {
     if is_open(ground, place) and min(place.width(), place.depth()) >= passage {
-      any way: Way { can_be_walked(ground, way) and way.lane.holds(place) }
+      can_reach(ground, place)
     }
   }
+}
+
+// Whether the doghouse has room on two opposite sides, and no way past it from one to the other.
+pub fn Ground.is_divided(self) -> Bool {
+  house = @house else return false
+  (left, right) = (house.left - @floor.left, @floor.right - house.right)
+  (front, back) = (house.front - @floor.front, @floor.back - house.back)
+  max(front, back) < passage <= min(left, right) or max(left, right) < passage <= min(front, back)
 }
 
 // The open ground on each of the doghouse's four sides. These overlap at the run's corners.
