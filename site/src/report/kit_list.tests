@@ -11,6 +11,7 @@ fn rows(tab: BrowserTab) -> List<Text> {
 
 test "the example's kit, counted by hand" {
   // The front is 2 + 2 m, the gate and 1 m. The back has three panels, and each end has two.
+  // The rails go from the front fence to the back one, since the cloth's free edge has no post.
   tab = open_tab("/")
   expect tab.has_text(css(".kit"), "close 20 m of fence")
   expect rows(tab) == [
@@ -25,7 +26,7 @@ test "the example's kit, counted by hand" {
     "Gate post | 2.4 m | 2",
     "Porch post | 2.4 m | 2",
     "90% shade cloth | 4 × 1.5 m | 1",
-    "Roof rail | 1.5 m | 5",
+    "Roof rail | 4 m | 3",
     "Cloth tie |  | 44",
     "Roll of mesh, to lay flat | 20 × 0.5 m | 1",
     "Ground peg |  | 40",
