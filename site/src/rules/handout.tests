@@ -56,6 +56,26 @@ test "what the download says to buy builds each style's stretches, with the fewe
   }
 }
 
+test "the rails that are bought rest on the fence at both ends, and are at most 1 m apart" {
+  for seed in 90..150 {
+    design = samples.design_from(seed)
+    cover = design.covered_area() else continue
+    [rails] = orders_in(text(design)).filter(order => order.item == "Roof rail")
+      else panic("a cover has one kind of rail")
+
+    // Either way round will do, where the cover goes from one fence to the other.
+    ways_round = [
+      (Int(design.width), cover.width(), cover.depth()),
+      (Int(design.depth), cover.depth(), cover.width()),
+    ]
+    expect ways_round.any(
+      ((between_fences, across, along)) => rails.width == between_fences
+        and across == between_fences
+        and (rails.count - 2) * 100 < along <= (rails.count - 1) * 100
+    )
+  }
+}
+
 test "the download leaves out no line of the kit, no weak spot and no gap" {
   for seed in 60..90 {
     design = samples.design_from(seed)
