@@ -90,7 +90,7 @@ The brief left these open.
 - Moving the latitude across the equator moves the date by six months, to keep the season.
 - Runs are rectangles, from 2 × 2 m to 10 × 6 m, with up to four walls that are parallel to a side.
   Sizes are metric and from post center to post center. The kit is generic, and isn't engineered
-  for wind or snow.
+  for wind or snow. Roof rails go from fence to fence, however far that is.
 
 ## The code
 

@@ -129,16 +129,23 @@ fn post_lines(design: Design, kit: Kit) -> List<Line> {
   ]
 }
 
-// Rails span the cover the short way, with one at each end.
+// No post stands inside the run, so rails go from fence to fence, with one at each end of the
+// cover. Over the whole run, they go the short way.
 fn cover_lines(design: Design) -> List<Line> {
   claim are_all(result, :other)
 
   area = design.covered_area() else return []
   (long, short) = (max(area.width(), area.depth()), min(area.width(), area.depth()))
+  (span, spread) = if area == design.floor() {
+    (short, long)
+  } else {
+    (design.outline().length_of(design.cover_side), design.cover_length())
+  }
+
   ties = if design.cover == :solid_roof { 0 } else { 2 * (long + short) / tie_spacing }
   [
     Line { count: 1, item: design.cover.label, size: units.by(long, short) },
-    Line { count: long.ceil_div(rail_spacing) + 1, item: "Roof rail", size: units.meters(short) },
+    Line { count: spread.ceil_div(rail_spacing) + 1, item: "Roof rail", size: units.meters(span) },
     Line { count: ties, item: "Cloth tie" },
   ]
 }
