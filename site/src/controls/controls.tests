@@ -1,6 +1,7 @@
 import test_tabs { BrowserTab, css }
 import ../helpers { open_with, saved_design }
-import ../rules/design { Design, Dog, Styles }
+import ../rules/design { Design, Dog, Styles, Wall }
+import ../rules/geometry { Side }
 
 with test_tabs
 
@@ -76,4 +77,16 @@ test "the gate stays on a run that shrinks, and goes back when it grows" {
   expect tab.value("From the corner") == "100"
   tab.type("Width", "600")
   expect tab.value("From the corner") == "450"
+}
+
+// Its controls are too many to show at once.
+const walled = Design { walls: Side.all.map(side => Wall { side }) }
+
+test "the button that removes a wall isn't hidden when Shift+Tab reaches it" {
+  tab = open_with(walled)
+  tab.resize(1280, 720)
+  tab.focus(css("[aria-label='Wall 4'] [aria-label='Off center']"))
+  for _ in 0..26 { tab.press("shift+tab") }
+  expect tab.is_focused("Remove wall 2")
+  expect not tab.bounding_box("Remove wall 2").overlaps(tab.bounding_box(css("[role=tablist]")))
 }
