@@ -90,3 +90,24 @@ test "the button that removes a wall isn't hidden when Shift+Tab reaches it" {
   expect tab.is_focused("Remove wall 2")
   expect not tab.bounding_box("Remove wall 2").overlaps(tab.bounding_box(css("[role=tablist]")))
 }
+
+test "whichever control the keyboard reaches is clear of all that stays in view" {
+  set_time_limit(2m)
+  for (width, height) in [(1280, 720), (390, 800)] {
+    tab = open_with(walled)
+    tab.resize(width, height)
+    tab.focus("Latitude")
+    for key in ["tab", "shift+tab"] {
+      // Three more controls place the sun, and each wall has nine.
+      for _ in 0..3 + 4 * 9 {
+        tab.press(key)
+        focused = tab.bounding_box(css(":focus"))
+        expect not tab.bounding_boxes(css(".viewer, [role=tablist]"))
+          .any(box => box.overlaps(focused))
+      }
+    }
+
+    expect tab.is_focused("Latitude")
+    tab.close()
+  }
+}
