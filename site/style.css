@@ -42,6 +42,8 @@ section.sheet > header { display: flex; flex-wrap: wrap; align-items: center; ju
   top: 0.75rem;
   max-height: calc(100dvh - 4.75rem);
   overflow-y: auto;
+  /* This keeps the focus out from under the row of tabs. */
+  scroll-padding-top: 4.5rem;
 }
 
 .controls [role="tablist"] { position: sticky; top: 0; z-index: 1; margin: 0; padding: 0.3rem 0.6rem 0; background: var(--card); }
