@@ -36,3 +36,44 @@ test "a wall shifts to the right, as seen from outside" {
 test "no wall stands in the run" (design: Design, wall: Wall) {
   expect not design.wall_base(wall).overlaps(design.floor())
 }
+
+// People have this in their browsers and in the links that they've sent.
+test "a design that has been saved or shared is still read" {
+  sample = """
+    \{"latitude":-37.8,"facing":20,"day":21,
+    "walls":[\{"side":"left","gap":60,"height":280,"length":450,"shift":-30}],
+    "width":850,"depth":300,"height":210,"longest_panel":250,
+    "styles":\{"front":"solid","right":"chain_link","back":"mesh","left":"solid"},
+    "gate_side":"back","gate_at":400,"has_double_gate":false,"dig_guard":"pavers",
+    "cover":"solid_roof","cover_side":"right","cover_reach":150,
+    "house":"lodge","house_left":400,"house_front":139,"is_house_turned":true,
+    "dog":\{"length":125,"width":60,"jump":170,"leap":90}}
+    """
+  expect json.try_decode<Design>(sample) == Design {
+    latitude: -37.8,
+    facing: 20,
+    day: 21,
+    walls: [Wall { side: :left, gap: 60, height: 280, length: 450, shift: -30 }],
+    width: 850,
+    depth: 300,
+    height: 210,
+    longest_panel: 250,
+    styles: Styles { front: :solid, right: :chain_link, left: :solid },
+    gate_side: :back,
+    gate_at: 400,
+    has_double_gate: false,
+    dig_guard: :pavers,
+    cover: :solid_roof,
+    cover_side: :right,
+    cover_reach: 150,
+    house: :lodge,
+    house_left: 400,
+    house_front: 139,
+    is_house_turned: true,
+    dog: Dog { length: 125, width: 60, jump: 170, leap: 90 },
+  }
+}
+
+test "any design reads back as it was written" (design: Design) {
+  expect json.try_decode<Design>(json.encode(design)) == design
+}
