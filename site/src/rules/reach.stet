@@ -91,6 +91,8 @@ pub fn Ground.ways(self) -> List<Way> {
   var done = 0
   while done < ways.size {
     invariant every way in ways { can_be_walked(self, way) }
+
+    // Each way that's done has been followed into every lane that it joins.
     invariant every i in 0..done { is_explored(ways[i].lane, lanes, ways) }
 
     from = copy ways[done]

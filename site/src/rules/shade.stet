@@ -209,6 +209,8 @@ fn spells_from(checks: [Light]) -> List<Spell> {
   for i in 1..checks.size {
     invariant if i == 1 { spells.is_empty() } else { fill_day(spells, checks[..i]) }
     invariant every spell in spells { is_true_to(spell, checks) }
+
+    // No interval so far has been left out.
     invariant every j in 1..i {
       any spell in spells { spell.from < j * interval <= spell.to }
     }

@@ -60,7 +60,6 @@ proof fn adds_up_item(panels: [Line], gates: [Line], posts: [Line], others: [Lin
 
   drops_nothing(panels + gates + posts + others, item)
   has_none(panels, :panel, item)
-  has_none(gates, :gate, item)
   has_none(posts, :post, item)
 
   // Nor can an item be among the extras.
