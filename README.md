@@ -8,6 +8,23 @@ whose pages are experimental, and it has been tried only in Chromium.
     stet test
     stet prove
 
+## Open questions
+
+The brief doesn't settle these, and they're for the owner.
+
+- **Should shade cover the dog's height too?** Only the ground under it is judged. In drawn yards,
+  about one in nine that have shade all day would have a gap if the dog lay 25 cm high.
+- **Should a better place for the doghouse have a margin?** It may be 1 cm beyond a leap that's only
+  a guess. Nor is it chosen to keep the shade.
+- **Does a narrow solid roof stop a climber?** Chain link under one isn't a weak spot, even if the
+  roof's free edge is just 50 cm away.
+- **Is a doghouse that walls off part of the run a weak spot?** That part's shade doesn't count, and
+  no such place is offered, but someone who chooses one isn't told.
+- **Should the kit have more in it?** The porch has no digging guard, and a roof rail may be 10 m
+  long with no post under it.
+- **Should Start over ask first?** Undo brings the design back only until the page is reloaded. A
+  save that can't be read gives way to the example, with no notice.
+
 ## Using it
 
 1. Under **Yard**, give your latitude, the way that the run faces, a date and any walls nearby.
@@ -40,7 +57,8 @@ The design is saved in your browser, and **Share** copies a link that holds it.
   a date is written is only tested too.
 
 **Shade is never presented as proof of a safe temperature.**
-- Proved: every finding about a day carries the warning about heat, and the download ends with it.
+- Proved: a day's headline always comes with the warning about heat, and the download ends with it.
+  The model's caption, the year's totals and a suggestion have no warning of their own.
 - Only tested: the warning's words, that the page shows it whatever it finds, and that the results
   say nothing else of being safe, cool or comfortable.
 
@@ -52,9 +70,9 @@ The design is saved in your browser, and **Share** copies a link that holds it.
 - Proved: the shopping list has a line for each style and width of panel that's built, with just
   that many, and no more panels in all. It has each gate and its latch, four corner posts, a post
   for each other joint, and the porch's posts.
-- Only tested: how a size is written, looking up the style that was chosen for a side, that the
-  fewest panels are used, which posts are called gate posts, the rest of the kit, and that the table
-  and the download show the whole list.
+- Only tested: how a size is written, looking up the style that was chosen for a side, how far along
+  its side the gate is, that the fewest panels are used, which posts are called gate posts, the rest
+  of the kit, and that the table and the download show the whole list.
 
 **A doghouse roof that's a step over the fence is noticed.**
 - Proved: it's among the weak spots just when some point of the roof is within the dog's jump and
@@ -64,8 +82,9 @@ The design is saved in your browser, and **Share** copies a link that holds it.
   either way round. The doghouse takes its shadow with it, so the move may open a gap in the shade.
 - Proved: a doghouse is said to block the gate just when the dog has no room in the doorway. No
   change that's tried for more shade makes the doghouse a step.
-- Only tested: that the better place is a near one, the other weak spots, that no suggestion adds
-  one of those, and the time that a suggestion says it leaves.
+- Only tested: the doghouse's size, that the better place is a near one, the other weak spots, that
+  no suggestion adds one of those, that any change is tried at all, and the time that a suggestion
+  says it leaves.
 
 All that the page draws, and its controls, saving, undo and links, are only tested. That includes
 passing the current design to the rules, and showing their answers. A proof says nothing of a call
@@ -87,6 +106,7 @@ The brief left these open.
   roof's free edge is a way out.
 - The doghouse is moved out of range to the nearest 10 cm mark that will do. It's put between two
   marks only if none will, and is turned a quarter round only if it fits no other way.
+- The year is judged on the 21st of each month, and a suggestion on the chosen date alone.
 - Moving the latitude across the equator moves the date by six months, to keep the season.
 - Runs are rectangles, from 2 × 2 m to 10 × 6 m, with up to four walls that are parallel to a side.
   Sizes are metric and from post center to post center. The kit is generic, and isn't engineered

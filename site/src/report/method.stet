@@ -8,7 +8,7 @@ pub view Method() {
       <div>
         <dt>"All of the dog"</dt>
         <dd>
-          "A patch counts if the dog can lie in it at full length, parallel to the fence, with no sun on the ground under it."
+          "A patch counts if the dog can lie in it at full length, parallel to the fence, with no sun on the ground under it. Its height isn't allowed for, so a slanting sun may still reach its back."
         </dd>
       </div>
       <div>
