@@ -8,23 +8,6 @@ whose pages are experimental, and it has been tried only in Chromium.
     stet test
     stet prove
 
-## Open questions
-
-The brief doesn't settle these, and they're for the owner.
-
-- **Should shade cover the dog's height too?** Only the ground under it is judged. In drawn yards,
-  about one in nine that have shade all day would have a gap if the dog lay 25 cm high.
-- **Should a better place for the doghouse have a margin?** It may be 1 cm beyond a leap that's only
-  a guess. Nor is it chosen to keep the shade.
-- **Does a narrow solid roof stop a climber?** Chain link under one isn't a weak spot, even if the
-  roof's free edge is just 50 cm away.
-- **Is a doghouse that walls off part of the run a weak spot?** That part's shade doesn't count, and
-  no such place is offered, but someone who chooses one isn't told.
-- **Should the kit have more in it?** The porch has no digging guard, and a roof rail may be 10 m
-  long with no post under it.
-- **Should Start over ask first?** Undo brings the design back only until the page is reloaded. A
-  save that can't be read gives way to the example, with no notice.
-
 ## Using it
 
 1. Under **Yard**, give your latitude, the way that the run faces, a date and any walls nearby.
@@ -34,7 +17,9 @@ The brief doesn't settle these, and they're for the owner.
 4. Read the hours with no shade, the weak spots, the whole year and the kit list, which you can
    download. The page suggests a change that shortens the gaps, and a better place for the doghouse.
 
-The design is saved in your browser, and **Share** copies a link that holds it.
+The design is saved in your browser, and **Share** copies a link that holds it. **Start over**
+asks first, and can be undone until the page is reloaded. If a saved design can't be read, the page
+says so and shows the example, until the design is next changed.
 
 ## The rules that it keeps
 
@@ -90,9 +75,7 @@ All that the page draws, and its controls, saving, undo and links, are only test
 passing the current design to the rules, and showing their answers. A proof says nothing of a call
 that panics, and ranges such as a run's size are checked at run time as a design is read or changed.
 
-## What it assumes
-
-The brief left these open.
+## Assumptions and limits
 
 - Walls, solid panels, a solid roof, 90% cloth and the doghouse cast shade. Mesh, chain link, gates
   and 50% cloth don't. The porch and the inside of the doghouse never count.
@@ -101,16 +84,23 @@ The brief left these open.
   outward, so a patch that only just fits may go uncounted.
 - Times are sun time, with the sun highest at 12:00. All the time that the sun is up counts, however
   low it is. A gap that starts and ends between two checks, a minute apart, is missed.
+- The dog walks through a passage of 40 cm, which is a guess. A doghouse that you put across the run
+  isn't a weak spot, though the shade beyond it doesn't count.
 - The dog scrambles up 1.5 m and leaps across 1.2 m unless you say otherwise. Those are guesses. The
   whole of a gabled roof is taken to be as high as its ridge. Cloth doesn't stop a dog, and a solid
   roof's free edge is a way out.
 - The doghouse is moved out of range to the nearest 10 cm mark that will do. It's put between two
-  marks only if none will, and is turned a quarter round only if it fits no other way.
-- The year is judged on the 21st of each month, and a suggestion on the chosen date alone.
+  marks only if none will, and is turned a quarter round only if it fits no other way. The place
+  has no margin, and isn't chosen for shade. When only distance keeps the doghouse from being a
+  step, the weak spots card and the download say how many centimeters there are to spare.
+- The year is judged on the 21st of each month, so a gap on another date may be missed. A suggestion
+  is judged on the chosen date alone.
 - Moving the latitude across the equator moves the date by six months, to keep the season.
 - Runs are rectangles, from 2 × 2 m to 10 × 6 m, with up to four walls that are parallel to a side.
   Sizes are metric and from post center to post center. The kit is generic, and isn't engineered
   for wind or snow. Roof rails go from fence to fence, however far that is.
+- The kit has no digging guard for the porch, and no beam or support for rails of over 3 m. The kit
+  list and the download say so, for a design that has either.
 
 ## The code
 
