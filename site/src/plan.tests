@@ -16,6 +16,21 @@ test "changes are undone and redone one at a time" {
   expect tab.value("Date") == "100"
 }
 
+test "the dog's height is saved and undone" {
+  tab = open_tab("/")
+  tab.click("Dog")
+  expect ["min", "max", "step"].map(name => tab.attribute("Height lying down", name) else "")
+    == ["20", "40", "5"]
+  tab.type("Height lying down", "25")
+  expect saved_design(tab).dog.height == 25
+  tab.click("Undo")
+  expect tab.value("Height lying down") == "30"
+  tab.click("Redo")
+  tab.reload()
+  tab.click("Dog")
+  expect tab.value("Height lying down") == "25"
+}
+
 test "a slider's whole drag is one step" {
   tab = open_tab("/")
   middle = tab.bounding_box("Date").height / 2.0

@@ -1,9 +1,16 @@
 import test_tabs { open_tab }
 import ./helpers { open_with, saved_design }
+import ./rules/design { Dog }
 
 with test_tabs
 
-const theirs = Design { latitude: -37.8, day: 21, width: 850, cover: :solid_roof }
+const theirs = Design {
+  latitude: -37.8,
+  day: 21,
+  width: 850,
+  cover: :solid_roof,
+  dog: Dog { height: 40 },
+}
 
 fn link_to(design: Design) -> Text {
   tab = open_with(design)

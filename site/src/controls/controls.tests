@@ -50,7 +50,8 @@ test "each of the shelter's and the dog's controls sets what it says" {
   tab.click("Turn it a quarter round")
   tab.click("Dog")
   for (label, amount) in [
-    ("Nose to rump", 125), ("Back to paws", 60), ("Scrambles up", 170), ("Leaps across", 90),
+    ("Nose to rump", 125), ("Back to paws", 60), ("Height lying down", 35), ("Scrambles up", 170),
+    ("Leaps across", 90),
   ] {
     tab.type(label, "{amount}")
   }
@@ -63,7 +64,7 @@ test "each of the shelter's and the dog's controls sets what it says" {
     house_left: 30,
     house_front: 70,
     is_house_turned: true,
-    dog: Dog { length: 125, width: 60, jump: 170, leap: 90 },
+    dog: Dog { length: 125, width: 60, height: 35, jump: 170, leap: 90 },
   }
 
   cover = ["x", "y", "width", "height"].map(name => tab.attribute(css(".cover"), name) else "")

@@ -23,6 +23,14 @@ pub view Measures() {
       step={5}
       on.slide={plan.preview(it => it.dog.width = value)}
     />
+    <Slider
+      label="Height lying down"
+      amount={dog.height}
+      least={20}
+      most={40}
+      step={5}
+      on.slide={plan.preview(it => it.dog.height = value)}
+    />
   </Group>
   <Group title="Jumping">
     <small>

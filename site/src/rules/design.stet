@@ -21,12 +21,19 @@ pub type Place = Int where 0 <= it <= 1000
 
 pub type DogLength = Int where 80 <= it <= 150
 pub type DogWidth = Int where 50 <= it <= 90
+pub type DogHeight = Int where 20 <= it <= 40
 pub type Jump = Int where 120 <= it <= 200
 pub type Leap = Int where 50 <= it <= 250
 
-// Its length and width are those of the ground that it covers, lying on its side. It can get over
-// anything that's `jump` above where it stands, and `leap` away.
-pub data Dog { length: DogLength = 110, width: DogWidth = 70, jump: Jump = 150, leap: Leap = 120 }
+// Its length, width and height are those of the block that it fills, lying on its side. It can get
+// over anything that's `jump` above where it stands, and `leap` away.
+pub data Dog {
+  length: DogLength = 110,
+  width: DogWidth = 70,
+  height: DogHeight = 30,
+  jump: Jump = 150,
+  leap: Leap = 120,
+}
 
 pub type WallGap = Int where 0 <= it <= 500
 pub type WallHeight = Int where 100 <= it <= 900

@@ -70,7 +70,7 @@ test "a design that has been saved or shared is still read" {
     house_left: 400,
     house_front: 139,
     is_house_turned: true,
-    dog: Dog { length: 125, width: 60, jump: 170, leap: 90 },
+    dog: Dog { length: 125, width: 60, height: 30, jump: 170, leap: 90 },
   }
 }
 

@@ -49,6 +49,7 @@ pub fn design_from(seed: Int) -> Design {
       width: 50 + rng.below(41),
       jump: 120 + rng.below(81),
       leap: 50 + rng.below(201),
+      height: 20 + 5 * rng.below(5),
     },
   }
 }
