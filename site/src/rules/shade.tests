@@ -1,4 +1,4 @@
-import ./design { Styles, Wall }
+import ./design { Dog, Styles, Wall }
 
 fn times_of(spells: [Spell]) -> List<(Int, Int)> { spells.map(spell => (spell.from, spell.to)) }
 
@@ -57,4 +57,38 @@ test "a polar night has no gaps, and a midnight sun can be one long gap" {
   night = Day(Design { latitude: 80.0, day: 355 })
   expect not night.has_sun() and night.exposed_minutes() == 0
   expect Day(Design { latitude: -90.0, day: 355 }).exposed_minutes() == 24 * 60
+}
+
+// The times come from exact shadows. Rounding may make a gap up to 15 minutes longer at either end,
+// and a minute shorter at most.
+fn expect_gaps(design: Design, exact: [(Int, Int)]) {
+  gaps = Day(design).gaps()
+  expect gaps.size == exact.size
+  for i, (from, to) in exact {
+    expect from - 15 <= gaps[i].from <= from + 1 and to - 1 <= gaps[i].to <= to + 15
+  }
+}
+
+test "a low doghouse that shades the ground, and not the dog's back, leaves a gap" {
+  design = Design {
+    styles: Styles { left: :solid },
+    cover: :dense_cloth,
+    cover_side: :front,
+    cover_reach: 100,
+    house: :sled_box,
+  }
+
+  expect_gaps(design, [(6 * 60 + 30, 7 * 60 + 3)])
+}
+
+test "the higher the dog, the sooner a slanting sun gets under narrow cloth" {
+  for (height, start) in [(20, 15 * 60 + 42), (30, 14 * 60 + 58), (40, 14 * 60 + 25)] {
+    design = Design { ..on_equator, cover: :dense_cloth, cover_reach: 100, dog: Dog { height } }
+    expect_gaps(design, [(5 * 60 + 59, 11 * 60 + 23), (start, 18 * 60 + 1)])
+  }
+}
+
+test "cloth over the whole run and a large lodge shade all of the dog, all day" {
+  day = Day(Design { cover: :dense_cloth, cover_reach: 600, house: :lodge })
+  expect day.has_sun() and day.gaps().is_empty()
 }
