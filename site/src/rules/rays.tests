@@ -1,5 +1,5 @@
-// A slow model of the shadows, with no polygons in it, which follows a ray from the ground toward
-// the sun. It builds the yard from the design's own fields, and calls none of the code that it
+// A slow model of the shadows, with no polygons in it, which follows a ray from a point toward the
+// sun. It builds the yard from the design's own fields, and calls none of the code that it
 // checks.
 import ./design { Design, Wall }
 import ./geometry { Side }
@@ -120,12 +120,12 @@ pub fn things_in(design: Design) -> List<Thing> {
   things
 }
 
-// Whether the thing, made larger by `slack`, is between a spot on the ground and the sun.
-pub fn Thing.hides(self, x: F64, y: F64, toward: Vector, slack: F64) -> Bool {
+// Whether the thing, made larger by `slack`, is between a point and the sun.
+pub fn Thing.hides(self, x: F64, y: F64, z: Int, toward: Vector, slack: F64) -> Bool {
   var enters = 0.0, leaves = F64.infinity()
   for side in @faces {
     outward = side.outward
-    room = side.limit + slack - outward.x * x - outward.y * y
+    room = side.limit + slack - outward.x * x - outward.y * y - outward.z * F64(z)
     speed = outward.x * toward.x + outward.y * toward.y + outward.z * toward.z
     if speed > 0.0 {
       leaves = min(leaves, room / speed)
@@ -137,4 +137,17 @@ pub fn Thing.hides(self, x: F64, y: F64, toward: Vector, slack: F64) -> Bool {
   }
 
   enters <= leaves
+}
+
+// Whether any sun falls on an upright line, from the ground to `height`.
+pub fn is_lit(things: [Thing], x: F64, y: F64, height: Int, toward: Vector) -> Bool {
+  slack = 1e-5
+
+  // Each thing is convex, so one that hides both ends hides all that's between them.
+  if things.any(thing => [0, height].all(z => thing.hides(x, y, z, toward, slack))) { return false }
+  for z in 0..=height {
+    if not things.any(thing => thing.hides(x, y, z, toward, slack)) { return true }
+  }
+
+  false
 }

@@ -1,4 +1,6 @@
 import ./design { Dog, Styles, Wall }
+import ./rays
+import ./samples
 
 fn times_of(spells: [Spell]) -> List<(Int, Int)> { spells.map(spell => (spell.from, spell.to)) }
 
@@ -91,4 +93,30 @@ test "the higher the dog, the sooner a slanting sun gets under narrow cloth" {
 test "cloth over the whole run and a large lodge shade all of the dog, all day" {
   day = Day(Design { cover: :dense_cloth, cover_reach: 600, house: :lodge })
   expect day.has_sun() and day.gaps().is_empty()
+}
+
+test "no ray of sun reaches any part of a dog that's said to have shade" {
+  var beds = 0
+  for seed in 0..120 {
+    design = samples.design_from(seed)
+    (survey, things) = (Survey(design), rays.things_in(design))
+    for minute in seed % 40..1440 by 40 {
+      sun = Sun(design, minute)
+      if not sun.is_up() { continue }
+
+      // It's the one in a corner of the shade, where a mistake would show first.
+      area = bed.find(survey.ground, survey.sunlit(sun), design.dog)?.area else continue
+      beds += 1
+      for across in 0..=8 {
+        for along in 0..=8 {
+          x = F64(area.left) + 0.001 + (F64(area.width()) - 0.002) * F64(across) / 8.0
+          y = F64(area.front) + 0.001 + (F64(area.depth()) - 0.002) * F64(along) / 8.0
+          is_lit = rays.is_lit(things, x, y, design.dog.height, sun.toward)
+          expect (seed, minute, is_lit) == (seed, minute, false)
+        }
+      }
+    }
+  }
+
+  expect beds > 1000
 }

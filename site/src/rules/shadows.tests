@@ -66,9 +66,17 @@ test "a gable that isn't turned has its ridge from left to right" {
     == [(100.0, 100.0), (290.0, 100.0), (320.0, 145.0), (290.0, 190.0), (100.0, 190.0)]
 }
 
+test "a shadow that's a hair short isn't rounded up" {
+  // It's 69.995 cm deep at the dog's height, which is 150 cm below the top of the fence.
+  sun = Sun { ..from_front, toward: Vector { x: 0.0, y: -0.5 * 69.995 / 150.0, z: 0.5 } }
+  design = Design { styles: Styles { front: :solid }, gate_side: :back }
+  expect area_of(lit_by(design, sun)) == 600 * (400 - 69)
+}
+
 // The first square centimeter, of those that are `spacing` apart, where the rays disagree.
 fn first_mistake(design: Design, sun: Sun, spacing: Int) -> Text? {
   (patches, things) = (lit_by(design, sun), rays.things_in(design))
+  height: Int = design.dog.height
   for column in 3..design.width by spacing {
     for row in 3..design.depth by spacing {
       (x, y) = (F64(column) + 0.5, F64(row) + 0.5)
@@ -78,11 +86,13 @@ fn first_mistake(design: Design, sun: Sun, spacing: Int) -> Text? {
         // Sunlight may be rounded outward, by 1 cm sideways and by 10 cm to the front or back.
         around = [(-1.1, -10.1), (1.1, -10.1), (1.1, 10.1), (-1.1, 10.1)]
         if things.any(
-          thing => around.all(((dx, dy)) => thing.hides(x + dx, y + dy, sun.toward, 1e-6))
+          thing => around.all(
+            ((dx, dy)) => [0, height].all(z => thing.hides(x + dx, y + dy, z, sun.toward, 1e-6))
+          )
         ) {
           return "shade is missed at {column}, {row}"
         }
-      } else if not things.any(thing => thing.hides(x, y, sun.toward, 0.05)) {
+      } else if rays.is_lit(things, x, y, height, sun.toward) {
         return "sun is taken for shade at {column}, {row}"
       }
     }
@@ -93,7 +103,10 @@ fn first_mistake(design: Design, sun: Sun, spacing: Int) -> Text? {
 
 type Minute = Int where 0 <= it <= 1440
 
-test "ground is sunlit just where a ray of sun reaches it" (design: Design, minute: Minute) {
+test "a place is sunlit just where a ray of sun would reach some part of the dog" (
+  design: Design,
+  minute: Minute,
+) {
   // Generated times lean toward 0, and the sun is usually up at noon.
   sun = Sun(design, (minute + 720) % 1440)
   if not sun.is_up() { return }
