@@ -23,10 +23,10 @@ says so and shows the example, until the design is next changed.
 
 ## The rules that it keeps
 
-**Shade counts only where the dog can reach it and lie down fully.**
+**Shade counts only where the dog can reach it and lie with no sun on any part of it.**
 - Proved: a patch that counts is the dog's full size, inside the fence and clear of the doghouse. It
-  touches none of the ground that was found to be sunlit, and there's a way to it that's 40 cm wide
-  throughout, from the doorway, which is just inside the gate that's built.
+  touches no place where sun was found, from the ground up to this dog's height. There's a way to it
+  that's 40 cm wide throughout, from the doorway, which is just inside the gate that's built.
 - Proved: if there's such a patch, parallel to the fence, by any route, one is found. That holds for
   the model's bed and for a check at each minute from 0:00 to 24:00, and each uses this design's own
   ground, dog, shadows and sun.
@@ -36,10 +36,10 @@ says so and shows the example, until the design is next changed.
   "Shade to lie in all day" or "No gaps" just when the sun is up at some check, and every such check
   finds a patch.
 - Only tested: where the sun is, against known values and an almanac's formula; and which things
-  cast shadows and which ground is sunlit, against rays through a yard that's built separately from
-  the design. The rays check both that no sun is taken for shade and that no one thing's shadow is
-  missed, beyond the rounding. The proofs take those answers as they come. How a time, a duration or
-  a date is written is only tested too.
+  cast shadows and where sun would fall on the dog, against rays through a yard that's built
+  separately from the design. The rays check both that no sun is taken for shade, at any height up
+  to the dog's, and that no one thing's shadow is missed, beyond the rounding. The proofs take those
+  answers as they come. How a time, a duration or a date is written is only tested too.
 
 **Shade is never presented as proof of a safe temperature.**
 - Proved: a day's headline always comes with the warning about heat, and the download ends with it.
@@ -79,9 +79,12 @@ that panics, and ranges such as a run's size are checked at run time as a design
 
 - Walls, solid panels, a solid roof, 90% cloth and the doghouse cast shade. Mesh, chain link, gates
   and 50% cloth don't. The porch and the inside of the doghouse never count.
-- Shade is judged on level ground, under a clear sky. The dog's own height isn't modeled, so a low
-  sun may touch its back. It lies parallel to the fence, and slanted edges of sunlight are rounded
-  outward, so a patch that only just fits may go uncounted.
+- Shade is judged on level ground, under a clear sky. The dog is a block of its length, width and
+  height lying down, parallel to the fence, and no sun may fall on its top, its sides or the ground
+  under it. It's 30 cm high in a design that was saved or shared with no height.
+- Sunlight is rounded outward, by up to 1 cm, or 10 cm along a slanted edge. So a patch that only
+  just fits may go uncounted, and none is gained. A speck of sun that's less than 0.01 mm² is taken
+  for an error of arithmetic.
 - Times are sun time, with the sun highest at 12:00. All the time that the sun is up counts, however
   low it is. A gap that starts and ends between two checks, a minute apart, is missed.
 - The dog walks through a passage of 40 cm, which is a guess. A doghouse that you put across the run

@@ -1,4 +1,4 @@
-import test_tabs { open_tab }
+import test_tabs { css, open_tab }
 import ./helpers { saved_design }
 
 with test_tabs
@@ -29,6 +29,30 @@ test "the dog's height is saved and undone" {
   tab.reload()
   tab.click("Dog")
   expect tab.value("Height lying down") == "25"
+}
+
+test "the example opens from a save or a link that has no height for the dog" {
+  older = """
+    \{"latitude":45,"facing":20,"day":202,
+    "walls":[\{"side":"left","gap":60,"height":280,"length":450,"shift":0}],
+    "width":600,"depth":400,"height":180,"longest_panel":200,
+    "styles":\{"front":"mesh","right":"mesh","back":"mesh","left":"mesh"},
+    "gate_side":"front","gate_at":400,"has_double_gate":true,"dig_guard":"apron",
+    "cover":"dense_cloth","cover_side":"left","cover_reach":150,
+    "house":"gabled","house_left":400,"house_front":280,"is_house_turned":false,
+    "dog":\{"length":110,"width":70,"jump":150,"leap":120}}
+    """
+  from_save = open_tab("/")
+  from_save.store(:local, "design", older)
+  from_save.reload()
+  for tab in [from_save, open_tab("/?plan={older.percent_encode()}", browser: "friend")] {
+    // Exact shadows end the gap at 17:14, and rounding may add up to 15 minutes.
+    expect tab.texts(css(".gaps li")) == ["14:08–17:19"]
+    expect not tab.has_text(css("body"), "couldn't be read")
+      and not tab.has_text(css("body"), "damaged")
+    tab.click("Dog")
+    expect tab.value("Height lying down") == "30"
+  }
 }
 
 test "a slider's whole drag is one step" {

@@ -11,10 +11,10 @@ test "the dog lies in the middle of the shade, and sits up when there's none" {
   expect tab.texts(css(".now p"))
     == ["15:00 sun time", "Shade for a 1.1 × 0.7 m dog", "Sun 45° high, in the west"]
 
-  // The shadow goes from 180 to 380 cm.
+  // The shadow goes from 180 to 380 cm, and from 150 to 350 at the dog's height.
   bed = ["x", "y", "width", "height"].map(name => tab.attribute(css(".bed"), name) else "")
-  expect bed == ["225", "161", "110", "70"]
-  expect tab.attribute(css(".trail"), "points") == "150,20 280,196"
+  expect bed == ["210", "161", "110", "70"]
+  expect tab.attribute(css(".trail"), "points") == "150,20 265,196"
   expect tab.count(css(".dog.lying")) == 1
 
   tab.type("Sun time", "480")

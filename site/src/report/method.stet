@@ -8,7 +8,7 @@ pub view Method() {
       <div>
         <dt>"All of the dog"</dt>
         <dd>
-          "A patch counts if the dog can lie in it at full length, parallel to the fence, with no sun on the ground under it. Its height isn't allowed for, so a slanting sun may still reach its back."
+          "The dog is a block of its length, width and height lying down, parallel to the fence. A patch counts only if no sun falls on its top, its sides or the ground under it. Rounding may lose a patch that only just fits."
         </dd>
       </div>
       <div>

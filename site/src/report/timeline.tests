@@ -10,7 +10,7 @@ const solid_ends = Design { latitude: 0.0, day: 80, styles: Styles { left: :soli
 test "the hill is marked where the shade is too narrow" {
   tab = open_with(solid_ends)
   points = tab.attribute(css(".spell.exposed"), "points") else ""
-  expect points.starts_with("635,0 635,-78.7 ") and points.ends_with(" 805,-78.7 805,0")
+  expect points.starts_with("619,0 619,-74.7 ") and points.ends_with(" 821,-74.7 821,0")
   expect tab.count(css(".spell.shaded")) == 2
 }
 

@@ -19,7 +19,7 @@ test "a gap that has an instant of shade in its middle is shown at a time with n
   // The doghouse's shadow is just as wide as the dog, which fits only when it falls square, at
   // noon.
   tab = open_with(Design {
-    latitude: 27.4,
+    latitude: 35.0,
     day: 319,
     depth: 600,
     height: 150,
@@ -32,7 +32,7 @@ test "a gap that has an instant of shade in its middle is shown at a time with n
 
   tab.type("Sun time", "720")
   expect tab.texts(css(".now .finding")) == ["Shade for a 1.1 × 0.7 m dog"]
-  tab.click("11:54–12:06")
+  tab.click("11:39–12:21")
   expect tab.texts(css(".now .finding")) == ["No shade to lie in"]
 }
 

@@ -5,7 +5,8 @@ import ./reach { Ground, Way, can_be_walked, is_open, leads_to }
 
 pub data Bed { area: Rect, way: Way }
 
-// The rule for shade that counts. `sunlit` covers all the ground that has sun on it.
+// The rule for shade that counts. `sunlit` covers all the ground where sun would fall on some part
+// of the dog.
 pub spec fn counts_as_shade(bed: Bed, ground: Ground, sunlit: [Rect], dog: Dog) -> Bool {
   size = (bed.area.right - bed.area.left, bed.area.back - bed.area.front)
   (size == (dog.length, dog.width) or size == (dog.width, dog.length))

@@ -1,8 +1,8 @@
 // Convex polygons on the ground, each with its corners in counterclockwise order.
 import ./geometry { Rect }
 
-// A piece of less than a square millimeter is rounding error, such as where two shadows meet.
-const least_area = 0.01
+// A piece of less than a tenth of a millimeter square is rounding error, as where two shadows meet.
+const least_area = 0.0001
 
 pub data Spot { x: F64, y: F64 }
 
@@ -71,9 +71,47 @@ fn Polygon.left_of(self, from: Spot, to: Spot) -> Polygon {
   Polygon { corners }
 }
 
+// All that it passes over as it slides by this much.
+pub fn Polygon.swept(self, dx: F64, dy: F64) -> Polygon {
+  // An edge that faces that way is carried along, and the rest stay.
+  leads = List.filled_by(
+    @corners.size,
+    i => (@after(i).y - @corners[i].y) * dx > (@after(i).x - @corners[i].x) * dy,
+  )
+  var corners = List<Spot>(), was_leading = leads.last() else false
+  for i, corner in @corners {
+    moved = Spot { x: corner.x + dx, y: corner.y + dy }
+    corners.push(if was_leading { moved } else { corner })
+    if leads[i] != was_leading {
+      corners.push(if leads[i] { moved } else { corner })
+    }
+
+    was_leading = leads[i]
+  }
+
+  Polygon { corners }
+}
+
+pub fn Polygon.within(self, rect: Rect) -> Polygon {
+  frame = Polygon.of(rect)
+  var inside = self
+  for i, corner in frame.corners { inside = inside.left_of(corner, frame.after(i)) }
+  inside
+}
+
+// Whether all of it is outside one of the other's edges. That's quicker to see than to cut it.
+fn Polygon.is_clear_of(self, other: Polygon) -> Bool {
+  for i, from in other.corners {
+    to = other.after(i)
+    if @corners.all(corner => leftness(from, to, corner) <= 0.0) { return true }
+  }
+
+  false
+}
+
 // What's left when `hole` is cut out, in convex pieces.
 pub fn Polygon.without(self, hole: Polygon) -> List<Polygon> {
-  if hole.is_empty() { return [self] }
+  if hole.is_empty() or @is_clear_of(hole) { return [self] }
   var pieces = List<Polygon>(), inside = self
   for i, corner in hole.corners {
     outside = inside.left_of(hole.after(i), corner)

@@ -21,3 +21,11 @@ test "strips are rounded outward, and alike ones are joined" {
   expect triangle.strips(10) == [rect(0, 0, 25, 10), rect(0, 10, 15, 20), rect(0, 20, 5, 25)]
   expect Polygon.of(rect(3, 4, 50, 77)).strips(10) == [rect(3, 4, 50, 77)]
 }
+
+test "a polygon sweeps out all that it slides over, and is cut to a frame" {
+  swept = Polygon.of(rect(0, 0, 10, 10)).swept(-4.0, 3.0)
+  expect swept.area() == 100.0 + 40.0 + 30.0
+  expect Polygon.around(swept.corners)
+    == around([(0.0, 0.0), (10.0, 0.0), (10.0, 10.0), (6.0, 13.0), (-4.0, 13.0), (-4.0, 3.0)])
+  expect swept.within(rect(-10, 0, 0, 10)).area() == 40.0 - 6.0
+}

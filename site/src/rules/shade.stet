@@ -18,7 +18,7 @@ pub spec fn has_shade(design: Design, sun: Sun) -> Bool {
 }
 
 spec fn is_bed_in(design: Design, sun: Sun, found: Bed) -> Bool {
-  sunlit = shadows.sunlit(design.floor(), shadows.solids(design), sun)
+  sunlit = shadows.sunlit(Ground(design), shadows.solids(design), sun, design.dog.height)
   counts_as_shade(found, Ground(design), sunlit, design.dog)
 }
 
@@ -53,7 +53,9 @@ pub fn Survey.bed_in(self, sun: Sun) -> Bed? {
   found.centered(@ground, sunlit, @design.dog)
 }
 
-fn Survey.sunlit(self, sun: Sun) -> List<Rect> { shadows.sunlit(@ground.floor, @solids, sun) }
+fn Survey.sunlit(self, sun: Sun) -> List<Rect> {
+  shadows.sunlit(@ground, @solids, sun, @design.dog.height)
+}
 
 pub fn Survey.light_at(self, minute: Int) -> Light {
   claim result == true_light(@design, minute)

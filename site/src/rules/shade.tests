@@ -19,10 +19,10 @@ test "a bare mesh run has no shade from sunrise to sunset" {
 const on_equator = Design { latitude: 0.0, day: 80 }
 
 test "solid ends shade the morning and the evening, until their shadows are narrower than the dog" {
-  // A 180 cm fence's shadow is 70 cm wide with the sun 21.25° from overhead, or 85 minutes from
-  // noon.
+  // The fence is 150 cm higher than the dog. That shades 70 cm with the sun 25.02° from overhead,
+  // or just over 100 minutes from noon.
   design = Design { ..on_equator, styles: Styles { left: :solid, right: :solid } }
-  expect times_of(Day(design).gaps()) == [(720 - 85, 720 + 85)]
+  expect times_of(Day(design).gaps()) == [(720 - 101, 720 + 101)]
   expect Day(Design { ..design, cover: :dense_cloth }).gaps().is_empty()
 }
 
@@ -35,9 +35,10 @@ test "a cover's shadow counts only while it falls in the run" {
 }
 
 test "a wall to the east shades the morning alone" {
-  // The shadow is 170 cm long when the sun is atan(170 / 300) = 29.5° from overhead.
+  // At the dog's height, the shadow is 170 cm long with the sun atan(170 / 270) = 32.2° from
+  // overhead.
   day = Day(Design { ..on_equator, walls: [Wall { side: :right, gap: 100, height: 300 }] })
-  expect day.gaps().first()?.from == 720 - 119
+  expect day.gaps().first()?.from == 720 - 129
   expect day.gaps().size == 1
 }
 
@@ -46,7 +47,7 @@ test "a gap of a few minutes, between one shadow and the next, is found" {
   // after 10:20. The cover's isn't wide enough until atan(80 / 180) = 24.0°, just after 10:24.
   design = Design {
     ..on_equator,
-    walls: [Wall { side: :right, gap: 60, height: 280 }],
+    walls: [Wall { side: :right, gap: 60, height: 310 }],
     styles: Styles { left: :solid },
     cover: :dense_cloth,
     cover_reach: 150,

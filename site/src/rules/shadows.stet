@@ -1,7 +1,8 @@
-// Casts each thing's shadow on the ground, and finds what's left in the sun.
+// Casts each thing's shadow on the ground, and finds where the sun would fall on a dog.
 import ./design { Design }
 import ./geometry { Point, Rect }
 import ./polygon { Polygon, Spot }
+import ./reach { Ground }
 import ./sections
 import ./sun { Sun, Vector }
 
@@ -11,8 +12,11 @@ const strip_depth = 10
 // A sun on the horizon would cast endless shadows, so they stop at 1,000 times a thing's height.
 const lowest_sun = 0.001
 
-// Something convex that the sun can't get through.
-pub data Solid { corners: List<Vector> }
+// The sun's slant is a whole number of steps, with 2^30 of them to 1.
+const slant_steps = 1073741824.0
+
+// Something convex that the sun can't get through. It stands on `base`, or lies over it.
+pub data Solid { base: Rect, corners: List<Vector> }
 
 pub fn raised(point: Point, height: Int) -> Vector {
   Vector { x: F64(point.x), y: F64(point.y), z: F64(height) }
@@ -20,6 +24,7 @@ pub fn raised(point: Point, height: Int) -> Vector {
 
 fn block(base: Rect, bottom: Int, top: Int) -> Solid {
   Solid {
+    base,
     corners: base.corners().flat_map(corner => [raised(corner, bottom), raised(corner, top)]),
   }
 }
@@ -51,33 +56,71 @@ pub fn solids(design: Design) -> List<Solid> {
   }
 
   if design.house_base() is some(base) {
-    found.push(Solid { corners: block(base, 0, design.house.eaves).corners + ridge(design, base) })
+    found.push(Solid {
+      base,
+      corners: block(base, 0, design.house.eaves).corners + ridge(design, base),
+    })
   }
 
   found
 }
 
+// How far a ray goes across the ground as it comes down by 1 cm.
+fn slant_of(sun: Sun) -> Spot {
+  up = max(sun.toward.z, lowest_sun)
+  Spot { x: snapped(-sun.toward.x / up), y: snapped(-sun.toward.y / up) }
+}
+
+// A float holds one of these times a height exactly, so shadows that meet leave no crack between
+// them. No shadow moves by as much as a millionth of a centimeter.
+fn snapped(slant: F64) -> F64 { (slant * slant_steps).round() / slant_steps }
+
 pub fn Solid.shadow(self, sun: Sun) -> Polygon {
-  Polygon.around(@corners.map(corner => {
-    length = corner.z / max(sun.toward.z, lowest_sun)
-    Spot {
-      x: snapped(corner.x - sun.toward.x * length),
-      y: snapped(corner.y - sun.toward.y * length),
-    }
+  slant = slant_of(sun)
+  Polygon.around(@corners.map(corner => Spot {
+    x: corner.x + slant.x * corner.z,
+    y: corner.y + slant.y * corner.z,
   }))
 }
 
-// Floats hold 64ths exactly. So a hull of these is exactly convex, and shadows that meet leave no
-// crack between them.
-fn snapped(centimeters: F64) -> F64 { (centimeters * 64.0).round() / 64.0 }
+// Whether the sun gets to an area before it could get to this.
+fn Solid.is_behind(self, area: Rect, sun: Sun) -> Bool {
+  sun.toward.x >= 0.0 and @base.right <= area.left
+    or sun.toward.x <= 0.0 and @base.left >= area.right
+    or sun.toward.y >= 0.0 and @base.back <= area.front
+    or sun.toward.y <= 0.0 and @base.front >= area.back
+}
 
-// Rectangles that cover all of the floor that has sun on it.
-pub fn sunlit(floor: Rect, solids: [Solid], sun: Sun) -> List<Rect> {
-  var pieces: List<Polygon> = [Polygon.of(floor)]
-  for solid in solids {
-    shadow = solid.shadow(sun)
-    pieces = pieces.flat_map(piece => piece.without(shadow))
-  }
+// Rectangles that cover all of the open ground that has sun on it, or anywhere over it up to
+// `height`.
+pub fn sunlit(ground: Ground, solids: [Solid], sun: Sun, height: Int) -> List<Rect> {
+  slant = slant_of(sun)
+  (dx, dy) = (slant.x * F64(height), slant.y * F64(height))
+  sunward = solids.filter(solid => not solid.is_behind(ground.floor, sun))
+  shadows = sunward.map(solid => solid.shadow(sun))
+  open_areas(ground).flat_map(area => {
+    // These are where the rays that cross the area would land. What's behind it stops them too
+    // late.
+    var pieces: List<Polygon> = [Polygon.of(area).swept(dx, dy)]
+    for i, solid in sunward {
+      if solid.is_behind(area, sun) { continue }
+      pieces = pieces.flat_map(piece => piece.without(shadows[i]))
+    }
 
-  pieces.flat_map(piece => piece.strips(strip_depth))
+    // Each that gets through is followed back up to the height.
+    pieces.flat_map(piece => piece.swept(-dx, -dy).within(area).strips(strip_depth))
+  })
+}
+
+// Nothing stands in any of these, so each thing is wholly before it or behind it, seen from the
+// sun.
+fn open_areas(ground: Ground) -> List<Rect> {
+  floor = ground.floor
+  house = ground.house else return [floor]
+  [
+    Rect { ..floor, right: house.left },
+    Rect { ..floor, left: house.right },
+    Rect { ..house, front: floor.front, back: house.front },
+    Rect { ..house, front: house.back, back: floor.back },
+  ].filter(area => area.width() > 0 and area.depth() > 0)
 }

@@ -4,6 +4,7 @@ import ./rays
 import ./samples
 
 // A sun that's 45° high and straight in front, so that each shadow is as long as its thing is tall.
+// On the back of a dog that's 30 cm high, it falls 30 cm nearer the front.
 const from_front = Sun {
   toward: Vector { x: 0.0, y: -0.5, z: 0.5 },
   altitude: 45.0,
@@ -12,9 +13,21 @@ const from_front = Sun {
 
 fn rect(left: Int, front: Int, right: Int, back: Int) -> Rect { Rect { left, front, right, back } }
 
-fn lit_by(design: Design, sun: Sun) -> List<Rect> { sunlit(design.floor(), solids(design), sun) }
+fn lit_by(design: Design, sun: Sun) -> List<Rect> {
+  sunlit(Ground(design), solids(design), sun, design.dog.height)
+}
 
-fn area_of(patches: [Rect]) -> Int { patches.sum(patch => patch.width() * patch.depth()) }
+// Patches may overlap, so this counts square centimeters.
+fn area_of(patches: [Rect]) -> Int {
+  var area = 0
+  for x in 0..600 {
+    for y in 0..400 {
+      if patches.any(patch => patch.holds(rect(x, y, x + 1, y + 1))) { area += 1 }
+    }
+  }
+
+  area
+}
 
 test "mesh, chain link and light cloth cast nothing that counts" {
   design = Design { styles: Styles { front: :chain_link }, cover: :light_cloth }
@@ -23,7 +36,7 @@ test "mesh, chain link and light cloth cast nothing that counts" {
 
 test "a solid side casts a shadow, but the sun comes through its gate" {
   patches = lit_by(Design { styles: Styles { front: :solid } }, from_front)
-  expect area_of(patches) == 600 * (400 - 180) + 100 * 180
+  expect area_of(patches) == 600 * (400 - 150) + 100 * 150
 }
 
 test "a cover's shadow meets its fence's with no crack between them" {
@@ -35,7 +48,7 @@ test "a cover's shadow meets its fence's with no crack between them" {
     cover_reach: 100,
   }
 
-  expect lit_by(design, from_front) == [rect(0, 280, 600, 400)]
+  expect lit_by(design, from_front) == [rect(0, 250, 600, 400)]
 }
 
 test "a thin line of sun between a wall's shadow and a cover's is found" {
@@ -46,7 +59,25 @@ test "a thin line of sun between a wall's shadow and a cover's is found" {
     cover_reach: 400,
   }
 
-  expect lit_by(design, from_front) == [rect(0, 178, 600, 180)]
+  expect lit_by(design, from_front) == [rect(0, 148, 600, 180)]
+}
+
+test "a thing that's behind the dog doesn't shade it" {
+  // The cloth shades the ground right up to the back fence. The sun that passes over its edge lands
+  // on that fence, or on the doghouse, unless it meets the dog first.
+  design = Design {
+    styles: Styles { front: :solid, back: :solid },
+    gate_side: :left,
+    cover: :dense_cloth,
+    cover_side: :front,
+    cover_reach: 100,
+    depth: 250,
+    height: 150,
+  }
+
+  expect area_of(lit_by(design, from_front)) == 600 * 30
+  housed = Design { ..design, depth: 400, house: :lodge, house_left: 100, house_front: 250 }
+  expect lit_by(housed, from_front).has(rect(100, 220, 250, 250))
 }
 
 test "a gable's shadow ends where its ridge's does" {
