@@ -73,3 +73,22 @@ test "every weak spot is listed" {
   expect tab.has_text(css(".escapes"), "the top of the front side is 0.3 m up and right overhead.")
   expect tab.has_text(css(".escapes"), "on the right and left.")
 }
+
+test "chain link under a solid roof is a ladder if the roof's edge is within the dog's leap" {
+  ladder = "Chain link is a ladder. A paw fits in it, on the left. From the top of the left side, the solid roof's edge is within the dog's leap."
+  for (cover_reach, leap, is_ladder) in [
+    (50, 120, true), (100, 120, true), (150, 120, false), (150, 149, false), (150, 150, true),
+    (600, 250, false),
+  ] {
+    tab = open_with(Design {
+      styles: Styles { left: :chain_link },
+      cover: :solid_roof,
+      cover_reach,
+      dog: Dog { leap },
+    })
+
+    expect tab.texts(css(".hazard p")) == if is_ladder { [ladder] } else { [] }
+    expect tab.is_visible("No weak spots found") == not is_ladder
+    tab.close()
+  }
+}
