@@ -1,10 +1,10 @@
 // The ways that a dog could get out of a run, or that its gate couldn't be used.
 import ./design { Design }
 import ./fence { gate_width }
-import ./geometry { Rect, Side }
+import ./geometry { Point, Rect, Side }
 import ./reach { Ground, can_come_in }
 import ./sections { porch_depth }
-import ./step { Step, is_step }
+import ./step { Step, are_within, is_on, is_step }
 
 pub type Hazard =
   | step(Step)
@@ -24,10 +24,27 @@ pub fn Hazard.is_covered_by(self, known: Hazard) -> Bool {
   }
 }
 
+// Whether a dog could climb this side, and from somewhere on it leap to where there's no roof.
+pub spec fn is_ladder(design: Design, side: Side) -> Bool {
+  open = design.unroofed_area() else return false
+  design.styles.on(side) == :chain_link and any from: Point {
+    any to: Point {
+      is_on(from, design.floor().edge(side))
+        and is_on(to, open)
+        and are_within(from, to, design.dog.leap)
+    }
+  }
+}
+
+pub spec fn lists_ladder(hazards: [Hazard], side: Side) -> Bool {
+  any hazard in hazards { hazard is :climbable(sides) and sides.has(side) }
+}
+
 pub fn find(design: Design) -> List<Hazard> {
   claim if step.find(design) is some(found) { result.has(:step(found)) }
   claim result.any(hazard => hazard is :step(_)) == is_step(design)
   claim result.has(:house_at_gate) == not can_come_in(Ground(design))
+  claim every side: Side { lists_ladder(result, side) == is_ladder(design, side) }
 
   var hazards = List<Hazard>()
   if step.find(design) is some(found) { hazards.push(:step(found)) }

@@ -16,7 +16,7 @@ pub fn squared_distance(a: Point, b: Point) -> Int {
   (a.x - b.x) * (a.x - b.x) + (a.y - b.y) * (a.y - b.y)
 }
 
-spec fn is_on(point: Point, area: Rect) -> Bool {
+pub spec fn is_on(point: Point, area: Rect) -> Bool {
   area.left <= point.x <= area.right and area.front <= point.y <= area.back
 }
 
@@ -57,7 +57,7 @@ pub fn find(design: Design) -> Step? {
   steps.min_by(step => squared_distance(step.from, step.to))
 }
 
-spec fn are_within(a: Point, b: Point, leap: Int) -> Bool {
+pub spec fn are_within(a: Point, b: Point, leap: Int) -> Bool {
   (a.x - b.x) * (a.x - b.x) + (a.y - b.y) * (a.y - b.y) <= leap * leap
 }
 
