@@ -59,14 +59,17 @@ says so and shows the example, until the design is next changed.
   its side the gate is, that the fewest panels are used, which posts are called gate posts, the rest
   of the kit, and that the table and the download show the whole list.
 
-**A doghouse roof that's a step over the fence is noticed.**
-- Proved: it's among the weak spots just when some point of the roof is within the dog's jump and
-  leap of the rim of the unroofed area, which is all of the run that no solid roof lies over.
+**A doghouse roof that's a step over the fence is noticed, and so is chain link that's a ladder.**
+- Proved: the doghouse is among the weak spots just when some point of its roof is within the dog's
+  jump and leap of the rim of the unroofed area, which is all of the run that has no solid roof.
 - Proved: a better place for it is no step, lets the dog walk from the gate to all the ground that
   it fits in, and changes no other choice. If none is offered there is none, to the centimeter and
   either way round. The doghouse takes its shadow with it, so the move may open a gap in the shade.
 - Proved: a doghouse is said to block the gate just when the dog has no room in the doorway. No
-  change that's tried for more shade makes the doghouse a step.
+  change that's tried for more shade makes the doghouse a step, or any side a ladder.
+- Proved: a side is listed as a ladder just when it's chain link and some point of it is within the
+  dog's leap of the unroofed area. So a solid roof closes the side that it starts from only if its
+  free edge is beyond the leap, or it covers the whole run.
 - Only tested: the doghouse's size, that the better place is a near one, the other weak spots, that
   no suggestion adds one of those, that any change is tried at all, and the time that a suggestion
   says it leaves.

@@ -72,6 +72,7 @@ test "every weak spot is listed" {
   ]
   expect tab.has_text(css(".escapes"), "the top of the front side is 0.3 m up and right overhead.")
   expect tab.has_text(css(".escapes"), "on the right and left.")
+  expect not tab.has_text(css(".escapes"), "roof's edge")
 }
 
 test "chain link under a solid roof is a ladder if the roof's edge is within the dog's leap" {

@@ -17,6 +17,10 @@ pub type Hazard =
 
 // Whether this adds nothing to a hazard that's known already.
 pub fn Hazard.is_covered_by(self, known: Hazard) -> Bool {
+  claim every side: Side {
+    if result and is_ladder_on(self, side) { is_ladder_on(known, side) }
+  }
+
   match (self, known) {
     (:step(_), :step(_)) => true
     (:climbable(sides), :climbable(known_sides)) => sides.all(side => known_sides.has(side))
@@ -26,6 +30,8 @@ pub fn Hazard.is_covered_by(self, known: Hazard) -> Bool {
 
 // Whether a dog could climb this side, and from somewhere on it leap to where there's no roof.
 pub spec fn is_ladder(design: Design, side: Side) -> Bool {
+  opaque
+
   open = design.unroofed_area() else return false
   design.styles.on(side) == :chain_link and any from: Point {
     any to: Point {
@@ -37,7 +43,11 @@ pub spec fn is_ladder(design: Design, side: Side) -> Bool {
 }
 
 pub spec fn lists_ladder(hazards: [Hazard], side: Side) -> Bool {
-  any hazard in hazards { hazard is :climbable(sides) and sides.has(side) }
+  any hazard in hazards { is_ladder_on(hazard, side) }
+}
+
+spec fn is_ladder_on(hazard: Hazard, side: Side) -> Bool {
+  hazard is :climbable(sides) and sides.has(side)
 }
 
 pub fn find(design: Design) -> List<Hazard> {
@@ -52,8 +62,8 @@ pub fn find(design: Design) -> List<Hazard> {
     hazards.push(:low_fence)
   }
 
-  ladders =
-    Side.all.filter(side => design.styles.on(side) == :chain_link and is_unroofed(design, side))
+  ladders = Side.all.filter(side => can_be_climbed(design, side))
+  prove every side: Side { ladders.has(side) == is_ladder(design, side) }
   if not ladders.is_empty() { hazards.push(:climbable(ladders)) }
   if design.dig_guard == :unguarded { hazards.push(:digging) }
   if not design.has_double_gate { hazards.push(:single_gate) }
@@ -62,7 +72,21 @@ pub fn find(design: Design) -> List<Hazard> {
     hazards.push(:wall_at_gate)
   }
 
+  prove every hazard in hazards {
+    every side: Side {
+      if is_ladder_on(hazard, side) { is_ladder(design, side) }
+    }
+  }
+
   hazards
+}
+
+fn can_be_climbed(design: Design, side: Side) -> Bool {
+  claim result == is_ladder(design, side)
+
+  open = design.unroofed_area() else return false
+  design.styles.on(side) == :chain_link
+    and step.leap_between(design.floor().edge(side), open, design.dog.leap) is not none
 }
 
 // Whether any of a side of the fence has no solid roof on it.

@@ -1,7 +1,7 @@
 // Single changes that might shorten the time with no shade.
 import ./design { Design }
 import ./geometry { Side }
-import ./hazards
+import ./hazards { is_ladder }
 import ./shade { Day }
 import ./step { is_step }
 import ./units
@@ -24,8 +24,15 @@ spec fn is_refit_of(changed: Design, design: Design) -> Bool {
 
 // These are roughly in order of cost. None of them adds a weak spot.
 pub fn worth_trying(design: Design) -> List<Remedy> {
-  // More shade is never bought with a step over the fence, or by changing the dog or its yard.
+  // More shade is never bought with a step or a ladder over the fence, or by changing the dog or
+  // its yard.
   claim every remedy in result { is_step(design) or not is_step(remedy.design) }
+  claim every remedy in result {
+    every side: Side {
+      is_ladder(design, side) or not is_ladder(remedy.design, side)
+    }
+  }
+
   claim every remedy in result { is_refit_of(remedy.design, design) }
 
   known = hazards.find(design)

@@ -62,32 +62,32 @@ pub spec fn are_within(a: Point, b: Point, leap: Int) -> Bool {
 }
 
 // The nearest two points, if they're within a leap of each other.
-fn leap_between(roof: Rect, edge: Rect, leap: Int) -> (Point, Point)? {
-  proved require roof.left <= roof.right and roof.front <= roof.back
-  proved require edge.left <= edge.right and edge.front <= edge.back
+pub fn leap_between(start: Rect, goal: Rect, leap: Int) -> (Point, Point)? {
+  proved require start.left <= start.right and start.front <= start.back
+  proved require goal.left <= goal.right and goal.front <= goal.back
   claim if result is some((from, to)) {
-    is_on(from, roof) and is_on(to, edge) and are_within(from, to, leap)
+    is_on(from, start) and is_on(to, goal) and are_within(from, to, leap)
   }
 
   claim if result is none {
     every a: Point {
       every b: Point {
-        not (is_on(a, roof) and is_on(b, edge) and are_within(a, b, leap))
+        not (is_on(a, start) and is_on(b, goal) and are_within(a, b, leap))
       }
     }
   }
 
-  to = edge.nearest_to(roof.middle())
-  from = roof.nearest_to(to)
+  to = goal.nearest_to(start.middle())
+  from = start.nearest_to(to)
   if squared_distance(from, to) <= leap * leap { return (from, to) }
 
   // No other two points are nearer along either axis, so none are nearer in all.
   prove every a: Point {
     every b: Point {
-      not (is_on(a, roof) and is_on(b, edge) and are_within(a, b, leap))
+      not (is_on(a, start) and is_on(b, goal) and are_within(a, b, leap))
     }
   } by {
-    if is_on(a, roof) and is_on(b, edge) {
+    if is_on(a, start) and is_on(b, goal) {
       // The argument is the same for each axis.
       squares_keep_order(from.x - to.x, a.x - b.x)
       squares_keep_order(from.y - to.y, a.y - b.y)

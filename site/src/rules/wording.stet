@@ -2,6 +2,7 @@
 // be.
 import ./calendar
 import ./design { Design }
+import ./geometry { Side }
 import ./hazards { Hazard }
 import ./shade { Day, Light, Spell, check_count, has_shade, interval, true_light }
 import ./step { Step }
@@ -85,10 +86,7 @@ pub fn explain(hazard: Hazard, design: Design) -> (Text, Text) {
       "The fence is too low.",
       "This dog scrambles up {units.meters(design.dog.jump)} from the ground.",
     )
-    :climbable(sides) => (
-      "Chain link is a ladder.",
-      "A paw fits in it, on the {sides.map(side => side.name).join(" and ")}.",
-    )
+    :climbable(sides) => ("Chain link is a ladder.", explain_ladder(sides, design))
     :digging => ("Nothing stops digging.", "Add a guard along the foot of the fence.")
     :single_gate => ("There's only one gate.", "A dog can slip past you as you open it.")
     :house_at_gate => ("The doghouse blocks the gate.", "The dog can't get in, so no shade counts.")
@@ -106,4 +104,10 @@ fn explain_step(step: Step, design: Design) -> Text {
   }
 
   "From its roof, {goal} is {units.meters(step.rise)} up and {distance}."
+}
+
+fn explain_ladder(sides: [Side], design: Design) -> Text {
+  footholds = "A paw fits in it, on the {sides.map(side => side.name).join(" and ")}."
+  roofed = sides.first_where(side => not hazards.is_unroofed(design, side)) else return footholds
+  "{footholds} From the top of the {roofed.name} side, the solid roof's edge is within the dog's leap."
 }
