@@ -62,6 +62,8 @@ says so and shows the example, until the design is next changed.
 **A doghouse roof that's a step over the fence is noticed, and so is chain link that's a ladder.**
 - Proved: the doghouse is among the weak spots just when some point of its roof is within the dog's
   jump and leap of the rim of the unroofed area, which is all of the run that has no solid roof.
+- Proved: room to spare is found just when distance alone keeps the doghouse from being a step, and
+  it's the shortest leap from the roof to that rim, less the dog's.
 - Proved: a better place for it is no step, lets the dog walk from the gate to all the ground that
   it fits in, and changes no other choice. If none is offered there is none, to the centimeter and
   either way round. The doghouse takes its shadow with it, so the move may open a gap in the shade.

@@ -29,6 +29,7 @@ pub view Escapes() {
         if hazard is :step(_) { <StepCure/> }
       </div>
     }
+    if wording.room_to_spare(plan.current) is some(note) { <p class="spare">{note}</p> }
   </section>
 }
 

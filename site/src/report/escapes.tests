@@ -17,6 +17,29 @@ test "a doghouse by the fence is flagged and drawn, until it's moved out of rang
   expect (saved_design(tab).house_left, saved_design(tab).house_front) == (350, 180)
 }
 
+test "the card and the download say how much room a doghouse has to spare" {
+  tab = open_tab("/")
+  expect not tab.has_text(css(".escapes"), "to spare")
+
+  // That leaves it 1.3 m from the back and from the right.
+  tab.click("Move it out of range")
+  note = "The doghouse is out of range, with 10 cm to spare: the nearest way out is that far beyond the dog's leap."
+  expect tab.is_visible("No weak spots found") and tab.texts(css(".escapes .spare")) == [note]
+  tab.click("Download")
+  expect tab.downloads()[0].text().lines().has(note)
+
+  tab.click("Dog")
+  tab.type("Leaps across", "130")
+  expect tab.is_visible("1 weak spot") and not tab.has_text(css(".escapes"), "to spare")
+  tab.click("Download")
+  expect not tab.downloads()[1].text().contains("to spare")
+}
+
+test "room to spare is given beside other weak spots, and isn't one" {
+  tab = open_with(Design { house: :sled_box, dig_guard: :unguarded })
+  expect tab.is_visible("1 weak spot") and tab.has_text(css(".escapes"), "with 40 cm to spare")
+}
+
 test "a doghouse that's out of range only when it's turned is offered that" {
   // In a run 3.5 m deep, the box leaves 1.2 m on each side this way round, and 1.35 m the other.
   tab = open_with(Design { depth: 350, house: :sled_box, is_house_turned: true })

@@ -31,6 +31,7 @@ pub fn text(design: Design) -> Text {
     lines.extend(["", "Weak spot: {title} {detail}"])
   }
 
+  if wording.room_to_spare(design) is some(note) { lines.extend(["", note]) }
   lines.extend(["", finding.headline])
   for gap in day.gaps() { lines.push("  {wording.hours(gap)} sun time") }
   "{lines.join("\n")}\n\n{finding.warning}\n"

@@ -20,16 +20,20 @@ pub spec fn is_on(point: Point, area: Rect) -> Bool {
   area.left <= point.x <= area.right and area.front <= point.y <= area.back
 }
 
-// Whether a dog that stands on the roof at `from` could get out at `to`. That's anywhere on the rim
-// of the unroofed area, since a solid roof's free edge is as good a way out as the fence's top.
-spec fn is_way_out(design: Design, from: Point, to: Point) -> Bool {
+// Whether a dog that stands on the roof at `from` could get out at `to`, if it could leap that far.
+// That's anywhere on the rim of the unroofed area, since a solid roof's free edge is as good a way
+// out as the fence's top.
+spec fn is_route(design: Design, from: Point, to: Point) -> Bool {
   roof = design.house_base() else return false
   open = design.unroofed_area() else return false
   is_on(from, roof)
     and is_on(to, open)
     and (to.x == open.left or to.x == open.right or to.y == open.front or to.y == open.back)
     and design.house.height + design.dog.jump >= design.height
-    and are_within(from, to, design.dog.leap)
+}
+
+spec fn is_way_out(design: Design, from: Point, to: Point) -> Bool {
+  is_route(design, from, to) and are_within(from, to, design.dog.leap)
 }
 
 pub spec fn is_step(design: Design) -> Bool {
@@ -100,6 +104,56 @@ pub fn leap_between(start: Rect, goal: Rect, leap: Int) -> (Point, Point)? {
 proof fn squares_keep_order(small: Int, large: Int) {
   require small.abs() <= large.abs()
   claim small * small <= large * large
+}
+
+// How far the nearest way out is beyond the dog's leap, if only that keeps the doghouse from being
+// a step.
+pub fn room_to_spare(design: Design) -> Int? {
+  claim (result is not none)
+    == (not is_step(design) and any from: Point {
+      any to: Point { is_route(design, from, to) }
+    })
+
+  claim if result is some(spare) {
+    spare > 0 and is_shortest_route(design, design.dog.leap + spare)
+  }
+
+  roof = try design.house_base()
+  open = try design.unroofed_area()
+  if design.height - design.house.height > design.dog.jump { return none }
+  spare = clearance(roof, open) - design.dog.leap
+  proof is_step_if_near(design, roof, open)
+  proof is_no_step_if_far(design, roof, open)
+  if spare <= 0 { return none }
+  proof clearance_is_shortest(design, roof, open)
+  spare
+}
+
+spec fn is_shortest_route(design: Design, length: Int) -> Bool {
+  (any from: Point {
+    any to: Point { is_route(design, from, to) and are_within(from, to, length) }
+  })
+    and every from: Point {
+      every to: Point {
+        if is_route(design, from, to) {
+          (from.x - to.x) * (from.x - to.x) + (from.y - to.y) * (from.y - to.y) >= length * length
+        }
+      }
+    }
+}
+
+// How far a roof is from the rim of the unroofed area, whether it's inside that or outside it. It's
+// 0 or less if the rim passes over it.
+fn clearance(roof: Rect, open: Rect) -> Int {
+  inside = min(
+    min(roof.left - open.left, open.right - roof.right),
+    min(roof.front - open.front, open.back - roof.back),
+  )
+  outside = max(
+    max(open.left - roof.right, roof.left - open.right),
+    max(open.front - roof.back, roof.front - open.back),
+  )
+  max(inside, outside)
 }
 
 // A doghouse is no step just when it's wholly in one of these.

@@ -20,3 +20,18 @@ test "cloth doesn't stop a dog, and a solid roof does until its edge is in reach
   expect find(Design { ..covered, cover: :solid_roof, cover_reach: 200 })?.distance() == 90
   expect find(Design { ..boxed, cover: :solid_roof, cover_reach: 600 }) is none
 }
+
+test "room to spare is measured to the nearest way out, which may be a solid roof's edge" {
+  expect room_to_spare(Design { ..boxed, house_front: 199 }) == 1
+  roofed = Design { ..boxed, cover: :solid_roof }
+  expect room_to_spare(Design { ..roofed, cover_reach: 100 }) == 150 - 120
+  expect room_to_spare(Design { ..roofed, cover_reach: 550, house_front: 0 }) == 190 - 120
+}
+
+test "there's no room to spare for a step, a low roof, a run that's all roofed or no doghouse" {
+  expect room_to_spare(Design { ..boxed, house_front: 200 }) is none
+  expect room_to_spare(Design { ..boxed, height: 220 }) == 40
+  expect room_to_spare(Design { ..boxed, height: 221 }) is none
+  expect room_to_spare(Design { ..boxed, cover: :solid_roof, cover_reach: 600 }) is none
+  expect room_to_spare(Design { height: 150 }) is none
+}

@@ -78,6 +78,12 @@ pub fn hours(spell: Spell) -> Text {
   "{units.time_of_day(spell.from)}–{units.time_of_day(spell.to)}"
 }
 
+// This isn't a weak spot.
+pub fn room_to_spare(design: Design) -> Text? {
+  spare = try step.room_to_spare(design)
+  "The doghouse is out of range, with {spare} cm to spare: the nearest way out is that far beyond the dog's leap."
+}
+
 // A title, and then the details.
 pub fn explain(hazard: Hazard, design: Design) -> (Text, Text) {
   match hazard {

@@ -1,17 +1,8 @@
-// Why the zones are just the places where a doghouse is no step.
+// Why the zones are just the places where a doghouse is no step, and its clearance is the shortest
+// leap.
 part of step
 
-// Whether each edge is more than a leap from the roof along one of the axes.
-spec fn is_far(roof: Rect, open: Rect, leap: Int) -> Bool {
-  min(
-    min(roof.left - open.left, open.right - roof.right),
-    min(roof.front - open.front, open.back - roof.back),
-  ) > leap
-    or max(
-      max(open.left - roof.right, roof.left - open.right),
-      max(open.front - roof.back, roof.front - open.back),
-    ) > leap
-}
+spec fn is_far(roof: Rect, open: Rect, leap: Int) -> Bool { clearance(roof, open) > leap }
 
 proof fn is_no_step_if_far(design: Design, roof: Rect, open: Rect) {
   require design.house_base() == some(roof) and design.unroofed_area() == some(open)
@@ -38,24 +29,48 @@ proof fn is_step_if_near(design: Design, roof: Rect, open: Rect) {
   claim if not is_far(roof, open, design.dog.leap) { is_step(design) }
 
   (x, y) = (roof.left, roof.front)
-  leaps_straight(design, roof, open, Point { x: open.left, y })
-  leaps_straight(design, roof, open, Point { x: open.right, y })
-  leaps_straight(design, roof, open, Point { x, y: open.front })
-  leaps_straight(design, roof, open, Point { x, y: open.back })
+  leaps_straight(design, roof, open, Point { x: open.left, y }, design.dog.leap)
+  leaps_straight(design, roof, open, Point { x: open.right, y }, design.dog.leap)
+  leaps_straight(design, roof, open, Point { x, y: open.front }, design.dog.leap)
+  leaps_straight(design, roof, open, Point { x, y: open.back }, design.dog.leap)
 }
 
-proof fn leaps_straight(design: Design, roof: Rect, open: Rect, to: Point) {
+proof fn clearance_is_shortest(design: Design, roof: Rect, open: Rect) {
+  require design.house_base() == some(roof) and design.unroofed_area() == some(open)
+  require design.house.height + design.dog.jump >= design.height and clearance(roof, open) > 0
+  claim is_shortest_route(design, clearance(roof, open))
+
+  length = clearance(roof, open)
+  prove every from: Point {
+    every to: Point {
+      if is_route(design, from, to) {
+        (from.x - to.x) * (from.x - to.x) + (from.y - to.y) * (from.y - to.y) >= length * length
+      }
+    }
+  } by {
+    if (from.x - to.x).abs() >= length { squares_keep_order(length, from.x - to.x) }
+    if (from.y - to.y).abs() >= length { squares_keep_order(length, from.y - to.y) }
+  }
+
+  (x, y) = (roof.left, roof.front)
+  leaps_straight(design, roof, open, Point { x: open.left, y }, length)
+  leaps_straight(design, roof, open, Point { x: open.right, y }, length)
+  leaps_straight(design, roof, open, Point { x, y: open.front }, length)
+  leaps_straight(design, roof, open, Point { x, y: open.back }, length)
+}
+
+proof fn leaps_straight(design: Design, roof: Rect, open: Rect, to: Point, length: Int) {
   require design.house_base() == some(roof) and design.unroofed_area() == some(open)
   require design.house.height + design.dog.jump >= design.height
   require to.x == open.left or to.x == open.right or to.y == open.front or to.y == open.back
 
   spec from = roof.nearest_to(to)
   spec distance = (from.x - to.x).abs() + (from.y - to.y).abs()
-  claim if is_on(to, open) and (from.x == to.x or from.y == to.y) and distance <= design.dog.leap {
-    is_step(design)
+  claim if is_on(to, open) and (from.x == to.x or from.y == to.y) and distance <= length {
+    is_route(design, from, to) and are_within(from, to, length)
   }
 
-  if is_on(to, open) and (from.x == to.x or from.y == to.y) and distance <= design.dog.leap {
-    squares_keep_order(distance, design.dog.leap)
+  if is_on(to, open) and (from.x == to.x or from.y == to.y) and distance <= length {
+    squares_keep_order(distance, length)
   }
 }
