@@ -57,7 +57,7 @@ says so and shows the example, until the design is next changed.
   for each other joint, and the porch's posts.
 - Only tested: how a size is written, looking up the style that was chosen for a side, how far along
   its side the gate is, that the fewest panels are used, which posts are called gate posts, the rest
-  of the kit, and that the table and the download show the whole list.
+  of the kit, the notes on what it leaves out, and that the table and the download show it all.
 
 **A doghouse roof that's a step over the fence is noticed, and so is chain link that's a ladder.**
 - Proved: the doghouse is among the weak spots just when some point of its roof is within the dog's

@@ -1,3 +1,6 @@
+.left-out { display: flex; gap: 0.5rem; margin: 0; font-size: 0.85rem; }
+.left-out > :global(svg) { flex: none; margin-top: 0.15rem; }
+
 .parts { display: flex; flex-wrap: wrap; align-items: start; gap: 1rem 1.5rem; }
 .parts > :global(div) { flex: 3 1 20rem; min-width: 0; --row-background: var(--card); }
 .parts :global(td), .parts :global(th) { height: auto; padding-block: 0.35rem; background: none; }

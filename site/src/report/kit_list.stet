@@ -37,6 +37,9 @@ pub view KitList() {
       "The panels and the gate close {units.meters(plan.current.outline().perimeter())} of fence with nothing to cut. "
       "Sizes are from post center to post center. Have a builder check the footings and the roof for wind and snow."
     </p>
+    for note in shopping.notes(plan.current) {
+      <p class="left-out"><Icon name={icons.info}/>{note}</p>
+    }
     <div class="parts">
       <data_table.Table table={@table} label="Kit" cards={false}/>
       <figure>

@@ -83,6 +83,27 @@ test "the download has the kit, the weak spots, the hours and the warning" {
   expect lines[lines.size - 1].starts_with("Shade is not proof of a safe temperature.")
 }
 
+test "the kit list and the download say what the kit leaves out" {
+  porch = "The porch has no digging guard, so the dog shouldn't be left in it."
+  rails =
+    "The roof rails are 4 m long. A span that long needs a beam or support that isn't in the kit."
+  narrow = Design { depth: 300, has_double_gate: false, cover: :dense_cloth }
+  cases: List<(Design, List<Text>)> = [
+    (plan.example, [porch, rails]),
+    (narrow, []),
+    (Design { ..narrow, depth: 400 }, [rails]),
+    (Design {}, [porch]),
+  ]
+  for (design, notes) in cases {
+    tab = open_with(design)
+    expect tab.texts(css(".kit .left-out")) == notes
+    tab.click("Download")
+    download = (tab.downloads().last() else panic("nothing was downloaded")).text()
+    expect download.lines().filter(line => line.starts_with("The ")).join("\n") == notes.join("\n")
+    tab.close()
+  }
+}
+
 test "the layout has each panel's width in order from the front left, and each post once" {
   tab = open_tab("/")
   expect tab.texts(css(".layout .width")).join(" ") == "2 2 gate 1 2 2 2 2 2 2 2 1.5 gate 1.5"

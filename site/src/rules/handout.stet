@@ -26,6 +26,7 @@ pub fn text(design: Design) -> Text {
     )
   }
 
+  for note in shopping.notes(design) { lines.extend(["", note]) }
   for hazard in hazards.find(design) {
     (title, detail) = wording.explain(hazard, design)
     lines.extend(["", "Weak spot: {title} {detail}"])

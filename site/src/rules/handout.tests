@@ -76,6 +76,14 @@ test "the rails that are bought rest on the fence at both ends, and are at most 
   }
 }
 
+test "a beam is called for just when the rails that are bought are over 3 m" {
+  for seed in 150..210 {
+    handout = text(samples.design_from(seed))
+    expect handout.contains("needs a beam or support")
+      == orders_in(handout).any(order => order.item == "Roof rail" and order.width > 300)
+  }
+}
+
 test "the download leaves out no line of the kit, no weak spot and no gap" {
   for seed in 60..90 {
     design = samples.design_from(seed)

@@ -2,6 +2,7 @@
 import fields
 import ./design { Design }
 import ./fence { gate_width }
+import ./geometry { Rect }
 import ./kit { Kit, are_posts_of, are_stacks_of, panels_like }
 import ./sections { Section }
 import ./units
@@ -17,6 +18,9 @@ const slab_size = 50
 const rail_spacing = 100
 const tie_spacing = 25
 const peg_spacing = 50
+
+// A rail that's longer than this needs more under it than the fence at its ends.
+const longest_span = 300
 
 pub data Line { count: Int, item: Text, size: Text = "" }
 
@@ -68,6 +72,23 @@ pub fn list(design: Design) -> List<Line> {
   (posts, others) = (post_lines(design, kit), extras(design))
   proof adds_up(panels, gates, posts, others)
   (panels + gates + posts + others).filter(line => line.count > 0)
+}
+
+// What the list leaves out.
+pub fn notes(design: Design) -> List<Text> {
+  var found = List<Text>()
+  if design.has_double_gate {
+    found.push("The porch has no digging guard, so the dog shouldn't be left in it.")
+  }
+
+  if design.covered_area() is some(area) {
+    (span, _) = rails_under(design, area)
+    if span > longest_span {
+      found.push("The roof rails are {units.meters(span)} long. A span that long needs a beam or support that isn't in the kit.")
+    }
+  }
+
+  found
 }
 
 fn panel_lines(design: Design, kit: Kit) -> List<Line> {
@@ -129,19 +150,22 @@ fn post_lines(design: Design, kit: Kit) -> List<Line> {
   ]
 }
 
-// No post stands inside the run, so rails go from fence to fence, with one at each end of the
-// cover. Over the whole run, they go the short way.
+// How long the rails are, and how far they're spread. No post stands inside the run, so they go from
+// fence to fence, with one at each end of the cover. Over the whole run, they go the short way.
+fn rails_under(design: Design, area: Rect) -> (Int, Int) {
+  if area == design.floor() {
+    (min(area.width(), area.depth()), max(area.width(), area.depth()))
+  } else {
+    (design.outline().length_of(design.cover_side), design.cover_length())
+  }
+}
+
 fn cover_lines(design: Design) -> List<Line> {
   claim are_all(result, :other)
 
   area = design.covered_area() else return []
   (long, short) = (max(area.width(), area.depth()), min(area.width(), area.depth()))
-  (span, spread) = if area == design.floor() {
-    (short, long)
-  } else {
-    (design.outline().length_of(design.cover_side), design.cover_length())
-  }
-
+  (span, spread) = rails_under(design, area)
   ties = if design.cover == :solid_roof { 0 } else { 2 * (long + short) / tie_spacing }
   [
     Line { count: 1, item: design.cover.label, size: units.by(long, short) },
