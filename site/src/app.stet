@@ -57,12 +57,26 @@ view Masthead() {
     <Tool
       label="Start over"
       disabled={plan.current == plan.example}
-      on.click={plan.change(it => it = plan.example)}
+      on.click={start_over()}
     >
       <Icon name={icons.eraser}/>
     </Tool>
     <Tool label="Share" on.click={sharing.copy_link()}><Icon name={icons.link}/></Tool>
   </header>
+}
+
+action start_over() {
+  skip if running
+
+  if await dialog.confirm(
+    "Start over?",
+    detail: "The example replaces your design. Undo brings it back, until the page is reloaded.",
+    accept: "Use the example",
+    decline: "Keep mine",
+    is_destructive: true,
+  ) {
+    plan.change(it => it = plan.example)
+  }
 }
 
 view Tool(label: Str, children: view(), ...button) {

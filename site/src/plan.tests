@@ -86,12 +86,24 @@ test "a damaged save gives the example, and a full disk doesn't stop the work" {
   expect tab.is_visible("April 10")
 }
 
-test "starting over brings back the example, and can be undone" {
+test "starting over asks first, brings back the example, and can be undone" {
   tab = open_tab("/")
   expect tab.is_disabled("Start over")
-  tab.type("Date", "100")
+  tab.type("Latitude", "51")
+  tab.press("enter")
+  mine = Design { ..example, latitude: 51.0 }
+
   tab.click("Start over")
-  expect saved_design(tab) == example
+  tab.click("Keep mine")
+  tab.click("Start over")
+  tab.press("escape")
+  expect tab.value("Latitude") == "51" and saved_design(tab) == mine
+  tab.reload()
+  expect tab.value("Latitude") == "51"
+
+  tab.click("Start over")
+  tab.click("Use the example")
+  expect tab.value("Latitude") == "45" and saved_design(tab) == example
   tab.click("Undo")
-  expect saved_design(tab).day == 100
+  expect tab.value("Latitude") == "51" and saved_design(tab) == mine
 }
