@@ -23,6 +23,8 @@ h2 { font-size: 1.15rem; }
 .masthead h1 { font-size: 1.5rem; white-space: nowrap; }
 .masthead p { margin: 0; color: var(--muted-foreground); }
 
+.unread { margin: 0 0 0.75rem; }
+
 /* The controls stay in view, in a column beside everything else. */
 main { display: grid; grid-template-columns: minmax(0, 1fr) 23rem; gap: 0.75rem; align-items: start; }
 main > *, .workbench > * { grid-column: 1; }

@@ -20,6 +20,11 @@ view Page() {
 
   <div class="page">
     <Masthead/>
+    if plan.is_save_unreadable {
+      <p class="alert warning unread" role="alert">
+        "Your saved design couldn't be read, so the page is showing the example."
+      </p>
+    }
     <main>
       <div class="workbench">
         <div class="sheet viewer" id="viewer">

@@ -28,6 +28,10 @@ pub live day = Day(@current)
 pub live can_undo = @history.can_undo()
 pub live can_redo = @history.can_redo()
 
+// Whether the example is standing in for a save that can't be read. On a full disk, that save stays
+// after the design has been changed.
+pub live is_save_unreadable = @saved.is_unreadable and @settled == example
+
 pub fn preview(make_change: fn(edit Design)) {
   var design = @current
   make_change(edit design)

@@ -86,6 +86,29 @@ test "a damaged save gives the example, and a full disk doesn't stop the work" {
   expect tab.is_visible("April 10")
 }
 
+test "the page says when a save can't be read, for as long as it shows the example instead" {
+  set_time_limit(2m)
+  notice = "Your saved design couldn't be read, so the page is showing the example."
+  tab = open_tab("/")
+  expect not tab.is_visible(notice)
+  for damaged in [`{"width":123}`, `{"dog":{"height":41}}`, `{"width":6`, "null", ""] {
+    tab.store(:local, "design", damaged)
+    tab.reload()
+    expect tab.is_visible(notice) and tab.value("Front faces") == "20"
+  }
+
+  tab.type("Date", "100")
+  expect not tab.is_visible(notice)
+  tab.reload()
+  expect not tab.is_visible(notice)
+
+  tab.store(:local, "design", "?")
+  tab.reload()
+  tab.set_storage_full(true)
+  tab.type("Date", "100")
+  expect tab.is_visible("April 10") and not tab.is_visible(notice)
+}
+
 test "starting over asks first, brings back the example, and can be undone" {
   tab = open_tab("/")
   expect tab.is_disabled("Start over")

@@ -32,6 +32,11 @@ pub action open_link() {
           accept: "Open it",
           decline: "Keep mine",
         ) {
+      // Opening it takes away the page's own notice, before anyone could read that.
+      if plan.is_save_unreadable {
+        toasts.show("Your saved design couldn't be read. This is the shared one.")
+      }
+
       plan.change(it => it = shared)
     }
   } else {

@@ -1,4 +1,4 @@
-import test_tabs { open_tab }
+import test_tabs { css, open_tab }
 import ./helpers { open_with, saved_design }
 import ./rules/design { Dog }
 
@@ -46,4 +46,13 @@ test "a link to a run that can't be built is refused" {
   tab = open_tab("/?plan={`{"width":625}`.percent_encode()}")
   expect tab.is_visible("That link is damaged, so it wasn't opened.")
   expect tab.stored(:local, "design") is none
+}
+
+test "a link doesn't hide that the saved design couldn't be read" {
+  link = link_to(theirs)
+  tab = open_tab("/")
+  tab.store(:local, "design", `{"width":123}`)
+  tab.visit(link)
+  expect tab.is_visible("Your saved design couldn't be read. This is the shared one.")
+  expect saved_design(tab) == theirs and not tab.has_text(css("body"), "showing the example")
 }
