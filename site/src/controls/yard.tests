@@ -28,6 +28,17 @@ test "a latitude that's impossible or blank changes nothing" {
   }
 }
 
+test "a latitude that's out of range is answered with the range" {
+  for entry in ["95", "-90.1"] {
+    tab = open_with(Design {})
+    tab.type("Latitude", entry)
+    tab.press("enter")
+    expect tab.has_text(css("body"), "Give a latitude from -90 to 90.")
+    expect not tab.has_text(css("body"), "isn't valid") and saved_design(tab) == Design {}
+    tab.close()
+  }
+}
+
 test "crossing the equator keeps it summer" {
   tab = open_tab("/")
   tab.type("Or level with", "Melbourne")

@@ -1,6 +1,7 @@
 import test_tabs { css, open_tab }
 import ../helpers { open_with, saved_design }
 import ../rules/design { Design, Dog, Styles, Wall }
+import ../rules/parts { Cover }
 
 with test_tabs
 
@@ -69,6 +70,17 @@ test "a solid roof's edge is named, and so is a run with no better place" {
   expect tab.has_text(css(".hazard"), "the solid roof's edge is 1.1 m up and 0.9 m away.")
   expect tab.has_text(css(".hazard"), "There's nowhere better for it.")
   expect not tab.is_visible("Move it out of range")
+}
+
+test "with nowhere better, a solid roof is advised, or a longer one if there's one already" {
+  for cover in Cover.all {
+    tab = open_with(Design { width: 300, depth: 200, house: :sled_box, cover })
+    roof = if cover == :solid_roof { "a longer solid roof" } else { "a solid roof" }
+    expect tab.texts(css(".cure")) == [
+      "There's nowhere better for it. Try a taller fence, a lower house, a larger run or {roof}.",
+    ]
+    tab.close()
+  }
 }
 
 test "every weak spot is listed" {
