@@ -32,16 +32,26 @@ fn move_to(latitude: Latitude) {
   }
 }
 
+// The field takes any number. Given a Latitude, it would refuse 95 without saying why.
+fn enter_latitude(degrees: F64) {
+  if Latitude.of(degrees) is some(latitude) {
+    move_to(latitude)
+  } else {
+    toasts.show("Give a latitude from -90 to 90.", kind: :error)
+  }
+}
+
 pub view Yard() {
   live town = Town.all.first_where(town => town.latitude == plan.current.latitude)
 
   design = plan.current
+  degrees: F64 = design.latitude
 
   <Group title="Place and date">
     <div class="pair">
       <label>
         "Latitude"
-        <input type="number" step="any" value={design.latitude} on.change={move_to(value)}/>
+        <input type="number" step="any" value={degrees} on.change={enter_latitude(value)}/>
       </label>
       <label>
         "Or level with"

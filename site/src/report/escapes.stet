@@ -51,8 +51,9 @@ view StepCure() {
       }
     </button>
   } else {
+    roof = if plan.current.cover == :solid_roof { "a longer solid roof" } else { "a solid roof" }
     <p class="cure">
-      "There's nowhere better for it. Try a taller fence, a lower house, a larger run or a solid roof."
+      "There's nowhere better for it. Try a taller fence, a lower house, a larger run or {roof}."
     </p>
   }
 }
