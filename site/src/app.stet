@@ -59,11 +59,7 @@ view Masthead() {
     <Tool label="Redo" disabled={not plan.can_redo} on.click={plan.go_forward()}>
       <Icon name={icons.redo_2}/>
     </Tool>
-    <Tool
-      label="Start over"
-      disabled={plan.current == plan.example}
-      on.click={start_over()}
-    >
+    <Tool label="Start over" disabled={plan.current == plan.example} on.click={start_over()}>
       <Icon name={icons.eraser}/>
     </Tool>
     <Tool label="Share" on.click={sharing.copy_link()}><Icon name={icons.link}/></Tool>

@@ -38,6 +38,15 @@ test "every tab fits a phone" {
   }
 }
 
+test "each question's title is clear of the words under it" {
+  tab = open_with(Design {})
+  tab.visit("/?plan={`{"day":1}`.percent_encode()}")
+  expect not tab.bounding_box(css("dialog h2")).overlaps(tab.bounding_box(css("dialog p")))
+  tab.click("Keep mine")
+  tab.click("Start over")
+  expect not tab.bounding_box(css("dialog h2")).overlaps(tab.bounding_box(css("dialog p")))
+}
+
 test "nothing that's pressed at random breaks the page, or takes away the warning" {
   set_time_limit(2m)
   tab = open_tab("/")
