@@ -11,7 +11,7 @@
 }
 
 body { background: light-dark(#f6f2e9, #171615); }
-h1, h2, h3 { margin: 0; }
+h1, main h2, h3 { margin: 0; }
 h2 { font-size: 1.15rem; }
 .note { margin: 0; color: var(--muted-foreground); font-size: 0.85rem; }
 
