@@ -64,17 +64,17 @@ says so and shows the example, until the design is next changed.
   jump and leap of the rim of the unroofed area, which is all of the run that has no solid roof.
 - Proved: room to spare is found just when distance alone keeps the doghouse from being a step, and
   it's the shortest leap from the roof to that rim, less the dog's.
-- Proved: a better place for it is no step, lets the dog walk from the gate to all the ground that
-  it fits in, and changes no other choice. If none is offered there is none, to the centimeter and
-  either way round. The doghouse takes its shadow with it, so the move may open a gap in the shade.
+- Proved: a better place for the doghouse is no step, lets the dog walk from the gate to all the
+  ground that it fits in, and changes no other choice. If none is offered there is none, to the
+  centimeter and either way round. Its shadow moves with it, which may open a gap in the shade.
 - Proved: a doghouse is said to block the gate just when the dog has no room in the doorway. No
   change that's tried for more shade makes the doghouse a step, or any side a ladder.
 - Proved: a side is listed as a ladder just when it's chain link and some point of it is within the
   dog's leap of the unroofed area. So a solid roof closes the side that it starts from only if its
   free edge is beyond the leap, or it covers the whole run.
-- Only tested: the doghouse's size, that the better place is a near one, the other weak spots, that
-  no suggestion adds one of those, that any change is tried at all, and the time that a suggestion
-  says it leaves.
+- Only tested: the doghouse's size, looking up a side's style, the words for a weak spot and for
+  room to spare, that the better place is a near one, the other weak spots, that no suggestion adds
+  one of those, that any change is tried at all, and the time that a suggestion says it leaves.
 
 All that the page draws, and its controls, saving, undo and links, are only tested. That includes
 passing the current design to the rules, and showing their answers. A proof says nothing of a call
@@ -88,8 +88,8 @@ that panics, and ranges such as a run's size are checked at run time as a design
   height lying down, parallel to the fence, and no sun may fall on its top, its sides or the ground
   under it. It's 30 cm high in a design that was saved or shared with no height.
 - Sunlight is rounded outward, by up to 1 cm, or 10 cm along a slanted edge. So a patch that only
-  just fits may go uncounted, and none is gained. A speck of sun that's less than 0.01 mm² is taken
-  for an error of arithmetic.
+  just fits may go uncounted, which can lengthen a gap or add a short one, and none is gained. A
+  speck of sun that's less than 0.01 mm² is taken for an error of arithmetic.
 - Times are sun time, with the sun highest at 12:00. All the time that the sun is up counts, however
   low it is. A gap that starts and ends between two checks, a minute apart, is missed.
 - The dog walks through a passage of 40 cm, which is a guess. A doghouse that you put across the run

@@ -42,7 +42,7 @@ pub spec fn is_ladder(design: Design, side: Side) -> Bool {
   }
 }
 
-pub spec fn lists_ladder(hazards: [Hazard], side: Side) -> Bool {
+spec fn lists_ladder(hazards: [Hazard], side: Side) -> Bool {
   any hazard in hazards { is_ladder_on(hazard, side) }
 }
 

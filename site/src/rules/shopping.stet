@@ -84,7 +84,9 @@ pub fn notes(design: Design) -> List<Text> {
   if design.covered_area() is some(area) {
     (span, _) = rails_under(design, area)
     if span > longest_span {
-      found.push("The roof rails are {units.meters(span)} long. A span that long needs a beam or support that isn't in the kit.")
+      found.push(
+        "The roof rails are {units.meters(span)} long. A span that long needs a beam or support that isn't in the kit."
+      )
     }
   }
 
@@ -150,8 +152,9 @@ fn post_lines(design: Design, kit: Kit) -> List<Line> {
   ]
 }
 
-// How long the rails are, and how far they're spread. No post stands inside the run, so they go from
-// fence to fence, with one at each end of the cover. Over the whole run, they go the short way.
+// How long the rails are, and how far they're spread. No post stands inside the run, so they go
+// from fence to fence, with one at each end of the cover. Over the whole run, they go the short
+// way.
 fn rails_under(design: Design, area: Rect) -> (Int, Int) {
   if area == design.floor() {
     (min(area.width(), area.depth()), max(area.width(), area.depth()))
