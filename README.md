@@ -21,6 +21,31 @@ The design is saved in your browser, and **Share** copies a link that holds it. 
 asks first, and can be undone until the page is reloaded. If a saved design can't be read, the page
 says so and shows the example, until the design is next changed.
 
+## The clock, and the hours when the dog is out
+
+- With the clock off, as it is in the example and in older saves and links, times are sun time, with
+  the sun highest at 12:00. With it on, every time on the page and in the download is clock time.
+- The clock takes a longitude, a zone and a summer time, or all three from a town, which leaves the
+  latitude alone. It starts at longitude 0, on UTC, with no summer time.
+- On each date it differs from sun time by one whole number of minutes, from those three and the
+  equation of time. A date runs from 0:00 to 24:00 by the clock, and what's shifted off one end comes
+  in at the other. If the sun is highest before 10:00 or after 16:00, you're asked to check the
+  longitude's sign and the zone.
+- Summer time is an hour ahead on these dates, inclusive: North American, March 11–November 3;
+  European, March 28–October 27; Australian, October 4–April 3; New Zealand's, September 27–April 3.
+  **The real dates vary by year,** so within a week of a change the page may be an hour off.
+- With the clock on, the dog can be out for up to three periods, in quarter hours. One that runs past
+  midnight covers both ends of the date, and one that ends when it starts is the whole day. Periods
+  that overlap or meet count as one. With none, or with the clock off, the whole day is judged.
+- The headline is then about the hours out. Gaps are cut at their edges, and the rest are listed
+  under "At other hours". Each month gives the time with no shade while the dog is out, and in all.
+- A change is suggested only if it shortens the time with no shade while the dog is out. The one
+  that leaves least of that wins, then the one that leaves least in the whole day, then the cheapest.
+  It "closes every gap" only if that's true of the whole day.
+- These must always hold. Shade is never promised while the dog is out if any minute of those hours
+  has none. The minutes inside and outside the hours add up to the day's total in sun time. Weak
+  spots and the kit depend on neither the clock nor the hours.
+
 ## The rules that it keeps
 
 **Shade counts only where the dog can reach it and lie with no sun on any part of it.**
@@ -90,8 +115,8 @@ that panics, and ranges such as a run's size are checked at run time as a design
 - Sunlight is rounded outward, by up to 1 cm, or 10 cm along a slanted edge. So a patch that only
   just fits may go uncounted, which can lengthen a gap or add a short one, and none is gained. A
   speck of sun that's less than 0.01 mm² is taken for an error of arithmetic.
-- Times are sun time, with the sun highest at 12:00. All the time that the sun is up counts, however
-  low it is. A gap that starts and ends between two checks, a minute apart, is missed.
+- All the time that the sun is up counts, however low it is. A gap that starts and ends between two
+  checks, a minute apart, is missed.
 - The dog walks through a passage of 40 cm, which is a guess. A doghouse that you put across the run
   isn't a weak spot, though the shade beyond it doesn't count.
 - The dog scrambles up 1.5 m and leaps across 1.2 m unless you say otherwise. Those are guesses. The
