@@ -6,6 +6,7 @@
 import json { Json }
 import ./fence { Fence, LongestPanel, gate_width }
 import ./geometry { Point, Rect, Side, covers }
+import ./local_clock { LocalClock }
 import ./outline { Depth, Outline, Width, panel_step }
 import ./parts { Cover, DigGuard, Doghouse, Style }
 
@@ -82,6 +83,7 @@ pub data Design {
   house_front: Place = 160,
   is_house_turned: Bool = false,
   dog: Dog = Dog {},
+  clock: LocalClock = LocalClock {},
 }
 
 pub Dog is Json

@@ -2,7 +2,28 @@
 import random
 import ./design { Design, Dog, Styles, Wall }
 import ./geometry { Side }
+import ./local_clock { LocalClock, SummerTime }
 import ./parts { Cover, DigGuard, Doghouse, Style }
+
+pub const minneapolis = LocalClock {
+  is_on: true,
+  longitude: -93.3,
+  zone: -6 * 60,
+  summer_time: :north_american,
+}
+
+// The same yard as `design_from` gives, with any clock, however unlikely.
+pub fn timed_design_from(seed: Int) -> Design {
+  var rng = random.new(u64.wrap(-seed))
+  clock = LocalClock {
+    is_on: true,
+    longitude: F64(rng.below(3601) - 1800) / 10.0,
+    zone: 15 * (rng.below(105) - 48),
+    summer_time: SummerTime.all[rng.below(5)],
+  }
+
+  Design { ..design_from(seed), clock }
+}
 
 pub fn design_from(seed: Int) -> Design {
   var rng = random.new(u64.wrap(seed))

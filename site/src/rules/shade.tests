@@ -1,4 +1,5 @@
 import ./design { Dog, Styles, Wall }
+import ./local_clock { LocalClock }
 import ./rays
 import ./samples
 
@@ -94,6 +95,33 @@ test "the higher the dog, the sooner a slanting sun gets under narrow cloth" {
 test "cloth over the whole run and a large lodge shade all of the dog, all day" {
   day = Day(Design { cover: :dense_cloth, cover_reach: 600, house: :lodge })
   expect day.has_sun() and day.gaps().is_empty()
+}
+
+test "under a midnight sun, the clock moves the end of one gap to the start of the other" {
+  design = Design { latitude: 69.6, day: 172, cover: :dense_cloth, cover_reach: 600 }
+  expect times_of(Day(design).gaps()) == [(0, 5 * 60 + 11), (18 * 60 + 49, 24 * 60)]
+  clock = LocalClock { is_on: true, longitude: 19.0, zone: 60, summer_time: :european }
+  expect times_of(Day(Design { ..design, clock }).gaps())
+    == [(0, 5 * 60 + 57), (19 * 60 + 35, 24 * 60)]
+}
+
+fn minutes_in(spells: [Spell]) -> List<Int> {
+  var minutes = List<Int>()
+  for spell in spells {
+    for minute in spell.from..spell.to { minutes.push(minute) }
+  }
+
+  minutes
+}
+
+test "any clock moves every minute of every gap by as much as it moves noon" {
+  for seed in 0..30 {
+    design = samples.timed_design_from(seed)
+    shift = design.clock.midday(design.day) - 720
+    in_sun_time = minutes_in(Day(samples.design_from(seed)).gaps())
+    expect minutes_in(Day(design).gaps())
+      == in_sun_time.map(minute => (minute + shift + 1440) % 1440).sorted()
+  }
 }
 
 test "no ray of sun reaches any part of a dog that's said to have shade" {

@@ -1,4 +1,5 @@
-// Where the sun is. Times are in minutes of sun time, in which the sun is highest at 12:00.
+// Where the sun is. Times are in minutes, by the design's clock if that's on. Otherwise they're sun
+// time, in which the sun is highest at 12:00.
 import math { tau }
 import ./design { Design }
 
@@ -13,10 +14,15 @@ pub data Sun { toward: Vector, altitude: F64, bearing: F64 }
 
 pub fn Sun.is_up(self) -> Bool { @altitude > 0.0 }
 
+// What the clock shifts off one end of the date comes in at the other.
 pub fn Sun.new(design: Design, minute: Int) -> Sun {
+  Sun.at_sun_time(design, minute - design.clock.lead(design.day))
+}
+
+pub fn Sun.at_sun_time(design: Design, minute: Int) -> Sun {
   latitude = design.latitude.to_radians()
   tilt = declination(design.day)
-  hour_angle = F64(minute - noon) / F64(minutes_in_day) * tau
+  hour_angle = F64(minute.floor_mod(minutes_in_day) - noon) / F64(minutes_in_day) * tau
   east = -tilt.cos() * hour_angle.sin()
   north = latitude.cos() * tilt.sin() - latitude.sin() * tilt.cos() * hour_angle.cos()
   up = latitude.sin() * tilt.sin() + latitude.cos() * tilt.cos() * hour_angle.cos()
