@@ -31,7 +31,7 @@ test "the largest design can be changed and played" {
 test "every tab fits a phone" {
   tab = open_with(largest)
   tab.resize(360, 640)
-  for topic in ["Yard", "Fence", "Shelter", "Dog"] {
+  for topic in ["Yard", "Fence", "Shelter", "Dog", "Clock"] {
     tab.click(topic)
     expect not tab.overflows_horizontally(css("html"))
       and not tab.overflows_horizontally(css(".controls"))

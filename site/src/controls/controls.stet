@@ -3,6 +3,7 @@ import widgets/tabs
 import ./enclosure { Enclosure }
 import ./measures { Measures }
 import ./shelter { Shelter }
+import ./timing { Timing }
 import ./yard { Yard }
 
 table Topic | label: Str {
@@ -10,6 +11,7 @@ table Topic | label: Str {
   fence     | "Fence"
   shelter   | "Shelter"
   dog       | "Dog"
+  clock     | "Clock"
 }
 
 pub view Controls() {
@@ -31,6 +33,7 @@ pub view Controls() {
         :fence => <Enclosure/>
         :shelter => <Shelter/>
         :dog => <Measures/>
+        :clock => <Timing/>
       }
     </tabs.Panel>
   </aside>

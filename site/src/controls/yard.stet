@@ -7,19 +7,7 @@ import ../rules/design { Latitude, Wall, max_walls }
 import ../rules/geometry { Side }
 import ../rules/units
 import ./fields { Group, SideChoices, Slider }
-
-table Town    | label: Str    | latitude: Latitude {
-  tromso      | "Tromsø"      | 69.6
-  fairbanks   | "Fairbanks"   | 64.8
-  edinburgh   | "Edinburgh"   | 56.0
-  calgary     | "Calgary"     | 51.0
-  munich      | "Munich"      | 48.1
-  minneapolis | "Minneapolis" | 45.0
-  denver      | "Denver"      | 39.7
-  austin      | "Austin"      | 30.3
-  melbourne   | "Melbourne"   | -37.8
-  queenstown  | "Queenstown"  | -45.0
-}
+import ./towns { Town }
 
 // Across the equator, the same date is in the opposite season. Left alone, a summer's check would
 // quietly become a winter's.

@@ -15,6 +15,14 @@ pub fn time_of_day(minute: Int) -> Text { "{minute / 60}:{(minute % 60).zero_pad
 expect time_of_day(545) == "9:05"
 expect time_of_day(1440) == "24:00"
 
+pub fn zone(minutes_ahead: Int) -> Text {
+  sign = if minutes_ahead < 0 { "-" } else { "+" }
+  minutes = minutes_ahead.abs()
+  if minutes % 60 == 0 { "UTC{sign}{minutes / 60}" } else { "UTC{sign}{time_of_day(minutes)}" }
+}
+
+expect [zone(-360), zone(-15), zone(0), zone(345)] == ["UTC-6", "UTC-0:15", "UTC+0", "UTC+5:45"]
+
 pub fn duration(minutes: Int) -> Text {
   claim if minutes >= 0 { result.size > 0 and result[0].is_digit() }
 

@@ -1,0 +1,87 @@
+// The clock that times are given by.
+import widgets/toasts
+import ../plan
+import ../rules/calendar
+import ../rules/local_clock {
+  LocalClock, Longitude, SummerTime, first_zone, last_zone, quarter_hour,
+}
+import ../rules/units
+
+import ./fields { Group }
+import ./towns { Town }
+
+pub view Timing() {
+  clock = plan.current.clock
+
+  <Group title="Your clock">
+    <label>
+      <input
+        type="checkbox"
+        role="switch"
+        id="use-clock"
+        checked={clock.is_on}
+        on.change={plan.change(it => it.clock.is_on = checked)}
+      />
+      "Use my clock"
+    </label>
+    if clock.is_on {
+      <Settings clock={clock}/>
+    } else {
+      <small>"While it's off, times are sun time, and the whole day is judged."</small>
+    }
+  </Group>
+}
+
+// The field takes any number. Given a Longitude, it would refuse 200 without saying why.
+fn enter_longitude(degrees: F64) {
+  if Longitude.of(degrees) is some(longitude) {
+    plan.change(it => it.clock.longitude = longitude)
+  } else {
+    toasts.show("Give a longitude from -180 to 180.", kind: :error)
+  }
+}
+
+view Settings(clock: LocalClock) {
+  live town = Town.all.first_where(town => town.clock() == clock)
+
+  degrees: F64 = clock.longitude
+
+  <div class="pair">
+    <label>
+      "Longitude"
+      <input type="number" step="any" value={degrees} on.change={enter_longitude(value)}/>
+    </label>
+    <label>
+      "Or fill in from"
+      <select
+        value={@town}
+        on.change={if value is some(chosen) { plan.change(it => it.clock = chosen.clock()) }}
+      >
+        <option value="" disabled>"Pick a town"</option>
+        for choice in Town.all { <option value={choice.name}>{choice.label}</option> }
+      </select>
+    </label>
+  </div>
+  <small>"West of Greenwich, as in the Americas, put a minus before it."</small>
+  <div class="pair">
+    <label>
+      "Zone in winter"
+      <select value={clock.zone} on.change={plan.change(it => it.clock.zone = value)}>
+        for zone in first_zone..=last_zone by quarter_hour {
+          <option value="{zone}">{units.zone(zone)}</option>
+        }
+      </select>
+    </label>
+    <label>
+      "Summer time"
+      <select value={clock.summer_time} on.change={plan.change(it => it.clock.summer_time = value)}>
+        for choice in SummerTime.all { <option value={choice.name}>{choice.label}</option> }
+      </select>
+    </label>
+  </div>
+  if local_clock.dates_of(clock.summer_time) is some((first, last)) {
+    <small>
+      "It's taken to be an hour ahead from {calendar.date(first)} to {calendar.date(last)}. The real dates vary by year."
+    </small>
+  }
+}

@@ -1,0 +1,76 @@
+import test_tabs { BrowserTab, css, open_tab }
+import ../helpers { open_with, saved_design }
+import ../rules/design { Design }
+import ../rules/samples { minneapolis }
+
+with test_tabs
+
+fn open_clock(design: Design) -> BrowserTab {
+  tab = open_with(design)
+  tab.click("Clock")
+  tab
+}
+
+test "each of the clock's controls sets what it says, and is undone" {
+  tab = open_clock(Design {})
+  tab.click("Use my clock")
+  tab.type("Longitude", "85.3")
+  tab.press("enter")
+  tab.type("Zone in winter", "UTC+5:45")
+  tab.type("Summer time", "European")
+  clock = LocalClock { is_on: true, longitude: 85.3, zone: 345, summer_time: :european }
+  expect saved_design(tab) == Design { clock }
+  expect tab.has_text(css(".controls"), "an hour ahead from March 28 to October 27.")
+  tab.click("Undo")
+  expect tab.value("Summer time") == "no_summer_time" and tab.value("Zone in winter") == "345"
+}
+
+test "the zones go from UTC-12 to UTC+14, in quarter hours" {
+  zones = open_clock(Design { clock: minneapolis })
+    .texts(css("option"))
+    .filter(option => option.starts_with("UTC"))
+  expect zones.size == 26 * 4 + 1
+  expect [zones[0], zones[1], zones[104]] == ["UTC-12", "UTC-11:45", "UTC+14"]
+}
+
+test "a town fills in the whole clock and no latitude, and Or level with does the opposite" {
+  tab = open_clock(Design { latitude: 20.0 })
+  tab.click("Use my clock")
+  tab.type("Or fill in from", "Minneapolis")
+  expect saved_design(tab) == Design { latitude: 20.0, clock: minneapolis }
+  tab.click("Yard")
+  tab.type("Or level with", "Munich")
+  expect saved_design(tab) == Design { latitude: 48.1, clock: minneapolis }
+}
+
+test "by each town's clock, the midsummer sun is highest when an almanac says" {
+  highest = Town.all.map(
+    town => units.time_of_day(town.clock().midday(if town.latitude > 0.0 { 172 } else { 355 }))
+  )
+  expect highest
+    == ["12:46", "13:53", "13:15", "13:38", "13:15", "13:15", "13:02", "13:33", "13:18", "13:43"]
+}
+
+test "a longitude that's out of range is refused, with the range" {
+  for entry in ["200", "-180.1"] {
+    tab = open_clock(Design { clock: minneapolis })
+    tab.type("Longitude", entry)
+    tab.press("enter")
+    expect tab.has_text(css("body"), "Give a longitude from -180 to 180.")
+    expect saved_design(tab).clock == minneapolis and tab.value("Longitude") == "-93.3"
+    tab.close()
+  }
+}
+
+test "Minneapolis's clock moves the example's gap, and turning it off moves it back" {
+  tab = open_tab("/")
+  tab.click("Clock")
+  tab.click("Use my clock")
+  tab.type("Or fill in from", "Minneapolis")
+  expect tab.texts(css(".verdict h2")) == ["3 h 11 min with no shade on July 21"]
+  expect tab.texts(css(".gaps li")) == ["15:28–18:39"]
+  tab.click("Use my clock")
+  expect tab.texts(css(".gaps li")) == ["14:08–17:19"]
+  tab.click("Use my clock")
+  expect saved_design(tab).clock == minneapolis
+}
