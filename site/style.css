@@ -69,7 +69,7 @@ section.sheet > header { display: flex; flex-wrap: wrap; align-items: center; ju
 /* Where there's room, the model stays in view while the controls scroll under it. */
 @media screen and (max-width: 60rem) and (min-height: 44rem) {
   .viewer { position: sticky; top: 0; z-index: 2; box-shadow: 0 4px 12px rgb(0 0 0 / 0.12); }
-  .controls *, .findings * { scroll-margin-top: calc(38dvh + 6rem); }
+  .controls *, .findings * { scroll-margin-top: calc(38dvh + 7.25rem); }
 }
 
 @media print {

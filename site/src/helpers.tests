@@ -10,6 +10,12 @@ pub fn open_with(design: Design) -> BrowserTab {
   tab
 }
 
+pub fn download(tab: BrowserTab) -> List<Text> {
+  tab.click("Download")
+  file = tab.downloads().last() else panic("nothing was downloaded")
+  file.text().lines().map(line => "{line}")
+}
+
 pub fn saved_design(tab: BrowserTab) -> Design {
   json.decode<Design>(tab.stored(:local, "design") else panic("nothing is saved"))
 }

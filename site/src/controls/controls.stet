@@ -14,9 +14,14 @@ table Topic | label: Str {
   clock     | "Clock"
 }
 
-pub view Controls() {
-  var topic = Topic.yard
+var topic = Topic.yard
 
+pub fn show_clock() {
+  @topic = :clock
+  Window.focus("use-clock")
+}
+
+pub view Controls() {
   <aside class="sheet controls" aria-label="Design">
     <tabs.Tabs
       id="topics"
@@ -25,7 +30,7 @@ pub view Controls() {
       selected={@topic}
       on.select={@topic = value}
     >
-      view label(topic) { {topic.label} }
+      view label(item) { {item.label} }
     </tabs.Tabs>
     <tabs.Panel id="topics">
       match @topic {

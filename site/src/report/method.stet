@@ -1,5 +1,7 @@
 // What the findings rest on.
+import ../plan
 import ../rules/reach { passage }
+import ../rules/wording
 
 pub view Method() {
   <section class="sheet" aria-label="How shade is counted">
@@ -18,9 +20,14 @@ pub view Method() {
         </dd>
       </div>
       <div>
-        <dt>"In sun time"</dt>
+        <dt>"In {wording.kind_of_time(plan.current)}"</dt>
         <dd>
-          "The sun is highest at 12:00, which in summer is often 13:00 or later by your clock. Shade is checked every minute."
+          if plan.current.clock.is_on {
+            "Your longitude, zone and summer time say how far your clock is from the sun on each date. "
+          } else {
+            "The sun is highest at 12:00, which in summer is often 13:00 or later by your clock. "
+          }
+          "Shade is checked every minute."
         </dd>
       </div>
       <div>

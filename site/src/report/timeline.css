@@ -1,4 +1,4 @@
-.timeline { display: flex; align-items: center; gap: 1rem; padding: 0.5rem 1.25rem 0.5rem 1rem; }
+.timeline { display: flex; flex-wrap: wrap; align-items: center; gap: 0 1rem; padding: 0.5rem 1.25rem 0.5rem 1rem; }
 .play { flex: none; width: 3rem; height: 3rem; padding: 0; border-radius: 50%; }
 
 .chart { position: relative; flex: 1; min-width: 0; --chart-height: 3.25rem; }
@@ -51,6 +51,9 @@ input::-moz-range-thumb {
 
 .hours { display: flex; justify-content: space-between; color: var(--muted-foreground); font-size: 0.75rem; }
 .hours span { display: flex; justify-content: center; width: 0; }
+
+.key { display: flex; justify-content: space-between; width: 100%; color: var(--muted-foreground); font-size: 0.75rem; }
+.key p { margin: 0; }
 
 .legend { display: flex; gap: 1rem; margin: 0; padding: 0; list-style: none; font-size: 0.8rem; }
 .legend li { display: flex; align-items: center; gap: 0.35rem; margin: 0; white-space: nowrap; }

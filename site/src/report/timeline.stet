@@ -25,7 +25,7 @@ pub view Timeline() {
       </svg>
       <input
         type="range"
-        aria-label="Sun time"
+        aria-label={if plan.current.clock.is_on { "Clock time" } else { "Sun time" }}
         aria-valuetext={units.time_of_day(playback.minute)}
         min="0"
         max={minutes_in_day}
@@ -35,6 +35,9 @@ pub view Timeline() {
       />
       <Hours/>
     </div>
+    if plan.current.clock.is_on {
+      <div class="key"><p>"Clock time, here and on the sun's path"</p></div>
+    }
   </div>
 }
 

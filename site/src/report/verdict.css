@@ -6,3 +6,5 @@
 
 .heat { display: flex; gap: 0.5rem; margin: 0; font-size: 0.85rem; }
 .heat > :global(svg) { flex: none; margin-top: 0.15rem; color: var(--danger); }
+
+.doubt { margin: 0; font-size: 0.85rem; }

@@ -1,5 +1,6 @@
 // The hours that have no dog-sized patch of shade.
 import icons { Icon }
+import ../controls/controls
 import ../plan
 import ../playback
 import ../rules/shade { Spell }
@@ -22,9 +23,24 @@ pub view Verdict() {
         }
       </ul>
     }
+    <ClockNote/>
     <p class="heat"><Icon name={icons.thermometer_sun}/><span>{@finding.warning}</span></p>
     if not plan.day.gaps().is_empty() { <Suggestion/> }
   </section>
+}
+
+view ClockNote() {
+  <p class="note midday">
+    {wording.midday(plan.current)}
+    if not plan.current.clock.is_on {
+      " "
+      <button class="link" on.click={controls.show_clock()}>"Set your clock"</button>
+      " to judge just the hours when the dog is out."
+    }
+  </p>
+  if wording.clock_doubt(plan.current) is some(doubt) {
+    <p class="alert warning doubt" role="alert">{doubt}</p>
+  }
 }
 
 fn show(gap: Spell) { playback.go_to(plan.day.minute_to_show(gap)) }

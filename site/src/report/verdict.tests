@@ -1,6 +1,8 @@
-import test_tabs { css, wait }
-import ../helpers { open_with }
+import test_tabs { css, open_tab, wait }
+import ../helpers { download, open_with }
 import ../rules/design { Design, Styles }
+import ../rules/local_clock { LocalClock }
+import ../rules/samples { minneapolis }
 
 with test_tabs
 
@@ -64,4 +66,63 @@ test "whatever is found, the page warns of heat and promises no safety" {
     expect not ["safe", "cool", "comfort"].any(word => rest.contains(word))
     tab.close()
   }
+}
+
+test "while the clock is off, the findings point to it" {
+  tab = open_tab("/")
+  expect tab.has_text(css(".midday"), "Times are sun time, and the sun is highest at 12:00.")
+  expect not tab.has_text(css("body"), "lock time")
+  tab.click("Set your clock")
+  expect tab.is_focused("Use my clock")
+  tab.click("Use my clock")
+  expect not tab.is_visible("Set your clock")
+}
+
+test "with the clock on, every time is clock time, and is called that" {
+  tab = open_with(Design { ..plan.example, clock: minneapolis })
+  wait(1s)
+  expect tab.texts(css(".midday")) == ["Times are clock time, and the sun is highest at 13:20."]
+  expect not tab.screen().lower_ascii().contains("sun time")
+  expect tab.is_visible("Clock time, here and on the sun's path")
+  expect tab.has_text(css(".year"), "Each is in its own date's clock time.")
+  expect (tab.attribute(css(".spell.exposed"), "points") else "").starts_with("928,0 ")
+
+  // The sun rises at 5:52 and sets at 20:48, so the path is marked at 6:00 and not at 21:00.
+  expect tab.texts(css(".track text")).sorted() == ["12:00", "15:00", "18:00", "6:00", "9:00"]
+  tab.type("Clock time", "800")
+  expect tab.is_visible("13:20 clock time") and tab.is_visible("Sun 66° high, in the south")
+  tab.click("15:28–18:39")
+  expect tab.is_visible("17:03 clock time") and tab.is_visible("No shade to lie in")
+
+  lines = download(tab)
+  expect lines[lines.size - 7..lines.size - 2] == [
+    "Clock: longitude -93.3°, on UTC-6 with North American summer time",
+    "Times are clock time, and the sun is highest at 13:20.",
+    "",
+    "3 h 11 min with no shade on July 21",
+    "  15:28–18:39 clock time",
+  ]
+}
+
+const denver = Design {
+  latitude: 39.7,
+  width: 300,
+  depth: 300,
+  cover: :solid_roof,
+  cover_reach: 300,
+  clock: LocalClock { ..minneapolis, longitude: -105.0, zone: -7 * 60 },
+}
+
+test "the findings and the download ask for a check of a longitude that has the wrong sign" {
+  request = "Check the longitude's sign and the zone."
+  tab = open_with(denver)
+  expect tab.texts(css(".gaps li")) == ["5:53–9:18", "16:54–20:19"]
+  expect not tab.has_text(css(".verdict"), request) and not download(tab).join("").contains(request)
+  tab.click("Clock")
+  tab.type("Longitude", "105")
+  tab.press("enter")
+  expect tab.has_text(css(".midday"), "the sun is highest at 23:06.")
+  expect tab.has_text(css(".verdict"), request) and download(tab).join("").contains(request)
+  tab.click("Use my clock")
+  expect not tab.has_text(css(".verdict"), request) and not download(tab).join("").contains(request)
 }

@@ -37,7 +37,9 @@ pub view Year() {
   <section class="sheet year" aria-label="Through the year">
     <header><h2>"Through the year"</h2><Legend/></header>
     <p class="note">
-      "Time with no shade on the {day_of_month}st of each month. Pick one to see it in the model."
+      "Time with no shade on the {day_of_month}st of each month. "
+      if plan.current.clock.is_on { "Each is in its own date's clock time. " }
+      "Pick one to see it in the model."
     </p>
     <div class="months" class.stale={@is_stale}>
       for index, month in Month.all key index {

@@ -1,5 +1,6 @@
 import test_tabs { css, wait }
 import ../helpers { open_with }
+import ../rules/samples { minneapolis }
 
 with test_tabs
 
@@ -32,4 +33,14 @@ test "no total is shown for a design that has since changed" {
   tab.type("Right panels", "Solid board")
   wait(1s)
   expect tab.is_visible("March 21: No gaps")
+}
+
+test "each month is shifted by its own date's difference from sun time" {
+  // On the equator the gap is 5:59 to 18:01 in sun time. The clock is 27 minutes ahead of that in
+  // February, 80 in July and 1 behind in November.
+  tab = open_with(Design { latitude: 0.0, clock: minneapolis })
+  wait(1s)
+  expect [2, 7, 11].map(
+    row => tab.attribute(css(".month:nth-of-type({row}) .exposed"), "title") else ""
+  ) == ["6:26–18:28", "7:19–19:21", "5:58–18:00"]
 }

@@ -33,7 +33,23 @@ pub fn text(design: Design) -> Text {
   }
 
   if wording.room_to_spare(design) is some(note) { lines.extend(["", note]) }
+  if design.clock.is_on { lines.append(clock_lines(design)) }
   lines.extend(["", finding.headline])
-  for gap in day.gaps() { lines.push("  {wording.hours(gap)} sun time") }
+  for gap in day.gaps() {
+    lines.push("  {wording.hours(gap)} {wording.kind_of_time(design)}")
+  }
+
   "{lines.join("\n")}\n\n{finding.warning}\n"
+}
+
+fn clock_lines(design: Design) -> List<Text> {
+  clock = design.clock
+  summer = if clock.summer_time == :no_summer_time { "no" } else { clock.summer_time.label }
+  var lines: List<Text> = [
+    "",
+    "Clock: longitude {clock.longitude}°, on {units.zone(clock.zone)} with {summer} summer time",
+    wording.midday(design),
+  ]
+  if wording.clock_doubt(design) is some(doubt) { lines.push(doubt) }
+  lines
 }

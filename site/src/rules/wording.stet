@@ -78,6 +78,20 @@ pub fn hours(spell: Spell) -> Text {
   "{units.time_of_day(spell.from)}–{units.time_of_day(spell.to)}"
 }
 
+pub fn kind_of_time(design: Design) -> Str {
+  if design.clock.is_on { "clock time" } else { "sun time" }
+}
+
+pub fn midday(design: Design) -> Text {
+  time = units.time_of_day(design.clock.midday(design.day))
+  "Times are {kind_of_time(design)}, and the sun is highest at {time}."
+}
+
+pub fn clock_doubt(design: Design) -> Str? {
+  if not design.clock.is_doubtful(design.day) { return none }
+  "That's an odd hour for the sun to be highest. Check the longitude's sign and the zone."
+}
+
 // This isn't a weak spot.
 pub fn room_to_spare(design: Design) -> Text? {
   spare = try step.room_to_spare(design)
