@@ -9,6 +9,7 @@ import ./geometry { Point, Rect, Side, covers }
 import ./local_clock { LocalClock }
 import ./outline { Depth, Outline, Width, panel_step }
 import ./parts { Cover, DigGuard, Doghouse, Style }
+import ./periods { Period, Periods }
 
 pub const max_walls = 4
 const wall_thickness = 30
@@ -84,6 +85,8 @@ pub data Design {
   is_house_turned: Bool = false,
   dog: Dog = Dog {},
   clock: LocalClock = LocalClock {},
+  // These are kept while the clock is off, so judge a day by `hours_out`.
+  periods: Periods = [],
 }
 
 pub Dog is Json
@@ -108,6 +111,13 @@ pub fn Styles.set(edit self, side: Side, style: Style) {
     :left => @left = style
   }
 }
+
+// The periods that count. If there are none, the whole day is judged.
+pub fn Design.hours_out(self) -> List<Period> {
+  if @clock.is_on { @periods } else { [] }
+}
+
+pub fn Design.has_hours_out(self) -> Bool { not @hours_out().is_empty() }
 
 pub fn Design.outline(self) -> Outline { Outline { width: @width, depth: @depth } }
 

@@ -1,3 +1,5 @@
+import ./samples { minneapolis, out }
+
 fn rect(left: Int, front: Int, right: Int, back: Int) -> Rect { Rect { left, front, right, back } }
 
 test "the doghouse, the gate and the cover stay in a run that shrinks" {
@@ -71,6 +73,24 @@ test "a design that has been saved or shared is still read" {
     house_front: 139,
     is_house_turned: true,
     dog: Dog { length: 125, width: 60, height: 30, jump: 170, leap: 90 },
+  }
+}
+
+test "a clock and hours out that have been saved or shared are still read" {
+  sample = """
+    \{"clock":\{"is_on":true,"longitude":-93.3,"zone":-360,"summer_time":"north_american"},
+    "periods":[\{"from":480,"to":720},\{"from":1380,"to":0}]}
+    """
+  expect json.try_decode<Design>(sample)
+    == Design { clock: minneapolis, periods: [out(8.0, 12.0), out(23.0, 0.0)] }
+}
+
+test "a fourth period isn't read, nor is a time that's no quarter hour of the day" {
+  period = `{"from":0,"to":15}`
+  four = List.filled(4, period).join(",")
+  expect json.try_decode<Design>("\{\"periods\":[{period}]}") is not none
+  for periods in [four, `{"from":0,"to":10}`, `{"from":1440,"to":15}`, `{"from":-15,"to":15}`] {
+    expect json.try_decode<Design>("\{\"periods\":[{periods}]}") is none
   }
 }
 

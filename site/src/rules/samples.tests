@@ -4,6 +4,7 @@ import ./design { Design, Dog, Styles, Wall }
 import ./geometry { Side }
 import ./local_clock { LocalClock, SummerTime }
 import ./parts { Cover, DigGuard, Doghouse, Style }
+import ./periods { Period }
 
 pub const minneapolis = LocalClock {
   is_on: true,
@@ -12,7 +13,12 @@ pub const minneapolis = LocalClock {
   summer_time: :north_american,
 }
 
-// The same yard as `design_from` gives, with any clock, however unlikely.
+// This takes hours, so 9.5 is 9:30.
+pub fn out(from: F64, to: F64) -> Period {
+  Period { from: (from * 60.0).to_int_clamped(), to: (to * 60.0).to_int_clamped() }
+}
+
+// The same yard as `design_from` gives, with any clock and any hours out, however unlikely.
 pub fn timed_design_from(seed: Int) -> Design {
   var rng = random.new(u64.wrap(-seed))
   clock = LocalClock {
@@ -22,7 +28,8 @@ pub fn timed_design_from(seed: Int) -> Design {
     summer_time: SummerTime.all[rng.below(5)],
   }
 
-  Design { ..design_from(seed), clock }
+  periods = List.filled_by(rng.below(4), _ => Period { from: 15 * rng.below(96), to: 15 * rng.below(96) })
+  Design { ..design_from(seed), clock, periods }
 }
 
 pub fn design_from(seed: Int) -> Design {

@@ -2,6 +2,7 @@
 import ./bed { Bed, counts_as_shade }
 import ./design { Design }
 import ./geometry { Rect }
+import ./periods { Period, is_out }
 import ./reach { Ground }
 import ./shadows { Solid }
 import ./sun { Sun, minutes_in_day }
@@ -65,8 +66,8 @@ pub fn Survey.light_at(self, minute: Int) -> Light {
   if bed.find(@ground, @sunlit(sun), @design.dog) is none { :exposed } else { :shaded }
 }
 
-// A stretch of the day, in minutes.
-pub data Spell { from: Int, to: Int, light: Light }
+// A stretch of the day, in minutes. The dog is out for all of it, or for none.
+pub data Spell { from: Int, to: Int, light: Light, is_out: Bool }
 
 pub fn Spell.length(self) -> Int { @to - @from }
 
@@ -76,6 +77,14 @@ pub spec fn minutes_in_sun(checks: [Light]) -> Int {
     * range_list(1, checks.size).count(i => checks[i - 1] == :exposed or checks[i] == :exposed)
 }
 
+// Those of them in which the dog is out.
+pub spec fn minutes_out_in_sun(checks: [Light], hours_out: [Period]) -> Int {
+  interval * range_list(1, checks.size).count(
+    i => (checks[i - 1] == :exposed or checks[i] == :exposed)
+      and is_out(hours_out, (i - 1) * interval)
+  )
+}
+
 // Whether the spells fill the time from the first check to the last, in order, and each is a whole
 // number of intervals.
 spec fn fill_day(spells: [Spell], checks: [Light]) -> Bool {
@@ -83,7 +92,8 @@ spec fn fill_day(spells: [Spell], checks: [Light]) -> Bool {
     and spells[0].from == 0
     and spells[spells.size - 1].to == (checks.size - 1) * interval
     and (every i in 1..spells.size {
-      spells[i].from == spells[i - 1].to and spells[i].light != spells[i - 1].light
+      spells[i].from == spells[i - 1].to
+        and (spells[i].light != spells[i - 1].light or spells[i].is_out != spells[i - 1].is_out)
     })
     and every spell in spells {
       0 <= spell.from < spell.to <= (checks.size - 1) * interval
@@ -92,24 +102,31 @@ spec fn fill_day(spells: [Spell], checks: [Light]) -> Bool {
     }
 }
 
-// Whether a spell says what was found at the ends of each of its intervals.
-spec fn is_true_to(spell: Spell, checks: [Light]) -> Bool {
+// Whether a spell says what was found at the ends of each of its intervals, and whether the dog is
+// out then.
+spec fn is_true_to(spell: Spell, checks: [Light], hours_out: [Period]) -> Bool {
   every i in 1..checks.size {
     if spell.from < i * interval <= spell.to {
       (spell.light == :exposed) == (checks[i - 1] == :exposed or checks[i] == :exposed)
         and (spell.light == :night) == (checks[i - 1] == :night and checks[i] == :night)
+        and spell.is_out == is_out(hours_out, (i - 1) * interval)
     }
   }
 }
 
-spec fn tell_of(spells: [Spell], checks: [Light]) -> Bool {
+spec fn tell_of(spells: [Spell], checks: [Light], hours_out: [Period]) -> Bool {
   fill_day(spells, checks)
-    and (every spell in spells { is_true_to(spell, checks) })
+    and (every spell in spells { is_true_to(spell, checks, hours_out) })
     and (every i in 1..checks.size {
       any spell in spells { spell.from < i * interval <= spell.to }
     })
     and spells.sum(spell => if spell.light == :exposed { spell.to - spell.from } else { 0 })
       == minutes_in_sun(checks)
+    and spells.sum(spell => if spell.light == :exposed and spell.is_out {
+      spell.to - spell.from
+    } else {
+      0
+    }) == minutes_out_in_sun(checks, hours_out)
 }
 
 // A day can only be made here, and keeps its design, so it can't be taken for another design's.
@@ -121,17 +138,17 @@ pub type Day {
   // There's a check for each interval from 0:00 to 24:00, and the spells say what they found.
   claim @checks.size == check_count
   claim every i in 0..check_count { @checks[i] == true_light(@design, i * interval) }
-  claim tell_of(@spells, @checks)
+  claim tell_of(@spells, @checks, @design.hours_out())
 
 pub fn Day.new(design: Design) -> Day {
   claim identical(result.design, design)
 
   survey = Survey(design)
   checks = List.filled_by(check_count, i => survey.light_at(i * interval))
-  Day { design, spells: spells_from(checks), checks }
+  Day { design, spells: spells_from(checks, design.hours_out()), checks }
 }
 
-// These are the hours that the page and the download list.
+// These are the hours that the page and the download list, cut where the dog goes out or comes in.
 pub fn Day.gaps(self) -> List<Spell> {
   claim result.is_empty() == not @checks.has(:exposed)
 
@@ -150,11 +167,18 @@ pub fn Day.gaps(self) -> List<Spell> {
   }
 
   // Every interval in them has a check with no shade at one end.
-  claim every gap in result { gap.light == :exposed and is_true_to(gap, @checks) }
+  claim every gap in result {
+    gap.light == :exposed and is_true_to(gap, @checks, @design.hours_out())
+  }
+
   claim result.sum(gap => gap.to - gap.from) == minutes_in_sun(@checks)
 
   @spells.filter(spell => spell.light == :exposed)
 }
+
+pub fn Day.gaps_while_out(self) -> List<Spell> { @gaps().filter(gap => gap.is_out) }
+
+pub fn Day.gaps_at_other_hours(self) -> List<Spell> { @gaps().filter(gap => not gap.is_out) }
 
 // The minute at which to show a gap in the model.
 pub fn Day.minute_to_show(self, gap: Spell) -> Int {
@@ -171,6 +195,16 @@ pub fn Day.exposed_minutes(self) -> Int {
   claim (result > 0) == @checks.has(:exposed)
 
   @gaps().sum(gap => gap.length())
+}
+
+pub fn Day.exposed_minutes_while_out(self) -> Int {
+  claim result == minutes_out_in_sun(@checks, @design.hours_out())
+
+  @gaps_while_out().sum(gap => gap.length())
+}
+
+pub fn Day.has_sun_while_out(self) -> Bool {
+  @spells.any(spell => spell.is_out and spell.light != :night)
 }
 
 pub fn Day.has_sun(self) -> Bool {
@@ -193,10 +227,10 @@ table between(before: Light, after: Light) -> Light {
   _        | _        => :shaded
 }
 
-fn spells_from(checks: [Light]) -> List<Spell> {
+fn spells_from(checks: [Light], hours_out: [Period]) -> List<Spell> {
   require checks.size >= 2
 
-  claim tell_of(result, checks)
+  claim tell_of(result, checks, hours_out)
 
   // No spell but a gap so much as touches a check that found no shade.
   claim every spell in result {
@@ -210,7 +244,7 @@ fn spells_from(checks: [Light]) -> List<Spell> {
   var spells = List<Spell>()
   for i in 1..checks.size {
     invariant if i == 1 { spells.is_empty() } else { fill_day(spells, checks[..i]) }
-    invariant every spell in spells { is_true_to(spell, checks) }
+    invariant every spell in spells { is_true_to(spell, checks, hours_out) }
 
     // No interval so far has been left out.
     invariant every j in 1..i {
@@ -218,10 +252,11 @@ fn spells_from(checks: [Light]) -> List<Spell> {
     }
 
     light = between(checks[i - 1], checks[i])
-    if spells.last() is some(last) and last.light == light {
+    is_dog_out = is_out(hours_out, (i - 1) * interval)
+    if spells.last() is some(last) and last.light == light and last.is_out == is_dog_out {
       spells[spells.size - 1].to = i * interval
     } else {
-      spells.push(Spell { from: (i - 1) * interval, to: i * interval, light })
+      spells.push(Spell { from: (i - 1) * interval, to: i * interval, light, is_out: is_dog_out })
     }
   }
 

@@ -1,12 +1,12 @@
 import ./design { Dog, Styles, Wall }
 import ./local_clock { LocalClock }
 import ./rays
-import ./samples
+import ./samples { out }
 
 fn times_of(spells: [Spell]) -> List<(Int, Int)> { spells.map(spell => (spell.from, spell.to)) }
 
 test "a gap runs from the last check that found shade to the next" {
-  spells = spells_from([:night, :night, :shaded, :shaded, :exposed, :shaded, :night])
+  spells = spells_from([:night, :night, :shaded, :shaded, :exposed, :shaded, :night], [])
   expect times_of(spells) == [(0, 1), (1, 3), (3, 5), (5, 6)]
   expect spells.map(spell => spell.light) == [:night, :shaded, :exposed, :shaded]
 }
@@ -97,12 +97,37 @@ test "cloth over the whole run and a large lodge shade all of the dog, all day" 
   expect day.has_sun() and day.gaps().is_empty()
 }
 
+const tromso = Design {
+  latitude: 69.6,
+  day: 172,
+  cover: :dense_cloth,
+  cover_reach: 600,
+  clock: LocalClock { is_on: true, longitude: 19.0, zone: 60, summer_time: :european },
+}
+
 test "under a midnight sun, the clock moves the end of one gap to the start of the other" {
-  design = Design { latitude: 69.6, day: 172, cover: :dense_cloth, cover_reach: 600 }
-  expect times_of(Day(design).gaps()) == [(0, 5 * 60 + 11), (18 * 60 + 49, 24 * 60)]
-  clock = LocalClock { is_on: true, longitude: 19.0, zone: 60, summer_time: :european }
-  expect times_of(Day(Design { ..design, clock }).gaps())
-    == [(0, 5 * 60 + 57), (19 * 60 + 35, 24 * 60)]
+  expect times_of(Day(Design { ..tromso, clock: LocalClock {} }).gaps())
+    == [(0, 5 * 60 + 11), (18 * 60 + 49, 24 * 60)]
+  expect times_of(Day(tromso).gaps()) == [(0, 5 * 60 + 57), (19 * 60 + 35, 24 * 60)]
+}
+
+test "a period past midnight covers both ends of the date, and an overlap counts once" {
+  day = Day(Design { ..tromso, periods: [out(22.0, 6.0), out(5.0, 7.0)] })
+  expect times_of(day.gaps_while_out()) == [(0, 5 * 60 + 57), (22 * 60, 24 * 60)]
+  expect times_of(day.gaps_at_other_hours()) == [(19 * 60 + 35, 22 * 60)]
+  expect (day.exposed_minutes_while_out(), day.exposed_minutes()) == (7 * 60 + 57, 10 * 60 + 22)
+}
+
+test "a gap isn't cut where periods meet, or where one that's the whole day starts" {
+  meeting = Day(Design { ..tromso, periods: [out(2.0, 3.0), out(1.0, 2.0), out(23.0, 0.0)] })
+  expect times_of(meeting.gaps_while_out()) == [(60, 3 * 60), (23 * 60, 24 * 60)]
+  whole = Day(Design { ..tromso, periods: [out(2.0, 2.0)] })
+  expect whole.gaps_while_out() == Day(tromso).gaps() and whole.gaps_at_other_hours().is_empty()
+}
+
+test "the periods count for nothing while the clock is off" {
+  design = Design { ..tromso, clock: LocalClock { ..tromso.clock, is_on: false } }
+  expect Day(Design { ..design, periods: [out(1.0, 2.0)] }).spells == Day(design).spells
 }
 
 fn minutes_in(spells: [Spell]) -> List<Int> {
@@ -114,13 +139,30 @@ fn minutes_in(spells: [Spell]) -> List<Int> {
   minutes
 }
 
-test "any clock moves every minute of every gap by as much as it moves noon" {
-  for seed in 0..30 {
+// This walks each period a minute at a time, until it comes to its end.
+fn minutes_out(design: Design) -> Set<Int> {
+  var minutes = Set<Int>()
+  for period in if design.periods.is_empty() { [out(0.0, 0.0)] } else { design.periods } {
+    var minute: Int = period.from
+    loop {
+      minutes.add(minute)
+      minute = (minute + 1) % 1440
+      if minute == period.to { break }
+    }
+  }
+
+  minutes
+}
+
+test "each minute of a gap moves as far as noon does, and is listed once, in the right list" {
+  for seed in 0..40 {
     design = samples.timed_design_from(seed)
     shift = design.clock.midday(design.day) - 720
     in_sun_time = minutes_in(Day(samples.design_from(seed)).gaps())
-    expect minutes_in(Day(design).gaps())
-      == in_sun_time.map(minute => (minute + shift + 1440) % 1440).sorted()
+    moved = in_sun_time.map(minute => (minute + shift + 1440) % 1440).sorted()
+    (day, inside) = (Day(design), minutes_out(design))
+    expect minutes_in(day.gaps_while_out()) == moved.filter(minute => inside.has(minute))
+    expect minutes_in(day.gaps_at_other_hours()) == moved.filter(minute => not inside.has(minute))
   }
 }
 
