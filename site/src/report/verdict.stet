@@ -12,21 +12,36 @@ pub view Verdict() {
 
   <section class="sheet verdict" aria-label="Shade" id="verdict" tabindex="-1">
     <h2>{@finding.headline}</h2>
-    if not plan.day.gaps().is_empty() {
-      <ul class="gaps" aria-label="Hours with no shade">
-        for gap in plan.day.gaps() key gap.from {
-          <li>
-            <button class="small" title="Show this in the model" on.click={show(gap)}>
-              <Icon name={icons.sun}/>{wording.hours(gap)}
-            </button>
-          </li>
-        }
-      </ul>
-    }
+    <Gaps label="Hours with no shade" gaps={plan.day.gaps_while_out()}/>
+    if plan.current.has_hours_out() { <OtherHours/> }
     <ClockNote/>
     <p class="heat"><Icon name={icons.thermometer_sun}/><span>{@finding.warning}</span></p>
     if not plan.day.gaps().is_empty() { <Suggestion/> }
   </section>
+}
+
+view Gaps(label: Str, gaps: [Spell]) {
+  if gaps.is_empty() { return }
+
+  <ul class="gaps" aria-label={label}>
+    for gap in gaps key gap.from {
+      <li>
+        <button class="small" title="Show this in the model" on.click={show(gap)}>
+          <Icon name={icons.sun}/>{wording.hours(gap)}
+        </button>
+      </li>
+    }
+  </ul>
+}
+
+view OtherHours() {
+  gaps = plan.day.gaps_at_other_hours()
+
+  <div class="other-hours">
+    if not gaps.is_empty() { <h3>"At other hours"</h3> }
+    <Gaps label="No shade at other hours" gaps={gaps}/>
+    <p class="note">{wording.whole_day(plan.day)}</p>
+  </div>
 }
 
 view ClockNote() {

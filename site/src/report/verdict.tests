@@ -1,8 +1,8 @@
-import test_tabs { css, open_tab, wait }
+import test_tabs { BrowserTab, css, open_tab, wait }
 import ../helpers { download, open_with }
 import ../rules/design { Design, Styles }
 import ../rules/local_clock { LocalClock }
-import ../rules/samples { minneapolis }
+import ../rules/samples { minneapolis, out }
 
 with test_tabs
 
@@ -125,4 +125,91 @@ test "the findings and the download ask for a check of a longitude that has the 
   expect tab.has_text(css(".verdict"), request) and download(tab).join("").contains(request)
   tab.click("Use my clock")
   expect not tab.has_text(css(".verdict"), request) and not download(tab).join("").contains(request)
+}
+
+// The headline, the gaps while the dog is out, and all that's said of other hours.
+fn findings(tab: BrowserTab) -> List<Text> {
+  expect tab.has_text(css(".verdict"), "Shade is not proof of a safe temperature.")
+  tab.texts(css(".verdict h2, .gaps li, .other-hours h3, .other-hours p"))
+}
+
+const example_with_clock = Design { ..plan.example, clock: minneapolis }
+
+test "a gap is cut where the dog goes out and comes in, on the page and in the download" {
+  tab = open_with(Design { ..example_with_clock, periods: [out(8.0, 12.0), out(16.0, 18.0)] })
+  expect findings(tab) == [
+    "2 h with no shade while the dog is out on July 21",
+    "16:00–18:00",
+    "At other hours",
+    "15:28–16:00",
+    "18:00–18:39",
+    "The whole day has 3 h 11 min with no shade.",
+  ]
+
+  for (gap, moment) in [
+    ("16:00–18:00", "17:00"), ("15:28–16:00", "15:44"), ("18:00–18:39", "18:19"),
+  ] {
+    tab.click(gap)
+    expect tab.is_visible("{moment} clock time") and tab.is_visible("No shade to lie in")
+  }
+
+  lines = download(tab)
+  expect lines[lines.size - 12..lines.size - 2] == [
+    "Clock: longitude -93.3°, on UTC-6 with North American summer time",
+    "Times are clock time, and the sun is highest at 13:20.",
+    "The dog is out 8:00–12:00, 16:00–18:00 clock time.",
+    "",
+    "2 h with no shade while the dog is out on July 21",
+    "  16:00–18:00 clock time",
+    "At other hours",
+    "  15:28–16:00 clock time",
+    "  18:00–18:39 clock time",
+    "The whole day has 3 h 11 min with no shade.",
+  ]
+}
+
+test "the headline is about the hours out alone, and the whole day's total is still given" {
+  whole_day = "The whole day has 3 h 11 min with no shade."
+  elsewhere: List<Text> = ["At other hours", "15:28–18:39", whole_day]
+  cases: List<(F64, F64, List<Text>)> = [
+    (8.0, 15.0, ["Shade to lie in while the dog is out on July 21"] + elsewhere),
+    (23.0, 4.0, ["The sun isn't up while the dog is out on July 21"] + elsewhere),
+    (
+      9.0,
+      9.0,
+      ["3 h 11 min with no shade while the dog is out on July 21", "15:28–18:39", whole_day],
+    ),
+  ]
+  for (from, to, expected) in cases {
+    tab = open_with(Design { ..example_with_clock, periods: [out(from, to)] })
+    expect findings(tab) == expected and not tab.has_text(css(".verdict"), "all day")
+    tab.close()
+  }
+}
+
+test "under a roof in Denver, a dog that's out from 9:30 to 16:30 always has shade" {
+  for (period, headline) in [
+    (out(9.5, 16.5), "Shade to lie in while the dog is out on July 21"),
+    (out(8.0, 17.0), "1 h 24 min with no shade while the dog is out on July 21"),
+  ] {
+    tab = open_with(Design { ..denver, periods: [period] })
+    expect findings(tab)[0] == headline
+    tab.close()
+  }
+}
+
+test "no shade is promised if there's none at the very moment when the dog comes in" {
+  // This clock is a minute further ahead, so the last check that finds shade is at 15:29.
+  clock = LocalClock { ..minneapolis, longitude: -93.55 }
+  tab = open_with(Design { ..plan.example, clock, periods: [out(8.0, 15.5)] })
+  expect findings(tab)[..2]
+    == ["1 min with no shade while the dog is out on July 21", "15:29–15:30"]
+  tab.click("15:29–15:30")
+  expect tab.is_visible("15:30 clock time") and tab.is_visible("No shade to lie in")
+}
+
+test "a day with no gap at all lists no other hours" {
+  tab = open_with(Design { ..example_with_clock, day: 21, periods: [out(8.0, 15.0)] })
+  expect findings(tab)
+    == ["Shade to lie in while the dog is out on January 21", "The whole day has no gaps."]
 }

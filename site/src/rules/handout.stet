@@ -1,7 +1,7 @@
 // The plan as plain text, to take to a shop or a builder.
 import ./design { Design }
 import ./hazards
-import ./shade { Day }
+import ./shade { Day, Spell }
 import ./shopping
 import ./units
 import ./wording { Finding, heat_warning }
@@ -35,11 +35,18 @@ pub fn text(design: Design) -> Text {
   if wording.room_to_spare(design) is some(note) { lines.extend(["", note]) }
   if design.clock.is_on { lines.append(clock_lines(design)) }
   lines.extend(["", finding.headline])
-  for gap in day.gaps() {
-    lines.push("  {wording.hours(gap)} {wording.kind_of_time(design)}")
+  lines.append(gap_lines(day.gaps_while_out(), design))
+  if design.has_hours_out() {
+    others = day.gaps_at_other_hours()
+    if not others.is_empty() { lines.extend(["At other hours"] + gap_lines(others, design)) }
+    lines.push(wording.whole_day(day))
   }
 
   "{lines.join("\n")}\n\n{finding.warning}\n"
+}
+
+fn gap_lines(gaps: [Spell], design: Design) -> List<Text> {
+  gaps.map(gap => "  {wording.hours(gap)} {wording.kind_of_time(design)}")
 }
 
 fn clock_lines(design: Design) -> List<Text> {
@@ -51,5 +58,9 @@ fn clock_lines(design: Design) -> List<Text> {
     wording.midday(design),
   ]
   if wording.clock_doubt(design) is some(doubt) { lines.push(doubt) }
+  if design.has_hours_out() {
+    lines.push("The dog is out {wording.hours_out(design)} clock time.")
+  }
+
   lines
 }

@@ -97,3 +97,12 @@ test "the download leaves out no line of the kit, no weak spot and no gap" {
       == day.gaps().map(gap => "  {wording.hours(gap)} sun time").join("")
   }
 }
+
+test "the clock and the hours out change neither the kit nor the weak spots" {
+  for seed in 0..30 {
+    (plain, timed) = (samples.design_from(seed), samples.timed_design_from(seed))
+    expect text(plain).starts_with(text(timed).cut_text("Clock: ").0)
+    expect shopping.list(timed) == shopping.list(plain)
+      and hazards.find(timed) == hazards.find(plain)
+  }
+}

@@ -15,6 +15,14 @@ pub Period is Json
 
 pub type Periods = List<Period> where it.size <= max_periods
 
+// Whether a moment is in the hours out, counting both ends of each period.
+pub spec fn is_during(periods: [Period], minute: Int) -> Bool {
+  periods.is_empty() or any period in periods {
+    period.from == period.to
+      or (minute - period.from).floor_mod(24 * 60) <= (period.to - period.from).floor_mod(24 * 60)
+  }
+}
+
 // Whether the dog is out for the minute that starts at this time. With no periods, it always is.
 pub fn is_out(periods: [Period], minute: Int) -> Bool {
   periods.is_empty() or periods.any(period => period.covers(minute))

@@ -2,7 +2,7 @@
 import ./bed { Bed, counts_as_shade }
 import ./design { Design }
 import ./geometry { Rect }
-import ./periods { Period, is_out }
+import ./periods { Period, is_during, is_out }
 import ./reach { Ground }
 import ./shadows { Solid }
 import ./sun { Sun, minutes_in_day }
@@ -29,6 +29,11 @@ pub spec fn true_light(design: Design, minute: Int) -> Light {
 
   sun = Sun(design, minute)
   if not sun.is_up() { :night } else if has_shade(design, sun) { :shaded } else { :exposed }
+}
+
+// Whether there's a minute of the hours out, or of the whole day if there are none, with this light.
+pub spec fn is_ever_while_out(design: Design, light: Light) -> Bool {
+  any minute in 0..=24 * 60 { is_during(design.hours_out(), minute) and true_light(design, minute) == light }
 }
 
 // What's worked out once for a design, and then used at each time of its day.
@@ -199,11 +204,14 @@ pub fn Day.exposed_minutes(self) -> Int {
 
 pub fn Day.exposed_minutes_while_out(self) -> Int {
   claim result == minutes_out_in_sun(@checks, @design.hours_out())
+  claim (result > 0) == is_ever_while_out(@design, :exposed)
 
   @gaps_while_out().sum(gap => gap.length())
 }
 
 pub fn Day.has_sun_while_out(self) -> Bool {
+  claim result == (is_ever_while_out(@design, :exposed) or is_ever_while_out(@design, :shaded))
+
   @spells.any(spell => spell.is_out and spell.light != :night)
 }
 

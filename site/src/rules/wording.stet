@@ -4,7 +4,8 @@ import ./calendar
 import ./design { Design }
 import ./geometry { Side }
 import ./hazards { Hazard }
-import ./shade { Day, Light, Spell, check_count, has_shade, interval, true_light }
+import ./periods { is_during }
+import ./shade { Day, Light, Spell, check_count, has_shade, interval, is_ever_while_out, true_light }
 import ./step { Step }
 import ./sun { Sun }
 import ./units
@@ -21,37 +22,69 @@ spec fn is_ever(design: Design, light: Light) -> Bool {
 
 pub fn Finding.new(day: Day) -> Finding {
   spec on = calendar.date(day.design.day)
-  claim result.headline
-    == if is_ever(day.design, :exposed) {
+  claim if not day.design.has_hours_out() {
+    result.headline == if is_ever(day.design, :exposed) {
       "{units.duration(day.exposed_minutes())} with no shade on {on}"
     } else if is_ever(day.design, :shaded) {
       "Shade to lie in all day on {on}"
     } else {
       "The sun doesn't rise on {on}"
     }
+  }
 
-  // It never promises shade to a dog that has none at some minute of the day.
-  claim if result.headline.starts_with("Shade") {
-    every minute in 0..=24 * 60 {
-      sun = Sun(day.design, minute)
-      not sun.is_up() or has_shade(day.design, sun)
+  claim if day.design.has_hours_out() {
+    result.headline == if is_ever_while_out(day.design, :exposed) {
+      "{units.duration(day.exposed_minutes_while_out())} with no shade while the dog is out on {on}"
+    } else if is_ever_while_out(day.design, :shaded) {
+      "Shade to lie in while the dog is out on {on}"
+    } else {
+      "The sun isn't up while the dog is out on {on}"
     }
   }
 
+  // It never promises shade to a dog that has none at some minute when it's out. With no hours
+  // out, that's any minute of the day.
+  claim if result.headline.starts_with("Shade") {
+    every minute in 0..=24 * 60 {
+      sun = Sun(day.design, minute)
+      not is_during(day.design.hours_out(), minute) or not sun.is_up() or has_shade(day.design, sun)
+    }
+  }
+
+  headline = if day.design.has_hours_out() { headline_while_out(day) } else { headline_all_day(day) }
+  prove if headline.starts_with("Shade") {
+    headline[0] == 'S' and not is_ever_while_out(day.design, :exposed)
+  }
+
+  Finding { headline, warning: heat_warning }
+}
+
+fn headline_all_day(day: Day) -> Text {
   date = calendar.date(day.design.day)
-  headline = if not day.has_sun() {
+  if not day.has_sun() {
     "The sun doesn't rise on {date}"
   } else if day.gaps().is_empty() {
     "Shade to lie in all day on {date}"
   } else {
     "{units.duration(day.exposed_minutes())} with no shade on {date}"
   }
+}
 
-  prove if headline.starts_with("Shade") {
-    headline[0] == 'S' and not is_ever(day.design, :exposed)
+fn headline_while_out(day: Day) -> Text {
+  (date, minutes) = (calendar.date(day.design.day), day.exposed_minutes_while_out())
+  if not day.has_sun_while_out() {
+    "The sun isn't up while the dog is out on {date}"
+  } else if minutes == 0 {
+    "Shade to lie in while the dog is out on {date}"
+  } else {
+    "{units.duration(minutes)} with no shade while the dog is out on {date}"
   }
+}
 
-  Finding { headline, warning: heat_warning }
+// This goes under the gaps at other hours.
+pub fn whole_day(day: Day) -> Text {
+  minutes = day.exposed_minutes()
+  if minutes == 0 { "The whole day has no gaps." } else { "The whole day has {units.duration(minutes)} with no shade." }
 }
 
 // The headline in brief, for a row of the year's chart.
@@ -76,6 +109,10 @@ pub fn total(day: Day) -> Text {
 
 pub fn hours(spell: Spell) -> Text {
   "{units.time_of_day(spell.from)}–{units.time_of_day(spell.to)}"
+}
+
+pub fn hours_out(design: Design) -> Text {
+  design.hours_out().map(period => "{units.time_of_day(period.from)}–{units.time_of_day(period.end())}").join(", ")
 }
 
 pub fn kind_of_time(design: Design) -> Str {
