@@ -2,6 +2,7 @@ import test_tabs { css, open_tab, wait }
 import ./helpers { open_with }
 import ./rules/design { Design, Styles, Wall }
 import ./rules/geometry { Side }
+import ./rules/samples { minneapolis, out }
 
 with test_tabs
 
@@ -28,13 +29,20 @@ test "the largest design can be changed and played" {
   expect tab.is_visible("13:40 sun time")
 }
 
-test "every tab fits a phone" {
-  tab = open_with(largest)
-  tab.resize(360, 640)
-  for topic in ["Yard", "Fence", "Shelter", "Dog", "Clock"] {
-    tab.click(topic)
-    expect not tab.overflows_horizontally(css("html"))
-      and not tab.overflows_horizontally(css(".controls"))
+test "every tab fits a phone, with the clock off or on" {
+  set_time_limit(2m)
+  periods = [out(22.0, 6.0), out(8.0, 12.0), out(16.0, 18.0)]
+  for design in [largest, Design { ..largest, clock: minneapolis, periods }] {
+    tab = open_with(design)
+    tab.resize(360, 640)
+    for topic in ["Yard", "Fence", "Shelter", "Dog", "Clock"] {
+      tab.click(topic)
+      expect not tab.overflows_horizontally(css("html"))
+        and not tab.overflows_horizontally(css(".controls"))
+        and not tab.overflows_horizontally(css("[role=tablist]"))
+    }
+
+    tab.close()
   }
 }
 

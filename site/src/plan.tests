@@ -31,7 +31,7 @@ test "the dog's height is saved and undone" {
   expect tab.value("Height lying down") == "25"
 }
 
-test "the example opens from a save or a link that has no height for the dog" {
+test "the example opens from a save or a link that has no clock, and no height for the dog" {
   older = """
     \{"latitude":45,"facing":20,"day":202,
     "walls":[\{"side":"left","gap":60,"height":280,"length":450,"shift":0}],
@@ -52,6 +52,8 @@ test "the example opens from a save or a link that has no height for the dog" {
       and not tab.has_text(css("body"), "damaged")
     tab.click("Dog")
     expect tab.value("Height lying down") == "30"
+    tab.click("Clock")
+    expect not tab.is_checked("Use my clock") and tab.is_disabled("Start over")
   }
 }
 

@@ -1,6 +1,7 @@
 import test_tabs { css, open_tab }
 import ./helpers { open_with, saved_design }
 import ./rules/design { Dog }
+import ./rules/samples { minneapolis, out }
 
 with test_tabs
 
@@ -26,6 +27,18 @@ test "a link opens the same design in another browser, and a reload keeps later 
   tab.type("Date", "30")
   tab.reload()
   expect tab.value("Date") == "30"
+}
+
+test "a link and a reload keep the clock and the hours out" {
+  timed = Design { ..plan.example, clock: minneapolis, periods: [out(8.0, 12.0), out(16.0, 18.0)] }
+  tab = open_tab(link_to(timed), browser: "friend")
+  for _ in 0..2 {
+    expect tab.is_visible("2 h with no shade while the dog is out on July 21")
+    expect tab.texts(css(".gaps li")) == ["16:00–18:00", "15:28–16:00", "18:00–18:39"]
+    tab.reload()
+  }
+
+  expect saved_design(tab) == timed
 }
 
 test "a link asks before it replaces someone's own design" {

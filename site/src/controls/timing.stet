@@ -1,10 +1,13 @@
-// The clock that times are given by.
+// The clock that times are given by, and the hours when the dog is out.
+import icons { Icon }
 import widgets/toasts
 import ../plan
 import ../rules/calendar
 import ../rules/local_clock {
   LocalClock, Longitude, SummerTime, first_zone, last_zone, quarter_hour,
 }
+import ../rules/periods { Period, max_periods }
+import ../rules/sun { minutes_in_day }
 import ../rules/units
 
 import ./fields { Group }
@@ -30,6 +33,7 @@ pub view Timing() {
       <small>"While it's off, times are sun time, and the whole day is judged."</small>
     }
   </Group>
+  if clock.is_on { <HoursOut periods={plan.current.periods}/> }
 }
 
 // The field takes any number. Given a Longitude, it would refuse 200 without saying why.
@@ -84,4 +88,58 @@ view Settings(clock: LocalClock) {
       "It's taken to be an hour ahead from {calendar.date(first)} to {calendar.date(last)}. The real dates vary by year."
     </small>
   }
+}
+
+view HoursOut(periods: [Period]) {
+  <Group title="Hours out">
+    <small>
+      if periods.is_empty() {
+        "The whole day is judged, until you say when the dog is out."
+      } else {
+        "A period may run past midnight. One that ends when it starts is the whole day."
+      }
+    </small>
+    for index, period in periods key index { <PeriodFields index={index} period={period}/> }
+    <button id="add-period" disabled={periods.size == max_periods} on.click={add_period()}>
+      <Icon name={icons.plus}/>"Add a period"
+    </button>
+  </Group>
+}
+
+fn add_period() {
+  if plan.current.periods.size == max_periods { return }
+  plan.change(it => it.periods.push(Period { from: 9 * 60, to: 17 * 60 }))
+}
+
+fn remove_period(index: Int) {
+  plan.change(it => _ = it.periods.remove(index))
+  Window.focus("add-period")
+}
+
+view PeriodFields(index: Int, period: Period) {
+  <div class="period" role="group" aria-label="Period {index + 1}">
+    <label>
+      "Out from"
+      <select value={period.from} on.change={plan.change(it => it.periods[index].from = value)}>
+        for minute in 0..minutes_in_day by quarter_hour {
+          <option value="{minute}">{units.time_of_day(minute)}</option>
+        }
+      </select>
+    </label>
+    <label>
+      "Until"
+      <select value={period.to} on.change={plan.change(it => it.periods[index].to = value)}>
+        for minute in quarter_hour..=minutes_in_day by quarter_hour {
+          <option value="{minute % minutes_in_day}">{units.time_of_day(minute)}</option>
+        }
+      </select>
+    </label>
+    <button
+      class="ghost icon"
+      aria-label="Remove period {index + 1}"
+      on.click={remove_period(index)}
+    >
+      <Icon name={icons.trash_2}/>
+    </button>
+  </div>
 }

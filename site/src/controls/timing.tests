@@ -1,7 +1,7 @@
 import test_tabs { BrowserTab, css, open_tab }
-import ../helpers { open_with, saved_design }
+import ../helpers { download, open_with, saved_design }
 import ../rules/design { Design }
-import ../rules/samples { minneapolis }
+import ../rules/samples { minneapolis, out }
 
 with test_tabs
 
@@ -73,4 +73,38 @@ test "Minneapolis's clock moves the example's gap, and turning it off moves it b
   expect tab.texts(css(".gaps li")) == ["14:08–17:19"]
   tab.click("Use my clock")
   expect saved_design(tab).clock == minneapolis
+}
+
+fn set_period(tab: BrowserTab, number: Int, from: Str, to: Str) {
+  tab.type(css("[aria-label='Period {number}'] label:first-child select"), from)
+  tab.type(css("[aria-label='Period {number}'] label + label select"), to)
+}
+
+test "up to three periods are added, and the right one is changed, removed and brought back" {
+  tab = open_clock(Design { clock: minneapolis })
+  for _ in 0..3 { tab.click("Add a period") }
+  expect tab.is_disabled("Add a period")
+  set_period(tab, 1, "0:00", "6:15")
+  set_period(tab, 3, "23:45", "24:00")
+  all_three = [out(0.0, 6.25), out(9.0, 17.0), out(23.75, 0.0)]
+  expect saved_design(tab).periods == all_three
+  expect download(tab).has("The dog is out 0:00–6:15, 9:00–17:00, 23:45–24:00 clock time.")
+  tab.click("Remove period 2")
+  expect saved_design(tab).periods == [all_three[0], all_three[2]]
+  expect tab.value(css("[aria-label='Period 2'] label:first-child select")) == "1425"
+  tab.click("Undo")
+  expect saved_design(tab).periods == all_three and tab.count(css(".period")) == 3
+}
+
+test "with the clock off the whole day is judged, and its settings and the periods are kept" {
+  design = Design { ..plan.example, clock: minneapolis, periods: [out(16.0, 18.0)] }
+  tab = open_clock(design)
+  tab.click("Use my clock")
+  tab.reload()
+  expect tab.texts(css(".verdict h2, .gaps li"))
+    == ["3 h 11 min with no shade on July 21", "14:08–17:19"]
+  tab.click("Clock")
+  tab.click("Use my clock")
+  expect saved_design(tab) == design
+  expect tab.is_visible("2 h with no shade while the dog is out on July 21")
 }
