@@ -1,19 +1,19 @@
-// Offers the one change that does most to close the gaps in the shade.
+// Offers the one change that does most to close the gaps in the shade while the dog is out.
 import icons { Icon }
 import ../plan
 import ../rules/design { Design }
 import ../rules/remedies { Advice }
-import ../rules/units
+import ../rules/wording
 
 var considered: Design? = none
 var advice: Advice? = none
 
 // This waits for a pause in the editing, and lets the page draw between one trial and the next.
 task consider {
-  run while plan.day.exposed_minutes() > 0
+  run while plan.day.exposed_minutes_while_out() > 0
   restart on plan.current
 
-  (design, exposed_minutes) = (copy plan.current, plan.day.exposed_minutes())
+  (design, minutes_while_out) = (copy plan.current, plan.day.exposed_minutes_while_out())
   await sleep(200ms)
   var tried = List<Advice>()
   for remedy in remedies.worth_trying(design) {
@@ -21,7 +21,7 @@ task consider {
     await sleep(1ms)
   }
 
-  (@considered, @advice) = (design, remedies.best(tried, exposed_minutes))
+  (@considered, @advice) = (design, remedies.best(tried, minutes_while_out))
 }
 
 fn follow(chosen: Advice) {
@@ -37,11 +37,7 @@ pub view Suggestion() {
       <button class="small" on.click={follow(found)}>
         <Icon name={icons.lightbulb}/>{found.remedy.label}
       </button>
-      if found.exposed_minutes == 0 {
-        "closes every gap"
-      } else {
-        "leaves {units.duration(found.exposed_minutes)}"
-      }
+      {wording.outcome(found)}
     } else {
       "None of the usual changes helps by itself. Try two together, or a wall."
     }

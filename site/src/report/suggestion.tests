@@ -1,5 +1,6 @@
 import test_tabs { css, wait }
 import ../helpers { open_with }
+import ../rules/samples { minneapolis, out }
 
 with test_tabs
 
@@ -24,4 +25,45 @@ test "nothing is suggested if nothing helps" {
   tab = open_with(Design { house: :lodge, house_left: 80, house_front: 0 })
   wait(1s)
   expect tab.has_text(css(".suggestion"), "None of the usual changes helps")
+}
+
+const under_cloth = Design { cover: :dense_cloth, clock: minneapolis }
+
+fn suggestion_for(design: Design) -> List<Text> {
+  tab = open_with(design)
+  wait(1s)
+  said = tab.texts(css(".suggestion"))
+  tab.close()
+  said
+}
+
+test "with a clock and no periods, the change that leaves least of the whole day is suggested" {
+  expect suggestion_for(under_cloth) == ["Make the right side solid leaves 1 h 53 min"]
+}
+
+test "of two changes that leave nothing while the dog is out, the whole day decides" {
+  // A solid left side leaves none then too, but 5 h 2 min in the whole day.
+  tab = open_with(Design { ..under_cloth, periods: [out(16.0, 20.0)] })
+  wait(1s)
+  expect tab.is_visible("1 h 4 min with no shade while the dog is out on July 21")
+  expect tab.texts(css(".suggestion"))
+    == ["Make the back side solid leaves none while the dog is out, and 3 h 2 min in the whole day"]
+  tab.click("Make the back side solid")
+  wait(1s)
+  expect tab.is_visible("Shade to lie in while the dog is out on July 21")
+  expect tab.is_visible("The whole day has 3 h 2 min with no shade.")
+  expect tab.count(css(".suggestion")) == 0
+}
+
+test "a suggestion says what it leaves of both totals" {
+  expect suggestion_for(Design { ..under_cloth, periods: [out(6.0, 20.0)] }) == [
+    "Make the right side solid leaves 1 h 4 min while the dog is out, and 1 h 53 min in the whole day",
+  ]
+  expect suggestion_for(Design { ..plan.example, clock: minneapolis, periods: [out(16.0, 18.0)] })
+    == ["Start the roof from the back closes every gap, while the dog is out and at other hours"]
+}
+
+test "nothing is suggested for a gap at other hours" {
+  expect suggestion_for(Design { ..plan.example, clock: minneapolis, periods: [out(8.0, 15.0)] })
+    .is_empty()
 }

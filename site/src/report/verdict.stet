@@ -16,7 +16,7 @@ pub view Verdict() {
     if plan.current.has_hours_out() { <OtherHours/> }
     <ClockNote/>
     <p class="heat"><Icon name={icons.thermometer_sun}/><span>{@finding.warning}</span></p>
-    if not plan.day.gaps().is_empty() { <Suggestion/> }
+    if plan.day.exposed_minutes_while_out() > 0 { <Suggestion/> }
   </section>
 }
 

@@ -9,7 +9,7 @@ import ./units
 pub data Remedy { label: Text, design: Design }
 
 // A remedy, and the minutes with no shade that it leaves.
-pub data Advice { remedy: Remedy, exposed_minutes: Int }
+pub data Advice { remedy: Remedy, minutes_while_out: Int, minutes_in_all: Int }
 
 // Whether the two are the same but for their cover and the style of their panels.
 spec fn is_refit_of(changed: Design, design: Design) -> Bool {
@@ -80,16 +80,25 @@ fn solid_sides(design: Design) -> List<Remedy> {
 }
 
 pub fn Remedy.tried(self) -> Advice {
-  Advice { remedy: self, exposed_minutes: Day(@design).exposed_minutes() }
+  day = Day(@design)
+  Advice {
+    remedy: self,
+    minutes_while_out: day.exposed_minutes_while_out(),
+    minutes_in_all: day.exposed_minutes(),
+  }
 }
 
-// The first of those that help most, if any helps.
-pub fn best(tried: [Advice], exposed_minutes: Int) -> Advice? {
-  claim (result is none) == every advice in tried { advice.exposed_minutes >= exposed_minutes }
+// The first of those that help most, if any shortens the time with no shade while the dog is out.
+pub fn best(tried: [Advice], minutes_while_out: Int) -> Advice? {
+  claim (result is none) == every advice in tried { advice.minutes_while_out >= minutes_while_out }
   claim if result is some(chosen) {
-    tried.has(chosen) and every advice in tried { chosen.exposed_minutes <= advice.exposed_minutes }
+    tried.has(chosen) and every advice in tried {
+      chosen.minutes_while_out < advice.minutes_while_out
+        or chosen.minutes_while_out == advice.minutes_while_out
+          and chosen.minutes_in_all <= advice.minutes_in_all
+    }
   }
 
-  shortest = try tried.min_by(advice => advice.exposed_minutes)
-  if shortest.exposed_minutes < exposed_minutes { shortest } else { none }
+  shortest = try tried.min_by(advice => (advice.minutes_while_out, advice.minutes_in_all))
+  if shortest.minutes_while_out < minutes_while_out { shortest } else { none }
 }

@@ -27,3 +27,15 @@ test "a roof isn't moved off chain link that it keeps from being climbed" {
   worse = Design { ..design, styles: Styles { left: :chain_link, back: :chain_link } }
   expect not worth_trying(worse).any(remedy => remedy.design.cover_side != :left)
 }
+
+test "least while the dog is out wins, then least in the whole day, then the first" {
+  tried = [("a", 20, 20), ("b", 10, 300), ("c", 10, 200), ("d", 10, 200)].map(
+    ((label, minutes_while_out, minutes_in_all)) => Advice {
+      remedy: Remedy { label, design: Design {} },
+      minutes_while_out,
+      minutes_in_all,
+    }
+  )
+  expect best(tried, 11)?.remedy.label == "c"
+  expect best(tried, 10) is none
+}

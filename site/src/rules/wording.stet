@@ -5,6 +5,7 @@ import ./design { Design }
 import ./geometry { Side }
 import ./hazards { Hazard }
 import ./periods { is_during }
+import ./remedies { Advice }
 import ./shade { Day, Light, Spell, check_count, has_shade, interval, is_ever_while_out, true_light }
 import ./step { Step }
 import ./sun { Sun }
@@ -104,6 +105,20 @@ pub fn total(day: Day) -> Text {
     "No gaps"
   } else {
     units.duration(day.exposed_minutes())
+  }
+}
+
+// What comes of following a suggestion.
+pub fn outcome(advice: Advice) -> Text {
+  claim result.starts_with("closes every gap") == (advice.minutes_in_all == 0)
+
+  in_all = units.duration(advice.minutes_in_all)
+  match (advice.remedy.design.has_hours_out(), advice.minutes_while_out, advice.minutes_in_all) {
+    (false, _, 0) => "closes every gap"
+    (false, _, _) => "leaves {in_all}"
+    (true, _, 0) => "closes every gap, while the dog is out and at other hours"
+    (true, 0, _) => "leaves none while the dog is out, and {in_all} in the whole day"
+    (true, minutes, _) => "leaves {units.duration(minutes)} while the dog is out, and {in_all} in the whole day"
   }
 }
 
