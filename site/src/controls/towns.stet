@@ -3,16 +3,16 @@ import ../rules/design { Latitude }
 import ../rules/local_clock { LocalClock, Longitude, SummerTime }
 
 pub table Town | label: Str    | latitude: Latitude {
-  tromso      | "Tromsø"      | 69.6
-  fairbanks   | "Fairbanks"   | 64.8
-  edinburgh   | "Edinburgh"   | 56.0
-  calgary     | "Calgary"     | 51.0
-  munich      | "Munich"      | 48.1
-  minneapolis | "Minneapolis" | 45.0
-  denver      | "Denver"      | 39.7
-  austin      | "Austin"      | 30.3
-  melbourne   | "Melbourne"   | -37.8
-  queenstown  | "Queenstown"  | -45.0
+  tromso       | "Tromsø"      | 69.6
+  fairbanks    | "Fairbanks"   | 64.8
+  edinburgh    | "Edinburgh"   | 56.0
+  calgary      | "Calgary"     | 51.0
+  munich       | "Munich"      | 48.1
+  minneapolis  | "Minneapolis" | 45.0
+  denver       | "Denver"      | 39.7
+  austin       | "Austin"      | 30.3
+  melbourne    | "Melbourne"   | -37.8
+  queenstown   | "Queenstown"  | -45.0
 }
 
 // The zone is in hours ahead of UTC.

@@ -8,7 +8,9 @@ pub view Now() {
   (sun, dog) = (playback.sun, plan.current.dog)
 
   <div class="now">
-    <p class="time"><strong>{units.time_of_day(playback.minute)}</strong>" {wording.kind_of_time(plan.current)}"</p>
+    <p class="time">
+      <strong>{units.time_of_day(playback.minute)}</strong>" {wording.kind_of_time(plan.current)}"
+    </p>
     if sun.is_up() {
       <p class="finding" class.exposed={playback.bed is none}>
         if playback.bed is none {

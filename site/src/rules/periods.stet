@@ -33,4 +33,6 @@ fn Period.covers(self, minute: Int) -> Bool {
 }
 
 // Midnight is 24:00 at the end of a period.
-pub fn Period.end(self) -> Int { if @to == 0 { minutes_in_day } else { @to } }
+pub fn Period.end(self) -> Int {
+  if @to == 0 { minutes_in_day } else { @to }
+}

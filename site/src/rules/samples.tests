@@ -28,7 +28,8 @@ pub fn timed_design_from(seed: Int) -> Design {
     summer_time: SummerTime.all[rng.below(5)],
   }
 
-  periods = List.filled_by(rng.below(4), _ => Period { from: 15 * rng.below(96), to: 15 * rng.below(96) })
+  periods =
+    List.filled_by(rng.below(4), _ => Period { from: 15 * rng.below(96), to: 15 * rng.below(96) })
   Design { ..design_from(seed), clock, periods }
 }
 

@@ -31,9 +31,12 @@ pub spec fn true_light(design: Design, minute: Int) -> Light {
   if not sun.is_up() { :night } else if has_shade(design, sun) { :shaded } else { :exposed }
 }
 
-// Whether there's a minute of the hours out, or of the whole day if there are none, with this light.
+// Whether there's a minute of the hours out, or of the whole day if there are none, with this
+// light.
 pub spec fn is_ever_while_out(design: Design, light: Light) -> Bool {
-  any minute in 0..=24 * 60 { is_during(design.hours_out(), minute) and true_light(design, minute) == light }
+  any minute in 0..=24 * 60 {
+    is_during(design.hours_out(), minute) and true_light(design, minute) == light
+  }
 }
 
 // What's worked out once for a design, and then used at each time of its day.
