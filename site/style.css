@@ -7,6 +7,7 @@
   --shade: light-dark(#4c6cb3, #6c8ddb);
   --sun: #f7a21b;
   --night: light-dark(#dcd8d0, #3a3835);
+  --out: light-dark(#a9dbb0, #3f7d50);
   --danger: light-dark(#c22b1c, #ff8a7a);
 }
 

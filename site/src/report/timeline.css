@@ -7,7 +7,9 @@
 .shaded { --light: var(--shade); }
 .exposed { --light: var(--sun); }
 .night { --light: var(--night); }
-.spell { fill: var(--light); }
+.out { --light: var(--out); }
+.spell, rect.out { fill: var(--light); }
+rect.out { shape-rendering: crispEdges; }
 
 /* The slider lies over the hill, and reaches half of its thumb past each end. */
 input {
@@ -54,7 +56,8 @@ input::-moz-range-thumb {
 
 .key { display: flex; justify-content: space-between; width: 100%; color: var(--muted-foreground); font-size: 0.75rem; }
 .key p { margin: 0; }
+.key .legend { font-size: inherit; }
 
-.legend { display: flex; gap: 1rem; margin: 0; padding: 0; list-style: none; font-size: 0.8rem; }
+.legend { display: flex; flex-wrap: wrap; gap: 0 1rem; margin: 0; padding: 0; list-style: none; font-size: 0.8rem; }
 .legend li { display: flex; align-items: center; gap: 0.35rem; margin: 0; white-space: nowrap; }
 .legend li::before { content: ""; width: 0.7rem; height: 0.7rem; border-radius: 3px; background: var(--light); }

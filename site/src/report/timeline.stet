@@ -20,6 +20,9 @@ pub view Timeline() {
     <div class="chart">
       <svg viewBox="0 -100 {minutes_in_day} 100" preserveAspectRatio="none" aria-hidden="true">
         for spell in plan.day.spells key spell.from {
+          if plan.current.has_hours_out() and spell.is_out {
+            <rect class="out" x={spell.from} y="-100" width={spell.length()} height="100"/>
+          }
           <polygon class="spell {spell.light.name}" points={hill(plan.current, spell)}/>
         }
       </svg>
@@ -36,7 +39,12 @@ pub view Timeline() {
       <Hours/>
     </div>
     if plan.current.clock.is_on {
-      <div class="key"><p>"Clock time, here and on the sun's path"</p></div>
+      <div class="key">
+        <p>"Clock time, here and on the sun's path"</p>
+        if plan.current.has_hours_out() {
+          <ul class="legend"><li class="out">"Dog is out"</li></ul>
+        }
+      </div>
     }
   </div>
 }
@@ -52,6 +60,7 @@ pub view Legend() {
     <li class="shaded">"Shade to lie in"</li>
     <li class="exposed">"None"</li>
     <li class="night">"Night"</li>
+    if plan.current.has_hours_out() { <li class="out">"Dog is out"</li> }
   </ul>
 }
 

@@ -1,6 +1,7 @@
 import test_tabs { css, wait }
 import ../helpers { open_with }
 import ../rules/design { Styles }
+import ../rules/samples { minneapolis, out }
 
 with test_tabs
 
@@ -44,4 +45,20 @@ test "playing moves the sun, skips the night, and stops when the slider is moved
   tab.type("Sun time", "600")
   wait(1s)
   expect tab.value("Sun time") == "600" and tab.is_visible("Play the day")
+}
+
+test "the hours out are marked, at both ends of the date if they run past midnight" {
+  tab = open_with(Design {
+    ..solid_ends,
+    clock: minneapolis,
+    periods: [out(23.0, 4.0), out(13.0, 14.25)],
+  })
+
+  marks = [1, 2, 3].map(
+    nth => ["x", "width"]
+      .map(name => tab.attribute(css("rect.out:nth-of-type({nth})"), name) else "")
+      .join(" for ")
+  )
+  expect marks == ["0 for 240", "780 for 75", "1380 for 60"] and tab.count(css("rect.out")) == 3
+  expect tab.has_text(css(".timeline"), "Dog is out")
 }

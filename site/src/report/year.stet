@@ -41,7 +41,12 @@ pub view Year() {
       if plan.current.clock.is_on { "Each is in its own date's clock time. " }
       "Pick one to see it in the model."
     </p>
-    <div class="months" class.stale={@is_stale}>
+    <div class="months" class.stale={@is_stale} class.both={plan.current.has_hours_out()}>
+      if plan.current.has_hours_out() {
+        <div class="scale" aria-hidden="true">
+          <span class="totals"><span>"While out"</span><span class="total">"Whole day"</span></span>
+        </div>
+      }
       for index, month in Month.all key index {
         <MonthRow month={month} day={@days.get(index)} is_stale={@is_stale}/>
       }
@@ -56,11 +61,22 @@ fn show(month: Month) {
 }
 
 view MonthRow(month: Month, day: Day?, is_stale: Bool) {
-  total = if not is_stale and day is some(known) { wording.total(known) } else { "…" }
+  (while_out, total) = if not is_stale and day is some(known) {
+    (wording.total_while_out(known), wording.total(known))
+  } else {
+    ("…", "…")
+  }
+
+  has_both = plan.current.has_hours_out()
+  totals = if has_both {
+    "{while_out} while the dog is out, {total} in the whole day"
+  } else {
+    total
+  }
 
   <button
     class="plain month"
-    aria-label="{month.label} {day_of_month}: {total}"
+    aria-label="{month.label} {day_of_month}: {totals}"
     aria-current={plan.current.day == month.day(day_of_month)}
     on.click={show(month)}
   >
@@ -69,11 +85,15 @@ view MonthRow(month: Month, day: Day?, is_stale: Bool) {
       for spell in day?.spells else [] key spell.from {
         <span
           class={spell.light.name}
+          class.out={day?.design.has_hours_out() == true and spell.is_out}
           title={wording.hours(spell)}
           style.width="{100.0 * F64(spell.length()) / F64(minutes_in_day)}%"
         ></span>
       }
     </span>
-    <span class="total">{total}</span>
+    <span class="totals">
+      if has_both { <span class="while-out">{while_out}</span> }
+      <span class="total">{total}</span>
+    </span>
   </button>
 }

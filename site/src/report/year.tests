@@ -1,6 +1,6 @@
 import test_tabs { css, wait }
 import ../helpers { open_with }
-import ../rules/samples { minneapolis }
+import ../rules/samples { minneapolis, out }
 
 with test_tabs
 
@@ -43,4 +43,36 @@ test "each month is shifted by its own date's difference from sun time" {
   expect [2, 7, 11].map(
     row => tab.attribute(css(".month:nth-of-type({row}) .exposed"), "title") else ""
   ) == ["6:26–18:28", "7:19–19:21", "5:58–18:00"]
+}
+
+test "each month marks the hours out, and gives both totals" {
+  tab = open_with(Design {
+    ..plan.example,
+    clock: minneapolis,
+    periods: [out(8.0, 12.0), out(16.0, 18.0)],
+  })
+
+  wait(1s)
+  expect tab.texts(css(".month[aria-label^=March] .totals > span")) == ["1 h 8 min", "1 h 46 min"]
+  expect tab.is_visible("July 21: 2 h while the dog is out, 3 h 11 min in the whole day")
+  expect tab.count(css(".month[aria-label^=July] .out")) == 2
+  expect ["shaded", "exposed"].map(
+    light => tab.attribute(css(".month[aria-label^=July] .out.{light}"), "title") else ""
+  ) == ["8:00–12:00", "16:00–18:00"]
+
+  tab.click("Clock")
+  tab.click("Remove period 2")
+  expect tab.is_visible("July 21: … while the dog is out, … in the whole day")
+  wait(1s)
+  expect tab.is_visible("July 21: No gaps while the dog is out, 3 h 11 min in the whole day")
+  tab.click("Use my clock")
+  wait(1s)
+  expect tab.is_visible("July 21: 3 h 11 min") and tab.count(css(".out")) == 0
+}
+
+test "a month in which the dog is out only in the dark says so" {
+  tab = open_with(Design { ..plan.example, clock: minneapolis, periods: [out(18.0, 7.0)] })
+  wait(1s)
+  expect tab.is_visible("December 21: No sun while the dog is out, No gaps in the whole day")
+  expect tab.is_visible("July 21: 39 min while the dog is out, 3 h 11 min in the whole day")
 }

@@ -6,7 +6,9 @@ import ./geometry { Side }
 import ./hazards { Hazard }
 import ./periods { is_during }
 import ./remedies { Advice }
-import ./shade { Day, Light, Spell, check_count, has_shade, interval, is_ever_while_out, true_light }
+import ./shade {
+  Day, Light, Spell, check_count, has_shade, interval, is_ever_while_out, true_light,
+}
 import ./step { Step }
 import ./sun { Sun }
 import ./units
@@ -24,23 +26,25 @@ spec fn is_ever(design: Design, light: Light) -> Bool {
 pub fn Finding.new(day: Day) -> Finding {
   spec on = calendar.date(day.design.day)
   claim if not day.design.has_hours_out() {
-    result.headline == if is_ever(day.design, :exposed) {
-      "{units.duration(day.exposed_minutes())} with no shade on {on}"
-    } else if is_ever(day.design, :shaded) {
-      "Shade to lie in all day on {on}"
-    } else {
-      "The sun doesn't rise on {on}"
-    }
+    result.headline
+      == if is_ever(day.design, :exposed) {
+        "{units.duration(day.exposed_minutes())} with no shade on {on}"
+      } else if is_ever(day.design, :shaded) {
+        "Shade to lie in all day on {on}"
+      } else {
+        "The sun doesn't rise on {on}"
+      }
   }
 
   claim if day.design.has_hours_out() {
-    result.headline == if is_ever_while_out(day.design, :exposed) {
-      "{units.duration(day.exposed_minutes_while_out())} with no shade while the dog is out on {on}"
-    } else if is_ever_while_out(day.design, :shaded) {
-      "Shade to lie in while the dog is out on {on}"
-    } else {
-      "The sun isn't up while the dog is out on {on}"
-    }
+    result.headline
+      == if is_ever_while_out(day.design, :exposed) {
+        "{units.duration(day.exposed_minutes_while_out())} with no shade while the dog is out on {on}"
+      } else if is_ever_while_out(day.design, :shaded) {
+        "Shade to lie in while the dog is out on {on}"
+      } else {
+        "The sun isn't up while the dog is out on {on}"
+      }
   }
 
   // It never promises shade to a dog that has none at some minute when it's out. With no hours
@@ -52,7 +56,12 @@ pub fn Finding.new(day: Day) -> Finding {
     }
   }
 
-  headline = if day.design.has_hours_out() { headline_while_out(day) } else { headline_all_day(day) }
+  headline = if day.design.has_hours_out() {
+    headline_while_out(day)
+  } else {
+    headline_all_day(day)
+  }
+
   prove if headline.starts_with("Shade") {
     headline[0] == 'S' and not is_ever_while_out(day.design, :exposed)
   }
@@ -85,7 +94,11 @@ fn headline_while_out(day: Day) -> Text {
 // This goes under the gaps at other hours.
 pub fn whole_day(day: Day) -> Text {
   minutes = day.exposed_minutes()
-  if minutes == 0 { "The whole day has no gaps." } else { "The whole day has {units.duration(minutes)} with no shade." }
+  if minutes == 0 {
+    "The whole day has no gaps."
+  } else {
+    "The whole day has {units.duration(minutes)} with no shade."
+  }
 }
 
 // The headline in brief, for a row of the year's chart.
@@ -108,6 +121,26 @@ pub fn total(day: Day) -> Text {
   }
 }
 
+pub fn total_while_out(day: Day) -> Text {
+  claim result
+    == if is_ever_while_out(day.design, :exposed) {
+      units.duration(day.exposed_minutes_while_out())
+    } else if is_ever_while_out(day.design, :shaded) {
+      "No gaps"
+    } else {
+      "No sun"
+    }
+
+  minutes = day.exposed_minutes_while_out()
+  if not day.has_sun_while_out() {
+    "No sun"
+  } else if minutes == 0 {
+    "No gaps"
+  } else {
+    units.duration(minutes)
+  }
+}
+
 // What comes of following a suggestion.
 pub fn outcome(advice: Advice) -> Text {
   claim result.starts_with("closes every gap") == (advice.minutes_in_all == 0)
@@ -118,7 +151,8 @@ pub fn outcome(advice: Advice) -> Text {
     (false, _, _) => "leaves {in_all}"
     (true, _, 0) => "closes every gap, while the dog is out and at other hours"
     (true, 0, _) => "leaves none while the dog is out, and {in_all} in the whole day"
-    (true, minutes, _) => "leaves {units.duration(minutes)} while the dog is out, and {in_all} in the whole day"
+    (true, minutes, _) =>
+      "leaves {units.duration(minutes)} while the dog is out, and {in_all} in the whole day"
   }
 }
 
@@ -127,7 +161,9 @@ pub fn hours(spell: Spell) -> Text {
 }
 
 pub fn hours_out(design: Design) -> Text {
-  design.hours_out().map(period => "{units.time_of_day(period.from)}–{units.time_of_day(period.end())}").join(", ")
+  design.hours_out()
+    .map(period => "{units.time_of_day(period.from)}–{units.time_of_day(period.end())}")
+    .join(", ")
 }
 
 pub fn kind_of_time(design: Design) -> Str {
