@@ -14,8 +14,8 @@ pub view Verdict() {
     <h2>{@finding.headline}</h2>
     <Gaps label="Hours with no shade" gaps={plan.day.gaps_while_out()}/>
     if plan.current.has_hours_out() { <OtherHours/> }
-    <ClockNote/>
     <p class="heat"><Icon name={icons.thermometer_sun}/><span>{@finding.warning}</span></p>
+    <ClockNote/>
     if plan.day.exposed_minutes_while_out() > 0 { <Suggestion/> }
   </section>
 }
