@@ -15,7 +15,17 @@ text { text-anchor: middle; dominant-baseline: central; font-weight: 700; }
 .compass-point.north circle { fill: #27343a; }
 .compass-point.north text { fill: #fff; }
 
-.side-name { fill: #2f4a1c; font-size: 12px; letter-spacing: 0.08em; text-transform: uppercase; }
+.side-name {
+  fill: #2f4a1c;
+  stroke: #eef6df;
+  stroke-width: 0.35em;
+  stroke-linejoin: round;
+  paint-order: stroke;
+  font-size: 12px;
+  letter-spacing: 0.08em;
+  text-transform: uppercase;
+  pointer-events: none;
+}
 
 /* The model is about half the size on a phone. */
 @media (max-width: 36rem) {

@@ -54,25 +54,33 @@ pub view Compass(design: Design, lens: Lens) {
   }
 }
 
-// The sides' names, on the grass beside them, so that they can be matched with the controls.
+// The sides' names, so that they can be matched with the controls. Draw these last, or the sun and
+// the walls can hide them.
 pub view SideNames(design: Design, lens: Lens) {
-  outline = design.outline()
-
-  for side in Side.all key side.name {
-    length = outline.length_of(side)
-    is_gate_on_left = design.gate_place() < length / 2
-    along = if side != design.gate_side {
-      length / 2
-    } else if is_gate_on_left {
-      length * 3 / 4
-    } else {
-      length / 4
-    }
-    place = lens.project(raised(outline.beside(side, along, 60), 0))
-    if lens.sees(side) or lens.is_steep() {
-      <text class="side-name" transform="translate({camera.pair(place)})">{side.label}</text>
-    }
+  for side in named_sides(lens) key side.name {
+    place = name_place(design, lens, side)
+    <text class="side-name" transform="translate({camera.pair(place)})">{side.label}</text>
   }
+}
+
+pub fn named_sides(lens: Lens) -> List<Side> {
+  Side.all.filter(side => lens.sees(side) or lens.is_steep())
+}
+
+// A name is on the grass beside its side, clear of the gate.
+pub fn name_place(design: Design, lens: Lens, side: Side) -> (F64, F64) {
+  outline = design.outline()
+  length = outline.length_of(side)
+  is_gate_on_left = design.gate_place() < length / 2
+  along = if side != design.gate_side {
+    length / 2
+  } else if is_gate_on_left {
+    length * 3 / 4
+  } else {
+    length / 4
+  }
+
+  lens.project(raised(outline.beside(side, along, 60), 0))
 }
 
 // The place on the dome over the yard that's in a given direction from its middle.

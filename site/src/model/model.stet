@@ -36,7 +36,6 @@ pub view Model(design: Design, children: view()) {
       </Lawn>
       <Sky design={design} lens={@lens} sun={@sun} is_near={false}/>
       <Compass design={design} lens={@lens}/>
-      <SideNames design={design} lens={@lens}/>
       <Walls design={design} lens={@lens} sun={@sun} is_near={false}/>
       <Fencing design={design} lens={@lens} is_near={false}/>
       <Inside design={design} lens={@lens}/>
@@ -45,6 +44,7 @@ pub view Model(design: Design, children: view()) {
       <Walls design={design} lens={@lens} sun={@sun} is_near={true}/>
       <Sky design={design} lens={@lens} sun={@sun} is_near={true}/>
       <Leap design={design} lens={@lens}/>
+      <SideNames design={design} lens={@lens}/>
     </svg>
     children()
     <p class="hint">

@@ -48,3 +48,20 @@ test "the leap goes from the doghouse and out over the nearest side" {
   path = numbers_in(tab, css(".arc"), "d")
   expect path[..2] == [0, -73] and path[6..] == [0, -143]
 }
+
+test "from above, the sides' names are drawn over all else, and clear of the hours" {
+  for (width, height) in [(1280, 800), (390, 800)] {
+    tab = open_tab("/")
+    tab.resize(width, height)
+    tab.click("From above")
+    expect tab.count(css(".side-name")) == 4
+      and tab.count(css(".side-name ~ :not(.side-name)")) == 0
+    hours = tab.bounding_boxes(css(".track text"))
+    expect hours.size == 5
+    for name in tab.bounding_boxes(css(".side-name")) {
+      expect not hours.any(hour => hour.overlaps(name))
+    }
+
+    tab.close()
+  }
+}

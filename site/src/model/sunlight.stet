@@ -3,7 +3,7 @@ import ../rules/design { Design }
 import ../rules/shadows
 import ../rules/sun { Sun, minutes_in_day }
 import ./camera { Lens }
-import ./lawn { on_dome }
+import ./lawn { name_place, named_sides, on_dome }
 
 const minutes_a_dot = 10
 
@@ -39,9 +39,25 @@ view Track(design: Design, lens: Lens, sun: Sun, is_near: Bool) {
       if not is_in_half(passing, lens, is_near) { continue }
       (x, y) = lens.project(on_dome(lens, passing.toward))
       <circle cx={x} cy={y} r={if minute % 60 == 0 { 3.5 } else { 1.6 }}/>
-      if minute % 180 == 0 and passing != sun { <text x={x} y={y - 10.0}>"{minute / 60}:00"</text> }
+      if minute % 180 == 0 and passing != sun {
+        <text x={x} y={clear_of_names(design, lens, x, y - 10.0)}>"{minute / 60}:00"</text>
+      }
     }
   </g>
+}
+
+// An hour that would be written under a side's name goes above or below it, whichever is nearer.
+// The room that's left is for a phone's larger letters.
+fn clear_of_names(design: Design, lens: Lens, x: F64, y: F64) -> F64 {
+  for side in named_sides(lens) {
+    (name_x, name_y) = name_place(design, lens, side)
+    (above, below) = (name_y - 20.0, name_y + 34.0)
+    if (x - name_x).abs() < 65.0 and above < y < below {
+      return if y - above < below - y { above } else { below }
+    }
+  }
+
+  y
 }
 
 fn is_in_half(sun: Sun, lens: Lens, is_near: Bool) -> Bool {
