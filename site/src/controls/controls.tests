@@ -1,7 +1,7 @@
 import test_tabs { BrowserTab, css }
 import ../helpers { open_with, saved_design }
 import ../rules/design { Design, Dog, Styles, Wall }
-import ../rules/geometry { Side }
+import ../rules/geometry { Point, Side }
 
 with test_tabs
 
@@ -19,7 +19,7 @@ test "each of the fence's controls sets what it says" {
   tab.type("Left panels", "Chain link")
   choose(tab, "Widest panel you can get", "2.5 m")
   choose(tab, "The gate is on the", "Right")
-  tab.type("From the corner", "150")
+  tab.type("From the front right corner", "150")
   tab.click("Double gate, with a porch between")
   tab.click("Paving slabs")
   expect saved_design(tab) == Design {
@@ -75,9 +75,22 @@ test "the gate stays on a run that shrinks, and goes back when it grows" {
   tab = open_with(Design { gate_at: 450 })
   tab.click("Fence")
   tab.type("Width", "200")
-  expect tab.value("From the corner") == "100"
+  expect tab.value("From the front left corner") == "100"
   tab.type("Width", "600")
-  expect tab.value("From the corner") == "450"
+  expect tab.value("From the front left corner") == "450"
+}
+
+test "the gate's place is measured from the corner that its slider names" {
+  tab = open_with(Design { gate_at: 0 })
+  tab.click("Fence")
+  for (side, corner, x, y) in [
+    ("Front", "front left", 0, 0), ("Right", "front right", 600, 0),
+    ("Back", "back right", 600, 400), ("Left", "back left", 0, 400),
+  ] {
+    choose(tab, "The gate is on the", side)
+    expect tab.value("From the {corner} corner") == "0"
+    expect saved_design(tab).by_gate(0, 0) == Point { x, y }
+  }
 }
 
 // Its controls are too many to show at once.

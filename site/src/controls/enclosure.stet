@@ -4,6 +4,7 @@ import ../rules/geometry { Side }
 import ../rules/outline { panel_step }
 import ../rules/parts { DigGuard, Style }
 import ../rules/units
+import ../rules/wording
 import ./fields { Choices, Group, SideChoices, Slider }
 
 const panel_lengths: List<Int> = [150, 200, 250]
@@ -87,7 +88,7 @@ view Gate() {
       on.choose={plan.change(it => it.gate_side = value)}
     />
     <Slider
-      label="From the corner"
+      label="From the {wording.first_corner(design.gate_side)} corner"
       amount={design.gate_place()}
       least={0}
       most={design.last_gate_place()}

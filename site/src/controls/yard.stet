@@ -6,6 +6,7 @@ import ../rules/calendar
 import ../rules/design { Latitude, Wall, max_walls }
 import ../rules/geometry { Side }
 import ../rules/units
+import ../rules/wording
 import ./fields { Group, SideChoices, Slider }
 import ./towns { Town }
 
@@ -126,20 +127,21 @@ view WallFields(index: Int, wall: Wall) {
         most={900}
         on.slide={plan.preview(it => it.walls[index].height = value)}
       />
-      <Slider
-        label="Length"
-        amount={wall.length}
-        least={100}
-        most={1200}
-        on.slide={plan.preview(it => it.walls[index].length = value)}
-      />
-      <Slider
-        label="Off center"
-        amount={wall.shift}
-        least={-500}
-        most={500}
-        on.slide={plan.preview(it => it.walls[index].shift = value)}
-      />
     </div>
+    <Slider
+      label="Length"
+      amount={wall.length}
+      least={100}
+      most={1200}
+      on.slide={plan.preview(it => it.walls[index].length = value)}
+    />
+    <Slider
+      label="Off center"
+      amount={wall.shift}
+      least={-500}
+      most={500}
+      reading={wording.off_center(wall)}
+      on.slide={plan.preview(it => it.walls[index].shift = value)}
+    />
   </div>
 }

@@ -66,3 +66,25 @@ test "up to four walls are added, and the right one is changed and removed" {
     Wall { side: :front },
   ]
 }
+
+test "a wall that's off center says toward which side it has moved" {
+  for side in Side.all {
+    tab = open_with(Design { walls: [Wall { side }] })
+    expect tab.attribute("Off center", "aria-valuetext") == "0 m"
+    for shift in [-150, 150] {
+      tab.type("Off center", "{shift}")
+      design = saved_design(tab)
+      (from, to) = (design.wall_base(Wall { side }), design.wall_base(design.walls[0]))
+      toward = match (to.left - from.left, to.front - from.front) {
+        (150, 0) => "right"
+        (0, 150) => "back"
+        (_, 0) => "left"
+        else => "front"
+      }
+
+      expect tab.is_visible("1.5 m toward the {toward}")
+    }
+
+    tab.close()
+  }
+}

@@ -19,6 +19,11 @@ pub Side is Json
 // Whether the side goes from left to right, as the front and the back do.
 pub fn Side.is_across(self) -> Bool { self is :front | :back }
 
+// The side that this one starts from, which is on the left as seen from outside.
+pub fn Side.previous(self) -> Side { Side.all[(Int(self) + 3) % 4] }
+
+pub fn Side.next(self) -> Side { Side.all[(Int(self) + 1) % 4] }
+
 pub fn Rect.between(a: Point, b: Point) -> Rect {
   Rect { left: min(a.x, b.x), front: min(a.y, b.y), right: max(a.x, b.x), back: max(a.y, b.y) }
 }

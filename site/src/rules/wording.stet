@@ -1,7 +1,7 @@
 // What's said about a design. Shade is spoken of as shade alone, and never as how hot the dog will
 // be.
 import ./calendar
-import ./design { Design }
+import ./design { Design, Wall }
 import ./geometry { Side }
 import ./hazards { Hazard }
 import ./periods { is_during }
@@ -178,6 +178,20 @@ pub fn midday(design: Design) -> Text {
 pub fn clock_doubt(design: Design) -> Str? {
   if not design.clock.is_doubtful(design.day) { return none }
   "That's an odd hour for the sun to be highest. Check the longitude's sign and the zone."
+}
+
+pub fn off_center(wall: Wall) -> Text {
+  if wall.shift == 0 { return units.meters(0) }
+  toward = if wall.shift > 0 { wall.side.next() } else { wall.side.previous() }
+  "{units.meters(wall.shift.abs())} toward the {toward.name}"
+}
+
+// The corner that places along a side are measured from.
+pub table first_corner(side: Side) -> Str {
+  :front => "front left"
+  :right => "front right"
+  :back  => "back right"
+  :left  => "back left"
 }
 
 // This isn't a weak spot.
