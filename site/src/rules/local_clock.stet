@@ -56,8 +56,8 @@ pub fn LocalClock.lead(self, day: DayOfYear) -> Int {
   summer = if @summer_time.is_kept_on(day) { 60 } else { 0 }
 
   // The earth takes 4 minutes to turn by a degree.
-  ahead_of_utc = (4.0 * @longitude + equation_of_time(day)).round().to_int_clamped()
-  (@zone + summer - ahead_of_utc).floor_mod(minutes_in_day)
+  sun_ahead_of_utc = 4.0 * @longitude + equation_of_time(day)
+  (F64(@zone + summer) - sun_ahead_of_utc).round().to_int_clamped().floor_mod(minutes_in_day)
 }
 
 // The minute at which the sun is highest.

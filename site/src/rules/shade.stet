@@ -7,6 +7,8 @@ import ./reach { Ground }
 import ./shadows { Solid }
 import ./sun { Sun, minutes_in_day }
 
+part proofs/hours_out
+
 // The day is checked this often, in minutes.
 pub const interval = 1
 pub const check_count = minutes_in_day / interval + 1
@@ -184,9 +186,22 @@ pub fn Day.gaps(self) -> List<Spell> {
   @spells.filter(spell => spell.light == :exposed)
 }
 
-pub fn Day.gaps_while_out(self) -> List<Spell> { @gaps().filter(gap => gap.is_out) }
+pub fn Day.gaps_while_out(self) -> List<Spell> {
+  claim every gap in result { @gaps().has(gap) and gap.is_out }
+  claim every gap in @gaps() { result.has(gap) or not gap.is_out }
+  claim result.sum(gap => gap.to - gap.from) == minutes_out_in_sun(@checks, @design.hours_out())
 
-pub fn Day.gaps_at_other_hours(self) -> List<Spell> { @gaps().filter(gap => not gap.is_out) }
+  @spells.filter(spell => spell.light == :exposed and spell.is_out)
+}
+
+pub fn Day.gaps_at_other_hours(self) -> List<Spell> {
+  claim every gap in result { @gaps().has(gap) and not gap.is_out }
+  claim every gap in @gaps() { result.has(gap) or gap.is_out }
+  claim result.sum(gap => gap.to - gap.from)
+    == minutes_in_sun(@checks) - minutes_out_in_sun(@checks, @design.hours_out())
+
+  @spells.filter(spell => spell.light == :exposed and not spell.is_out)
+}
 
 // The minute at which to show a gap in the model.
 pub fn Day.minute_to_show(self, gap: Spell) -> Int {
@@ -209,11 +224,25 @@ pub fn Day.exposed_minutes_while_out(self) -> Int {
   claim result == minutes_out_in_sun(@checks, @design.hours_out())
   claim (result > 0) == is_ever_while_out(@design, :exposed)
 
+  proof checks_cover_hours_out(self, :exposed)
+  prove if is_found_while_out(@checks, @design.hours_out(), :exposed) {
+    any spell in @spells { spell.light == :exposed and spell.is_out }
+  }
+
   @gaps_while_out().sum(gap => gap.length())
 }
 
 pub fn Day.has_sun_while_out(self) -> Bool {
   claim result == (is_ever_while_out(@design, :exposed) or is_ever_while_out(@design, :shaded))
+
+  proof checks_cover_hours_out(self, :exposed)
+  proof checks_cover_hours_out(self, :shaded)
+  prove every spell in @spells {
+    if spell.is_out and spell.light != :night {
+      is_out(@design.hours_out(), spell.to - 1)
+        and (@checks[spell.to - 1] != :night or @checks[spell.to] != :night)
+    }
+  }
 
   @spells.any(spell => spell.is_out and spell.light != :night)
 }
