@@ -119,6 +119,11 @@ pub fn Design.hours_out(self) -> List<Period> {
 
 pub fn Design.has_hours_out(self) -> Bool { not @hours_out().is_empty() }
 
+// The same design, with no clock and no hours out.
+pub spec fn in_sun_time(design: Design) -> Design {
+  Design { ..design, clock: LocalClock {}, periods: [] }
+}
+
 pub fn Design.outline(self) -> Outline { Outline { width: @width, depth: @depth } }
 
 pub fn Design.floor(self) -> Rect { @outline().floor() }

@@ -1,5 +1,5 @@
 // The ways that a dog could get out of a run, or that its gate couldn't be used.
-import ./design { Design }
+import ./design { Design, in_sun_time }
 import ./fence { gate_width }
 import ./geometry { Point, Rect, Side }
 import ./reach { Ground, can_come_in }
@@ -79,6 +79,11 @@ pub fn find(design: Design) -> List<Hazard> {
   }
 
   hazards
+}
+
+pub proof fn ignores_the_clock(design: Design) {
+  claim find(design) == find(in_sun_time(design))
+  claim step.room_to_spare(design) == step.room_to_spare(in_sun_time(design))
 }
 
 fn can_be_climbed(design: Design, side: Side) -> Bool {

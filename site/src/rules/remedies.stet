@@ -2,7 +2,7 @@
 import ./design { Design }
 import ./geometry { Side }
 import ./hazards { is_ladder }
-import ./shade { Day }
+import ./shade { Day, is_ever_while_out, true_light }
 import ./step { is_step }
 import ./units
 
@@ -80,6 +80,11 @@ fn solid_sides(design: Design) -> List<Remedy> {
 }
 
 pub fn Remedy.tried(self) -> Advice {
+  claim identical(result.remedy, self) and 0 <= result.minutes_while_out <= result.minutes_in_all
+  claim (result.minutes_while_out > 0) == is_ever_while_out(@design, :exposed)
+  claim (result.minutes_in_all > 0)
+    == any minute in 0..=24 * 60 { true_light(@design, minute) == :exposed }
+
   day = Day(@design)
   Advice {
     remedy: self,

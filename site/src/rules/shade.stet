@@ -1,6 +1,6 @@
 // Whether the dog has shade, at one moment and through a day.
 import ./bed { Bed, counts_as_shade }
-import ./design { Design }
+import ./design { Design, in_sun_time }
 import ./geometry { Rect }
 import ./periods { Period, is_during, is_out }
 import ./reach { Ground }
@@ -8,6 +8,7 @@ import ./shadows { Solid }
 import ./sun { Sun, minutes_in_day }
 
 part proofs/hours_out
+part proofs/turning
 
 // The day is checked this often, in minutes.
 pub const interval = 1
@@ -201,6 +202,31 @@ pub fn Day.gaps_at_other_hours(self) -> List<Spell> {
     == minutes_in_sun(@checks) - minutes_out_in_sun(@checks, @design.hours_out())
 
   @spells.filter(spell => spell.light == :exposed and not spell.is_out)
+}
+
+// The clock and the hours out never hide, lengthen or shorten a gap.
+pub proof fn gaps_are_kept(timed: Day, plain: Day) {
+  require identical(plain.design, in_sun_time(timed.design))
+
+  // Every check is moved by the same number of minutes.
+  spec lead = timed.design.clock.lead(timed.design.day)
+  claim every i in 0..check_count {
+    timed.checks[i] == plain.checks[(i - lead).floor_mod(minutes_in_day)]
+  }
+
+  claim timed.gaps_while_out().sum(gap => gap.to - gap.from)
+      + timed.gaps_at_other_hours().sum(gap => gap.to - gap.from)
+    == plain.exposed_minutes()
+  claim timed.exposed_minutes() == plain.exposed_minutes()
+
+  prove every i in 0..check_count {
+    timed.checks[i] == plain.checks[(i - lead).floor_mod(minutes_in_day)]
+  } by {
+    light_follows_the_sun(timed.design, i)
+  }
+
+  ends_meet(plain.design)
+  turning_keeps_total(timed.checks, plain.checks, lead)
 }
 
 // The minute at which to show a gap in the model.

@@ -1,6 +1,6 @@
 // The kit, as the lines of a shopping list.
 import fields
-import ./design { Design }
+import ./design { Design, in_sun_time }
 import ./fence { gate_width }
 import ./geometry { Rect }
 import ./kit { Kit, are_posts_of, are_stacks_of, panels_like }
@@ -91,6 +91,11 @@ pub fn notes(design: Design) -> List<Text> {
   }
 
   found
+}
+
+pub proof fn ignores_the_clock(design: Design) {
+  claim list(design) == list(in_sun_time(design))
+  claim notes(design) == notes(in_sun_time(design))
 }
 
 fn panel_lines(design: Design, kit: Kit) -> List<Line> {

@@ -144,6 +144,10 @@ pub fn total_while_out(day: Day) -> Text {
 // What comes of following a suggestion.
 pub fn outcome(advice: Advice) -> Text {
   claim result.starts_with("closes every gap") == (advice.minutes_in_all == 0)
+  claim if result.starts_with("leaves none")
+      and 0 <= advice.minutes_while_out <= advice.minutes_in_all {
+    advice.minutes_while_out == 0
+  }
 
   in_all = units.duration(advice.minutes_in_all)
   match (advice.remedy.design.has_hours_out(), advice.minutes_while_out, advice.minutes_in_all) {

@@ -1,0 +1,40 @@
+// Why a clock only turns the day round, and so keeps its total.
+part of shade
+
+spec fn gap_marks(checks: [Light]) -> [Bool] {
+  range_list(1, checks.size).map(i => checks[i - 1] == :exposed or checks[i] == :exposed)
+}
+
+proof fn turning_keeps_total(turned: [Light], checks: [Light], lead: Int) {
+  require turned.size == check_count and checks.size == check_count and 0 <= lead < minutes_in_day
+  require checks[0] == checks[minutes_in_day]
+  require every i in 0..check_count { turned[i] == checks[(i - lead).floor_mod(minutes_in_day)] }
+  claim minutes_in_sun(turned) == minutes_in_sun(checks)
+
+  spec (marks, cut) = (gap_marks(checks), minutes_in_day - lead)
+  prove gap_marks(turned) == marks[cut..] + marks[..cut]
+  prove marks == marks[..cut] + marks[cut..]
+  count_join(marks[cut..], marks[..cut], mark => mark)
+  count_join(marks[..cut], marks[cut..], mark => mark)
+  prove minutes_in_sun(checks) == marks.count(mark => mark)
+  prove minutes_in_sun(turned) == gap_marks(turned).count(mark => mark)
+}
+
+proof fn light_follows_the_sun(design: Design, minute: Int) {
+  require 0 <= minute <= minutes_in_day
+  claim true_light(design, minute) == true_light(
+    in_sun_time(design),
+    (minute - design.clock.lead(design.day)).floor_mod(minutes_in_day),
+  )
+
+  spec plain = in_sun_time(design)
+  spec sun = Sun(design, minute)
+  prove identical(
+    sun,
+    Sun(plain, (minute - design.clock.lead(design.day)).floor_mod(minutes_in_day)),
+  )
+  prove Ground(plain) == Ground(design) and identical(shadows.solids(plain), shadows.solids(design))
+  prove every found: Bed {
+    is_bed_in(plain, sun, found) == is_bed_in(design, sun, found)
+  }
+}
