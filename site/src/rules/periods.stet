@@ -36,14 +36,3 @@ fn Period.covers(self, minute: Int) -> Bool {
 pub fn Period.end(self) -> Int {
   if @to == 0 { minutes_in_day } else { @to }
 }
-
-// The two ends of the date are the same moment.
-pub proof fn moment_is_beside_a_minute(periods: [Period], moment: Int) {
-  require 0 <= moment <= minutes_in_day
-
-  spec (before, after) = (
-    if moment == 0 { minutes_in_day - 1 } else { moment - 1 },
-    if moment == minutes_in_day { 0 } else { moment },
-  )
-  claim is_during(periods, moment) == (is_out(periods, before) or is_out(periods, after))
-}

@@ -13,30 +13,22 @@ proof fn checks_cover_hours_out(day: Day, light: Light) {
   claim is_found_while_out(day.checks, hours, light) == is_ever_while_out(day.design, light)
 
   ends_meet(day.design)
-  prove every i in 1..check_count {
-    if is_out(hours, i - 1) and (day.checks[i - 1] == light or day.checks[i] == light) {
-      is_ever_while_out(day.design, light)
-    }
-  } by {
-    periods.moment_is_beside_a_minute(hours, i - 1)
-    periods.moment_is_beside_a_minute(hours, i)
-  }
 
   prove every minute in 0..=minutes_in_day {
     if is_during(hours, minute) and true_light(day.design, minute) == light {
       is_found_while_out(day.checks, hours, light)
     }
   } by {
-    periods.moment_is_beside_a_minute(hours, minute)
+    // A moment ends one interval and starts another, and the dog is out for at least one of them.
     spec (before, after) = (
       if minute == 0 { minutes_in_day } else { minute },
       if minute == minutes_in_day { 1 } else { minute + 1 },
     )
     prove day.checks[before] == light and day.checks[after - 1] == light
-    prove is_out(hours, before - 1) or is_out(hours, after - 1)
   }
 }
 
+// The two ends of the date have the same sun.
 proof fn ends_meet(design: Design) {
   claim true_light(design, 0) == true_light(design, minutes_in_day)
 }

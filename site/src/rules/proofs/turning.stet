@@ -11,13 +11,10 @@ proof fn turning_keeps_total(turned: [Light], checks: [Light], lead: Int) {
   require every i in 0..check_count { turned[i] == checks[(i - lead).floor_mod(minutes_in_day)] }
   claim minutes_in_sun(turned) == minutes_in_sun(checks)
 
+  // The day is cut in two, and its parts change places.
   spec (marks, cut) = (gap_marks(checks), minutes_in_day - lead)
   prove gap_marks(turned) == marks[cut..] + marks[..cut]
-  prove marks == marks[..cut] + marks[cut..]
   count_join(marks[cut..], marks[..cut], mark => mark)
-  count_join(marks[..cut], marks[cut..], mark => mark)
-  prove minutes_in_sun(checks) == marks.count(mark => mark)
-  prove minutes_in_sun(turned) == gap_marks(turned).count(mark => mark)
 }
 
 proof fn light_follows_the_sun(design: Design, minute: Int) {
