@@ -108,3 +108,19 @@ test "with the clock off the whole day is judged, and its settings and the perio
   expect saved_design(tab) == design
   expect tab.is_visible("2 h with no shade while the dog is out on July 21")
 }
+
+test "on a phone, the clock's controls stay clear of the model and the timeline's key" {
+  set_time_limit(2m)
+  periods = [out(22.0, 6.0), out(8.0, 12.0), out(16.0, 18.0)]
+  tab = open_clock(Design { clock: minneapolis, periods })
+  tab.resize(360, 740)
+  tab.focus("Remove period 3")
+
+  // Each period has three controls, and the clock has five.
+  for _ in 1..3 * 3 + 5 {
+    tab.press("shift+tab")
+    expect not tab.bounding_box(css(".viewer")).overlaps(tab.bounding_box(css(":focus")))
+  }
+
+  expect tab.is_focused("Use my clock")
+}
