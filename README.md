@@ -13,8 +13,9 @@ whose pages are experimental, and it has been tried only in Chromium.
 1. Under **Yard**, give your latitude, the way that the run faces, a date and any walls nearby.
 2. Under **Fence**, **Shelter** and **Dog**, choose the panels, the double gate, the digging guard,
    the cloth or roof and the doghouse, and give the dog's size.
-3. Press play, or drag along the timeline. Drag the model to turn it, and the doghouse to move it.
-4. Read the hours with no shade, the weak spots, the whole year and the kit list, which you can
+3. Under **Clock**, turn on your own clock, and say when the dog is out.
+4. Press play, or drag along the timeline. Drag the model to turn it, and the doghouse to move it.
+5. Read the hours with no shade, the weak spots, the whole year and the kit list, which you can
    download. The page suggests a change that shortens the gaps, and a better place for the doghouse.
 
 The design is saved in your browser, and **Share** copies a link that holds it. **Start over**
@@ -36,15 +37,15 @@ says so and shows the example, until the design is next changed.
   **The real dates vary by year,** so within a week of a change the page may be an hour off.
 - With the clock on, the dog can be out for up to three periods, in quarter hours. One that runs past
   midnight covers both ends of the date, and one that ends when it starts is the whole day. Periods
-  that overlap or meet count as one. With none, or with the clock off, the whole day is judged.
+  that overlap or meet count as one. With none, or with the clock off, the whole day is judged. The
+  clock's settings and the periods are kept while it's off.
 - The headline is then about the hours out. Gaps are cut at their edges, and the rest are listed
   under "At other hours". Each month gives the time with no shade while the dog is out, and in all.
+  A period includes both its ends, so no shade at the very moment when it ends is a gap of a minute.
 - A change is suggested only if it shortens the time with no shade while the dog is out. The one
-  that leaves least of that wins, then the one that leaves least in the whole day, then the cheapest.
-  It "closes every gap" only if that's true of the whole day.
-- These must always hold. Shade is never promised while the dog is out if any minute of those hours
-  has none. The minutes inside and outside the hours add up to the day's total in sun time. Weak
-  spots and the kit depend on neither the clock nor the hours.
+  that leaves least of that wins, then the one that leaves least in the whole day, then the first
+  that's tried. It "closes every gap" only if that's true of the whole day, which it may even worsen.
+- The model keeps its time when the clock is turned on or changed, so its sun moves.
 
 ## The rules that it keeps
 
@@ -57,14 +58,32 @@ says so and shows the example, until the design is next changed.
   ground, dog, shadows and sun.
 - Proved: a minute that has sun and no patch always lies in a listed gap, and the gaps are just the
   one-minute intervals that begin or end at such a minute. A gap is shown at one of those minutes.
-- Proved: the headline and the year's totals give the time in those gaps, if there are any. They say
-  "Shade to lie in all day" or "No gaps" just when the sun is up at some check, and every such check
-  finds a patch.
+- Proved: with no hours out, the headline gives the time in those gaps, if there are any, and so
+  does a month's total for the whole day. They say "Shade to lie in all day" or "No gaps" just when
+  the sun is up at some check, and every such check finds a patch.
 - Only tested: where the sun is, against known values and an almanac's formula; and which things
   cast shadows and where sun would fall on the dog, against rays through a yard that's built
   separately from the design. The rays check both that no sun is taken for shade, at any height up
   to the dog's, and that no one thing's shadow is missed, beyond the rounding. The proofs take those
   answers as they come. How a time, a duration or a date is written is only tested too.
+
+**Shade is never promised while the dog is out if any minute of those hours has none.**
+- Proved: with hours out, the headline and a month's total for them give the time in the gaps inside
+  them. They speak of shade, or say "No gaps", just when the sun is up at some minute of those hours,
+  counting both ends of each period, and every such minute has a patch.
+- Proved: a change that's tried is found to leave no time without shade, while the dog is out or in
+  the whole day, just when that's so. "Leaves none" and "closes every gap" are said only then. The
+  one that's suggested shortens the time while out, and none leaves less, or as much and less in all.
+- Only tested: that the periods count just when the clock is on, and which change wins a full tie.
+
+**The clock and the hours out never hide, lengthen or shorten a gap, or change a weak spot or the kit.**
+- Proved: the clock moves every check by the same number of minutes. Each gap is in one of the two
+  lists, by whether the dog is out, and their minutes add up to the day's total in sun time.
+- Proved: the weak spots, the room to spare, the kit list and its notes are the same as they'd be
+  with no clock and no hours out.
+- Only tested: what that number of minutes is, against an almanac's times and a second formula; the
+  towns' settings; when the sun is said to be highest, and the request to check the clock; and that
+  the download has the clock, the periods and both lists.
 
 **Shade is never presented as proof of a safe temperature.**
 - Proved: a day's headline always comes with the warning about heat, and the download ends with it.
@@ -99,7 +118,8 @@ says so and shows the example, until the design is next changed.
   free edge is beyond the leap, or it covers the whole run.
 - Only tested: the doghouse's size, looking up a side's style, the words for a weak spot and for
   room to spare, that the better place is a near one, the other weak spots, that no suggestion adds
-  one of those, that any change is tried at all, and the time that a suggestion says it leaves.
+  one of those, that any change is tried at all, and the time that a suggestion says it leaves,
+  beyond whether that's none.
 
 All that the page draws, and its controls, saving, undo and links, are only tested. That includes
 passing the current design to the rules, and showing their answers. A proof says nothing of a call
@@ -145,4 +165,5 @@ the yard, controls/ has the choices, and report/ has the findings.
 It uses Stet's look, icons, tabs, toasts, dialog, extra/data_table, extra/gestures, extra/undo and
 extra/zoomable's buttons. It leaves out extra/zoomable's frame, where a drag pans, since here a drag
 turns the model or moves the doghouse. It leaves out extra/panes, since the two columns need no
-resizing and become one on a phone. The year is a chart whose rows are buttons, and not a data table.
+resizing and become one on a phone. It leaves out the slider with two thumbs, since a period may end
+before it starts. The year is a chart whose rows are buttons, and not a data table.
