@@ -1,4 +1,5 @@
 import ./design { Styles }
+import ./samples { minneapolis, out }
 
 test "a roof isn't moved off a doghouse that it keeps from being a step" {
   design = Design {
@@ -38,4 +39,12 @@ test "least while the dog is out wins, then least in the whole day, then the fir
   )
   expect best(tried, 11)?.remedy.label == "c"
   expect best(tried, 10) is none
+}
+
+test "the side that helps the whole day most may do nothing for the hours out" {
+  design = Design { cover: :dense_cloth, clock: minneapolis, periods: [out(16.0, 20.0)] }
+  [_, right, back, left] =
+    solid_sides(design).map(remedy => remedy.tried()) else panic("no side is solid yet")
+  expect [right, back, left].map(advice => (advice.minutes_while_out, advice.minutes_in_all))
+    == [(60 + 4, 60 + 53), (0, 3 * 60 + 2), (0, 5 * 60 + 2)]
 }
