@@ -12,15 +12,29 @@ whose pages are experimental, and it has been tried only in Chromium.
 
 1. Under **Yard**, give your latitude, the way that the run faces, a date and any walls nearby.
 2. Under **Fence**, **Shelter** and **Dog**, choose the panels, the double gate, the digging guard,
-   the cloth or roof and the doghouse, and give the dog's size.
+   the cloth or roof, the doghouse and its legs, and give the dog's size.
 3. Under **Clock**, turn on your own clock, and say when the dog is out.
 4. Press play, or drag along the timeline. Drag the model to turn it, and the doghouse to move it.
 5. Read the hours with no shade, the weak spots, the whole year and the kit list, which you can
    download. The page suggests a change that shortens the gaps, and a better place for the doghouse.
+   The kit list fits a phone that's 320 pixels wide, with no sideways scrolling.
 
 The design is saved in your browser, and **Share** copies a link that holds it. **Start over**
 asks first, and can be undone until the page is reloaded. If a saved design can't be read, the page
 says so and shows the example, until the design is next changed.
+
+## The doghouse's legs
+
+- Any doghouse can stand on four legs of 10, 20 or 30 cm, one under each corner. The example has
+  none, nor do older saves and links. One that gives any other length is treated as damaged.
+- The choice is kept when the doghouse is changed. With no doghouse it isn't offered, and counts for
+  nothing until one is picked again.
+- The kit list and the download have one line for the legs, just after the doghouse's.
+- **Legs raise the roof,** so they can make the doghouse a step over the fence. The weak spots, the
+  room to spare, the better place and the suggestions all go by the raised roof.
+- **The sun shines under a doghouse on legs.** Its shadow reaches further but starts further out, so
+  legs can open a gap in the shade, or close one. Like posts, the legs themselves give no shade.
+- It takes up the same ground. The dog neither lies under it nor walks under it.
 
 ## The clock, and the hours when the dog is out
 
