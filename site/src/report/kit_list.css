@@ -5,5 +5,8 @@
 .parts > :global(div) { flex: 3 1 20rem; min-width: 0; --row-background: var(--card); }
 .parts :global(td), .parts :global(th) { height: auto; padding-block: 0.35rem; background: none; }
 
+/* On a phone, an item's name takes just the room that its size and count leave. */
+.parts :global(.wrap) { min-width: 0; }
+
 figure { flex: 2 1 16rem; margin: 0.5rem 0 0; }
 figcaption { margin-top: 0.5rem; text-align: center; }

@@ -17,7 +17,7 @@ fn download() {
 
 pub view KitList() {
   live columns = [
-    data_table.column("item", "Item", sortable: false),
+    data_table.column("item", "Item", sortable: false, cell_class: "wrap"),
     data_table.column("size", "Size", sortable: false),
     data_table.column("count", "How many", sortable: false, numeric: true),
   ]

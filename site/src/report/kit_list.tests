@@ -113,3 +113,26 @@ test "the layout has each panel's width in order from the front left, and each p
   )
   expect gate == ["400", "0", "500", "0"]
 }
+
+test "on a phone, every item, size and count is wholly in view, with no sideways scrolling" {
+  set_time_limit(2m)
+  longest = Design { ..plan.example, width: 950, depth: 550, height: 210, cover_reach: 850 }
+  for design in [
+    plan.example,
+    Design { ..plan.example, dig_guard: :skirt },
+    Design { ..longest, longest_panel: 150, dig_guard: :pavers },
+  ] {
+    tab = open_with(design)
+    for width in [320, 360, 390] {
+      tab.resize(width, 700)
+      expect tab.texts(css(".kit thead th")) == ["Item", "Size", "How many"]
+      expect not tab.overflows_horizontally(css("html, .kit, .parts div, .parts :is(td, th)"))
+      frame = tab.bounding_box(css(".parts"))
+      for cell in tab.bounding_boxes(css(".parts :is(td, th)")) {
+        expect frame.x <= cell.x and cell.x + cell.width <= frame.x + frame.width
+      }
+    }
+
+    tab.close()
+  }
+}
