@@ -93,7 +93,15 @@ test "the page says when a save can't be read, for as long as it shows the examp
   notice = "Your saved design couldn't be read, so the page is showing the example."
   tab = open_tab("/")
   expect not tab.is_visible(notice)
-  for damaged in [`{"width":123}`, `{"dog":{"height":41}}`, `{"width":6`, "null", ""] {
+  for damaged in [
+    `{"width":123}`,
+    `{"dog":{"height":41}}`,
+    `{"leg_length":25}`,
+    `{"leg_length":40}`,
+    `{"width":6`,
+    "null",
+    "",
+  ] {
     tab.store(:local, "design", damaged)
     tab.reload()
     expect tab.is_visible(notice) and tab.value("Front faces") == "20"

@@ -69,3 +69,13 @@ test "a link doesn't hide that the saved design couldn't be read" {
   expect tab.is_visible("Your saved design couldn't be read. This is the shared one.")
   expect saved_design(tab) == theirs and not tab.has_text(css("body"), "showing the example")
 }
+
+test "a link with legs of any other length is refused" {
+  for length in [25, 40] {
+    link = "\{\"house\":\"gabled\",\"leg_length\":{length}}"
+    tab = open_tab("/?plan={link.percent_encode()}")
+    expect tab.is_visible("That link is damaged, so it wasn't opened.")
+    expect tab.stored(:local, "design") is none
+    tab.close()
+  }
+}

@@ -1,6 +1,7 @@
 import test_tabs { BrowserTab, css, open_tab }
 import ../helpers { open_with }
 import ../rules/design { Design, Styles }
+import ../rules/samples { boarded }
 
 with test_tabs
 
@@ -61,6 +62,20 @@ test "a small run's kit leaves out what it has none of, and counts each corner s
     "Roof rail | 2 m | 4",
     "Paving slab | 0.5 × 0.5 m | 14",
   ]
+}
+
+test "legs add one line to the kit and to the download, just after the doghouse's" {
+  plain = open_with(boarded)
+  (plain_rows, plain_lines) = (rows(plain), helpers.download(plain))
+  expect plain_rows.last() == "Gabled house | 1.2 × 0.9 m | 1"
+  house_at = plain_lines.find("  1 × Gabled house, 1.2 × 0.9 m") else panic("there's a doghouse")
+  plain.close()
+
+  tab = open_with(Design { ..boarded, leg_length: 20 })
+  expect rows(tab) == plain_rows + ["Doghouse leg | 0.2 m | 4"]
+  expect helpers.download(tab)
+    == plain_lines[..house_at + 1] + ["  4 × Doghouse leg, 0.2 m"] + plain_lines[house_at + 1..]
+  expect tab.is_visible("Shade to lie in all day on July 21")
 }
 
 test "the download has the kit, the weak spots, the hours and the warning" {

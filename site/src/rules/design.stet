@@ -20,6 +20,7 @@ pub type DayOfYear = Int where 1 <= it <= 365
 pub type FenceHeight = Int where 150 <= it <= 240
 pub type Along = Int where 0 <= it <= 1000 and it % panel_step == 0
 pub type Place = Int where 0 <= it <= 1000
+pub type LegLength = Int where 0 <= it <= 30 and it % 10 == 0
 
 pub type DogLength = Int where 80 <= it <= 150
 pub type DogWidth = Int where 50 <= it <= 90
@@ -83,6 +84,8 @@ pub data Design {
   house_left: Place = 250,
   house_front: Place = 160,
   is_house_turned: Bool = false,
+  // 0 is no legs. This is kept while there's no doghouse, so go by `legs` and `house_lift`.
+  leg_length: LegLength = 0,
   dog: Dog = Dog {},
   clock: LocalClock = LocalClock {},
   // These are kept while the clock is off, so judge a day by `hours_out`.
@@ -161,6 +164,17 @@ pub fn Design.house_base(self) -> Rect? {
   left = min(@house_left, @width - across)
   front = min(@house_front, @depth - deep)
   Rect { left, front, right: left + across, back: front + deep }
+}
+
+// How far the doghouse's floor is above the ground.
+pub fn Design.house_lift(self) -> Int {
+  if @house == :no_house { 0 } else { @leg_length }
+}
+
+// The corners that have a leg under them. The model draws these, and the kit counts them.
+pub fn Design.legs(self) -> List<Point> {
+  base = @house_base() else return []
+  if @leg_length == 0 { [] } else { base.corners() }
 }
 
 // Puts the doghouse's front left corner as near to `place` as the fence allows.

@@ -18,6 +18,14 @@ test "the doghouse, the gate and the cover stay in a run that shrinks" {
   expect small.unroofed_area() is none
 }
 
+test "there's a leg under each corner of the doghouse, wherever it stands" {
+  design = Design { house: :gabled, leg_length: 20, house_left: 900, is_house_turned: true }
+  expect design.legs().map(leg => (leg.x, leg.y))
+    == [(510, 160), (600, 160), (600, 280), (510, 280)]
+  expect Design { ..design, leg_length: 0 }.legs() == []
+  expect Design { ..design, house: :no_house }.legs() == []
+}
+
 test "a cover reaches in from its side, and only a solid one roofs the run" {
   cloth = Design { cover: :dense_cloth, cover_side: :back, cover_reach: 150 }
   expect cloth.covered_area() == rect(0, 250, 600, 400)
@@ -91,6 +99,16 @@ test "a fourth period isn't read, nor is a time that's no quarter hour of the da
   expect json.try_decode<Design>("\{\"periods\":[{period}]}") is not none
   for periods in [four, `{"from":0,"to":10}`, `{"from":1440,"to":15}`, `{"from":-15,"to":15}`] {
     expect json.try_decode<Design>("\{\"periods\":[{periods}]}") is none
+  }
+}
+
+test "legs of 10, 20 or 30 cm that have been saved or shared are read, and no others" {
+  for leg_length in [0, 10, 20, 30] {
+    expect json.try_decode<Design>("\{\"leg_length\":{leg_length}}") == Design { leg_length }
+  }
+
+  for length in ["-10", "5", "25", "40", "20.5", "null", `"20"`] {
+    expect json.try_decode<Design>("\{\"leg_length\":{length}}") is none
   }
 }
 

@@ -6,6 +6,14 @@ import ./local_clock { LocalClock, SummerTime }
 import ./parts { Cover, DigGuard, Doghouse, Style }
 import ./periods { Period }
 
+// It has shade all day, and its doghouse is 1.5 m from the nearest side.
+pub const boarded = Design {
+  styles: Styles { front: :solid, right: :solid, back: :solid, left: :solid },
+  cover: :dense_cloth,
+  cover_reach: 600,
+  house: :gabled,
+}
+
 pub const minneapolis = LocalClock {
   is_on: true,
   longitude: -93.3,

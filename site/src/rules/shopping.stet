@@ -210,5 +210,8 @@ fn house_lines(design: Design) -> List<Line> {
 
   house = design.house
   if house == :no_house { return [] }
-  [Line { count: 1, item: house.label, size: units.by(house.length, house.width) }]
+  [
+    Line { count: 1, item: house.label, size: units.by(house.length, house.width) },
+    Line { count: design.legs().size, item: "Doghouse leg", size: units.meters(design.house_lift()) },
+  ]
 }
