@@ -11,7 +11,7 @@ pub view Leap(design: Design, lens: Lens) {
   found = step.find(design) else return
   roof = design.house_base() else return
   (out_x, out_y) = camera.outward(found.side)
-  start = raised(roof.middle(), design.house.height)
+  start = raised(roof.middle(), design.house_top())
   top = raised(found.to, design.height)
   end = Vector { x: top.x + out_x * overshoot, y: top.y + out_y * overshoot, z: top.z }
   bends = [Vector { ..start, z: top.z + 70.0 }, Vector { ..end, z: top.z + 80.0 }]

@@ -18,6 +18,22 @@ test "a doghouse by the fence is flagged and drawn, until it's moved out of rang
   expect (saved_design(tab).house_left, saved_design(tab).house_front) == (350, 180)
 }
 
+test "a doghouse that its legs make a step is flagged, drawn and in the download" {
+  // Its roof is 70 cm high, and the dog jumps 150.
+  low = Design { height: 240, house: :sled_box, house_front: 300 }
+  on_ground = open_with(low)
+  expect on_ground.is_visible("No weak spots found") and on_ground.count(css(".leap")) == 0
+  on_ground.close()
+
+  tab = open_with(Design { ..low, leg_length: 30 })
+  step = "The doghouse is a step over the fence. From its roof, the top of the back side is 1.4 m up and 0.2 m away."
+  expect tab.texts(css(".hazard p")) == [step] and tab.count(css(".leap")) == 1
+  expect helpers.download(tab).has("Weak spot: {step}")
+  tab.click("Move it out of range")
+  expect tab.is_visible("No weak spots found")
+    and saved_design(tab) == Design { ..low, leg_length: 30, house_front: 190 }
+}
+
 test "the card and the download say how much room a doghouse has to spare" {
   tab = open_tab("/")
   expect not tab.has_text(css(".escapes"), "to spare")

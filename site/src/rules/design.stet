@@ -171,6 +171,9 @@ pub fn Design.house_lift(self) -> Int {
   if @house == :no_house { 0 } else { @leg_length }
 }
 
+// How far the top of its roof is above the ground.
+pub fn Design.house_top(self) -> Int { @house_lift() + @house.height }
+
 // The corners that have a leg under them. The model draws these, and the kit counts them.
 pub fn Design.legs(self) -> List<Point> {
   base = @house_base() else return []

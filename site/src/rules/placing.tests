@@ -50,3 +50,9 @@ test "the nearest place is passed over if the dog couldn't get past it" {
 
   expect better_place(design).map(moved => (moved.house_left, moved.house_front)) == some((60, 10))
 }
+
+test "a doghouse that's a step only on its legs keeps them, and is moved out of range" {
+  // It fits only between two nudges, so it goes to the nearer end of the zone that's out of range.
+  design = Design { ..boxed, depth: 350, height: 240, leg_length: 20, dog: Dog { leap: 130 } }
+  expect better_place(design) == Design { ..design, house_left: 359, house_front: 139 }
+}

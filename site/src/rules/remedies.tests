@@ -20,6 +20,20 @@ test "a roof isn't moved off a doghouse that it keeps from being a step" {
   ]
 }
 
+test "nor is it moved off one that would be a step only on its legs" {
+  low = Design {
+    height: 240,
+    cover: :solid_roof,
+    cover_reach: 250,
+    house: :sled_box,
+    house_left: 0,
+  }
+
+  expect worth_trying(low).any(remedy => remedy.design.cover_side != :left)
+  expect not worth_trying(Design { ..low, leg_length: 20 })
+    .any(remedy => remedy.design.cover_side != :left)
+}
+
 test "a roof isn't moved off chain link that it keeps from being climbed" {
   design = Design { cover: :solid_roof, styles: Styles { left: :chain_link } }
   expect not worth_trying(design).any(remedy => remedy.design.cover_side != :left)

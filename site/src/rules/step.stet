@@ -29,7 +29,7 @@ spec fn is_route(design: Design, from: Point, to: Point) -> Bool {
   is_on(from, roof)
     and is_on(to, open)
     and (to.x == open.left or to.x == open.right or to.y == open.front or to.y == open.back)
-    and design.house.height + design.dog.jump >= design.height
+    and design.leg_length + design.house.height + design.dog.jump >= design.height
 }
 
 spec fn is_way_out(design: Design, from: Point, to: Point) -> Bool {
@@ -50,7 +50,7 @@ pub fn find(design: Design) -> Step? {
 
   roof = try design.house_base()
   open = try design.unroofed_area()
-  rise = design.height - design.house.height
+  rise = design.height - design.house_top()
   if rise > design.dog.jump { return none }
 
   steps = Side.all.filter_map(side => {
@@ -120,7 +120,7 @@ pub fn room_to_spare(design: Design) -> Int? {
 
   roof = try design.house_base()
   open = try design.unroofed_area()
-  if design.height - design.house.height > design.dog.jump { return none }
+  if design.height - design.house_top() > design.dog.jump { return none }
   spare = clearance(roof, open) - design.dog.leap
   proof is_step_if_near(design, roof, open)
   proof is_no_step_if_far(design, roof, open)
@@ -164,7 +164,7 @@ pub fn zones_out_of_range(design: Design) -> List<Rect> {
 
   floor = design.floor()
   open = design.unroofed_area() else return [floor]
-  if design.house.height + design.dog.jump < design.height { return [floor] }
+  if design.house_top() + design.dog.jump < design.height { return [floor] }
   margin = design.dog.leap + 1
   proof if design.house_base() is some(base) {
     is_step_if_near(design, base, open)
