@@ -5,6 +5,9 @@ import ../rules/shadows { raised }
 import ../rules/sun { Sun, Vector }
 import ./camera { Lens }
 
+// A leg is drawn this many centimeters thick. No answer depends on it.
+const leg_thickness = 10
+
 // The walls that are on the viewer's side of the run, or else those on the far side.
 pub view Walls(design: Design, lens: Lens, sun: Sun, is_near: Bool) {
   live walls = design.walls
@@ -14,7 +17,7 @@ pub view Walls(design: Design, lens: Lens, sun: Sun, is_near: Bool) {
   for i, wall in @walls key i {
     base = design.wall_base(wall)
     <g class="wall" class.near={is_near}>
-      <Faces base={base} height={wall.height} lens={lens} sun={sun}/>
+      <Faces base={base} bottom={0} top={wall.height} lens={lens} sun={sun}/>
       <polygon
         class="top"
         points={lens.points(base.corners().map(corner => raised(corner, wall.height)))}
@@ -24,17 +27,17 @@ pub view Walls(design: Design, lens: Lens, sun: Sun, is_near: Bool) {
 }
 
 // The upright faces of a block that the viewer can see.
-view Faces(base: Rect, height: Int, lens: Lens, sun: Sun) {
+view Faces(base: Rect, bottom: Int, top: Int, lens: Lens, sun: Sun) {
   for side in Side.all if lens.sees(side) key side.name {
     (from, to) = ends_of(base, side)
     <polygon
       class="face"
       class.lit={is_lit(side, sun)}
       points={lens.points([
-        raised(from, 0),
-        raised(to, 0),
-        raised(to, height),
-        raised(from, height),
+        raised(from, bottom),
+        raised(to, bottom),
+        raised(to, top),
+        raised(from, top),
       ])}
     />
   }
@@ -52,25 +55,23 @@ fn is_lit(side: Side, sun: Sun) -> Bool {
 
 pub view Doghouse(design: Design, lens: Lens, sun: Sun, ...g) {
   base = design.house_base() else return
-  ridge = shadows.ridge(design, base)
+  (lift, eaves, ridge) = (design.house_lift(), design.house_eaves(), shadows.ridge(design, base))
   ends: List<Side> = if design.is_house_turned { [:front, :back] } else { [:left, :right] }
   slopes = Side.all.filter(side => not ends.has(side)).sorted_by(side => lens.sees(side))
   <g class="doghouse" ...>
-    <Faces base={base} height={design.house.eaves} lens={lens} sun={sun}/>
+    for i, corner in design.legs() key i {
+      <g class="leg">
+        <Faces base={leg_base(base, corner)} bottom={0} top={lift} lens={lens} sun={sun}/>
+      </g>
+    }
+    <Faces base={base} bottom={lift} top={eaves} lens={lens} sun={sun}/>
     for i, side in ends if lens.sees(side) key side.name {
-      <End
-        base={base}
-        side={side}
-        eaves={design.house.eaves}
-        peak={ridge[i]}
-        lens={lens}
-        sun={sun}
-      />
+      <End base={base} side={side} lift={lift} eaves={eaves} peak={ridge[i]} lens={lens} sun={sun}/>
     }
     for side in slopes key side.name {
       edge = base.edge(side)
-      first = raised(Point { x: edge.left, y: edge.front }, design.house.eaves)
-      second = raised(Point { x: edge.right, y: edge.back }, design.house.eaves)
+      first = raised(Point { x: edge.left, y: edge.front }, eaves)
+      second = raised(Point { x: edge.right, y: edge.back }, eaves)
       <polygon
         class="roof"
         class.lit={is_lit(side, sun) or design.house.eaves == design.house.height}
@@ -80,8 +81,16 @@ pub view Doghouse(design: Design, lens: Lens, sun: Sun, ...g) {
   </g>
 }
 
+// A leg is flush with both walls at its corner.
+fn leg_base(base: Rect, corner: Point) -> Rect {
+  Rect.between(corner, Point {
+    x: corner.x + if corner.x == base.left { leg_thickness } else { -leg_thickness },
+    y: corner.y + if corner.y == base.front { leg_thickness } else { -leg_thickness },
+  })
+}
+
 // A gable and a doorway. Nothing depends on which end has the door, so it's the one that's in view.
-view End(base: Rect, side: Side, eaves: Int, peak: Vector, lens: Lens, sun: Sun) {
+view End(base: Rect, side: Side, lift: Int, eaves: Int, peak: Vector, lens: Lens, sun: Sun) {
   (from, to) = ends_of(base, side)
   middle = (if side.is_across() { base.width() } else { base.depth() }) / 2
 
@@ -93,6 +102,6 @@ view End(base: Rect, side: Side, eaves: Int, peak: Vector, lens: Lens, sun: Sun)
   <path
     class="door"
     transform={lens.upright(from, to)}
-    d="M{middle - 19} 6v34a19 19 0 0 0 38 0v-34z"
+    d="M{middle - 19} {lift + 6}v34a19 19 0 0 0 38 0v-34z"
   />
 }

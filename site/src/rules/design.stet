@@ -171,7 +171,9 @@ pub fn Design.house_lift(self) -> Int {
   if @house == :no_house { 0 } else { @leg_length }
 }
 
-// How far the top of its roof is above the ground.
+// How far its eaves are above the ground, and the top of its roof.
+pub fn Design.house_eaves(self) -> Int { @house_lift() + @house.eaves }
+
 pub fn Design.house_top(self) -> Int { @house_lift() + @house.height }
 
 // The corners that have a leg under them. The model draws these, and the kit counts them.

@@ -81,7 +81,8 @@ fn cover_of(design: Design) -> Thing {
   box_by(design, side, (0, side_length(design, side)), (-reach, 0), (design.height, design.height))
 }
 
-// It's a box with two slopes cut off it, which go from the eaves to a ridge along its length.
+// It's a box with two slopes cut off it, which go from the eaves to a ridge along its length. Its
+// legs lift all of it, and have nothing between them.
 fn house_of(design: Design) -> Thing {
   house = design.house
   (across, deep) = if design.is_house_turned {
@@ -94,13 +95,20 @@ fn house_of(design: Design) -> Thing {
   front = min(design.house_front, design.depth - deep)
   (rise, run) = (house.height - house.eaves, house.width / 2)
   (x, y, start) = if design.is_house_turned { (rise, 0, left) } else { (0, rise, front) }
+  legs: Int = design.leg_length
   slopes: List<Face> = [
-    face(-x, -y, run, run * house.eaves - rise * start),
-    face(x, y, run, run * house.eaves + rise * (start + house.width)),
+    face(-x, -y, run, run * (legs + house.eaves) - rise * start),
+    face(x, y, run, run * (legs + house.eaves) + rise * (start + house.width)),
   ]
-  Thing {
-    faces: box((left, left + across), (front, front + deep), (0, house.height)).faces + slopes,
-  }
+  body = box((left, left + across), (front, front + deep), (legs, legs + house.height))
+  Thing { faces: body.faces + slopes }
+}
+
+// The sun may get to this ground, but the dog can't.
+pub fn is_between_legs(design: Design, x: F64, y: F64) -> Bool {
+  design.house != :no_house
+    and design.leg_length > 0
+    and house_of(design).hides(x, y, 0, Vector { x: 0.0, y: 0.0, z: 1.0 }, 0.0)
 }
 
 pub fn things_in(design: Design) -> List<Thing> {

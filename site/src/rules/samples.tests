@@ -88,5 +88,6 @@ pub fn design_from(seed: Int) -> Design {
       leap: 50 + rng.below(201),
       height: 20 + 5 * rng.below(5),
     },
+    leg_length: 10 * rng.below(4),
   }
 }

@@ -85,6 +85,16 @@ test "a low doghouse that shades the ground, and not the dog's back, leaves a ga
   expect_gaps(design, [(6 * 60 + 30, 7 * 60 + 3)])
 }
 
+test "legs let a low sun in under the doghouse, and keep a higher one off for longer" {
+  // The lodge stands from x = 250 to 360. On the ground, it shades the dog from sunrise until the
+  // sun is atan((85 - 30) / 70) = 38.2° high. On legs, that's atan(85 / 70) = 50.5°, but the sun
+  // gets under it to a dog by the left fence until it's atan(30 / 290) = 5.9° high.
+  lodged = Design { ..on_equator, house: :lodge, is_house_turned: true }
+  expect times_of(Day(lodged).gaps()) == [(360 + 152, 1080 - 152)]
+  expect times_of(Day(Design { ..lodged, leg_length: 30 }).gaps())
+    == [(359, 360 + 24), (360 + 202, 1080 - 202), (1080 - 25, 1081)]
+}
+
 test "the higher the dog, the sooner a slanting sun gets under narrow cloth" {
   for (height, start) in [(20, 15 * 60 + 42), (30, 14 * 60 + 58), (40, 14 * 60 + 25)] {
     design = Design { ..on_equator, cover: :dense_cloth, cover_reach: 100, dog: Dog { height } }

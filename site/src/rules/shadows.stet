@@ -38,10 +38,10 @@ pub fn ridge(design: Design, base: Rect) -> List<Vector> {
     [Point { ..middle, x: base.left }, Point { ..middle, x: base.right }]
   }
 
-  ends.map(end => raised(end, design.house.height))
+  ends.map(end => raised(end, design.house_top()))
 }
 
-// Mesh, chain link, posts and light cloth aren't among these.
+// Mesh, chain link, posts, legs and light cloth aren't among these.
 pub fn solids(design: Design) -> List<Solid> {
   var found = List<Solid>()
   if design.cover.gives_shade and design.covered_area() is some(area) {
@@ -56,10 +56,8 @@ pub fn solids(design: Design) -> List<Solid> {
   }
 
   if design.house_base() is some(base) {
-    found.push(Solid {
-      base,
-      corners: block(base, 0, design.house.eaves).corners + ridge(design, base),
-    })
+    body = block(base, design.house_lift(), design.house_eaves())
+    found.push(Solid { base, corners: body.corners + ridge(design, base) })
   }
 
   found

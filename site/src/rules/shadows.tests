@@ -97,6 +97,20 @@ test "a gable that isn't turned has its ridge from left to right" {
     == [(100.0, 100.0), (290.0, 100.0), (320.0, 145.0), (290.0, 190.0), (100.0, 190.0)]
 }
 
+test "a doghouse on legs throws its shadow further, and the sun shines under it" {
+  // The box's back is at y = 180. On the ground, it shades the dog's back for 70 - 30 cm behind it.
+  low = Design { house: :sled_box, house_left: 100, house_front: 100 }
+  lifted = Design { ..low, leg_length: 20 }
+  expect solids(lifted)[0].shadow(from_front) == Polygon.of(rect(100, 120, 210, 270))
+  expect area_of(lit_by(low, from_front)) == 600 * 400 - 110 * (80 + 40)
+  expect area_of(lit_by(lifted, from_front)) == 600 * 400 - 110 * (80 + 60)
+
+  // A ray that falls 1 cm in 8 passes under its front, and lands 160 cm on, which is 80 behind it.
+  evening = Sun { ..from_front, toward: Vector { x: 0.0, y: -0.8, z: 0.1 } }
+  expect area_of(lit_by(low, evening)) == 600 * 400 - 110 * 300
+  expect area_of(lit_by(lifted, evening)) == 600 * 400 - 110 * (300 - 80)
+}
+
 test "a shadow that's a hair short isn't rounded up" {
   // It's 69.995 cm deep at the dog's height, which is 150 cm below the top of the fence.
   sun = Sun { ..from_front, toward: Vector { x: 0.0, y: -0.5 * 69.995 / 150.0, z: 0.5 } }
@@ -123,7 +137,8 @@ fn first_mistake(design: Design, sun: Sun, spacing: Int) -> Text? {
         ) {
           return "shade is missed at {column}, {row}"
         }
-      } else if rays.is_lit(things, x, y, height, sun.toward) {
+      } else if rays.is_lit(things, x, y, height, sun.toward)
+          and not rays.is_between_legs(design, x, y) {
         return "sun is taken for shade at {column}, {row}"
       }
     }
@@ -164,6 +179,21 @@ test "the rays agree for each doghouse, either way round, with the sun on every 
         // The noon sun is 21° high on the first of these days, and 45° on the second.
         for day in [355, 80] {
           expect first_mistake(design, Sun(Design { facing, day }, 720), 7) is none
+        }
+      }
+    }
+  }
+}
+
+test "the rays agree for each doghouse on legs, under a sun that's low enough to shine beneath it" {
+  set_time_limit(2m)
+  for house in [Doghouse.sled_box, Doghouse.gabled, Doghouse.lodge] {
+    for (leg_length, is_house_turned) in [(10, false), (20, true), (30, false), (30, true)] {
+      design = Design { width: 400, house, is_house_turned, house_left: 140, leg_length }
+      for facing in 0..360 by 30 {
+        // The noon sun is 3°, 10° and 45° high at these places.
+        for latitude in [87.0, 80.0, 45.0] {
+          expect first_mistake(design, Sun(Design { facing, latitude, day: 80 }, 720), 7) is none
         }
       }
     }
