@@ -11,8 +11,9 @@ pub fn open_with(design: Design) -> BrowserTab {
 }
 
 pub fn download(tab: BrowserTab) -> List<Text> {
+  earlier = tab.downloads().size
   tab.click("Download")
-  file = tab.downloads().last() else panic("nothing was downloaded")
+  file = tab.downloads().get(earlier) else panic("nothing was downloaded")
   file.text().lines().map(line => "{line}")
 }
 

@@ -31,7 +31,7 @@ test "the dog's height is saved and undone" {
   expect tab.value("Height lying down") == "25"
 }
 
-test "the example opens from a save or a link that has no clock, and no height for the dog" {
+test "the example opens from a save or a link that has no clock, no legs and no height for the dog" {
   older = """
     \{"latitude":45,"facing":20,"day":202,
     "walls":[\{"side":"left","gap":60,"height":280,"length":450,"shift":0}],
@@ -50,6 +50,9 @@ test "the example opens from a save or a link that has no clock, and no height f
     expect tab.texts(css(".gaps li")) == ["14:08–17:19"]
     expect not tab.has_text(css("body"), "couldn't be read")
       and not tab.has_text(css("body"), "damaged")
+    tab.click("Shelter")
+    expect tab.attribute("No legs", "aria-pressed") == "true" and tab.count(css(".leg")) == 0
+    expect tab.is_visible("3 h 11 min with no shade on July 21")
     tab.click("Dog")
     expect tab.value("Height lying down") == "30"
     tab.click("Clock")

@@ -1,11 +1,14 @@
 // What goes over the run, and the doghouse that stands in it.
 import ../plan
+import ../rules/design { LegLength }
 import ../rules/geometry { Rect }
 import ../rules/outline { panel_step }
 import ../rules/parts { Cover, Doghouse }
 import ../rules/placing { nudge }
 import ../rules/units
 import ./fields { Choices, Group, SideChoices, Slider }
+
+const leg_lengths: List<LegLength> = [0, 10, 20, 30]
 
 table about(cover: Cover) -> Str {
   :open        => "Nothing overhead. Only walls, solid panels and the doghouse give shade."
@@ -54,8 +57,24 @@ pub view Shelter() {
     >
       view label(house) { {house.label} }
     </Choices>
-    if design.house_base() is some(base) { <Placing base={base}/> }
+    if design.house_base() is some(base) {
+      <Legs/>
+      <Placing base={base}/>
+    }
   </Group>
+}
+
+view Legs() {
+  <Choices
+    legend="Legs"
+    items={leg_lengths}
+    chosen={plan.current.leg_length}
+    on.choose={plan.change(it => it.leg_length = value)}
+  >
+    view label(length) {
+      if length == 0 { "No legs" } else { "{length} cm" }
+    }
+  </Choices>
 }
 
 view Placing(base: Rect) {
@@ -64,6 +83,9 @@ view Placing(base: Rect) {
 
   <small>
     "It's {units.by(house.length, house.width)}, and {units.meters(house.height)} high. "
+    if design.house_lift() > 0 {
+      "Legs raise its roof to {units.meters(design.house_top())}, and let the sun under it. "
+    }
     "Its shadow counts as shade. Its inside doesn't, since that traps heat."
   </small>
   <div class="pair">

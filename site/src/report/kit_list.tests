@@ -135,7 +135,7 @@ test "on a phone, every item, size and count is wholly in view, with no sideways
   for design in [
     plan.example,
     Design { ..plan.example, dig_guard: :skirt },
-    Design { ..longest, longest_panel: 150, dig_guard: :pavers },
+    Design { ..longest, longest_panel: 150, dig_guard: :pavers, leg_length: 30 },
   ] {
     tab = open_with(design)
     for width in [320, 360, 390] {
