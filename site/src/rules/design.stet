@@ -127,6 +127,11 @@ pub spec fn in_sun_time(design: Design) -> Design {
   Design { ..design, clock: LocalClock {}, periods: [] }
 }
 
+// The same design, with its doghouse on the ground.
+pub spec fn without_legs(design: Design) -> Design { Design { ..design, leg_length: 0 } }
+
+pub spec fn has_legs(design: Design) -> Bool { design.house != :no_house and design.leg_length > 0 }
+
 pub fn Design.outline(self) -> Outline { Outline { width: @width, depth: @depth } }
 
 pub fn Design.floor(self) -> Rect { @outline().floor() }
@@ -168,16 +173,30 @@ pub fn Design.house_base(self) -> Rect? {
 
 // How far the doghouse's floor is above the ground.
 pub fn Design.house_lift(self) -> Int {
+  claim result == if has_legs(self) { @leg_length } else { 0 }
+
   if @house == :no_house { 0 } else { @leg_length }
 }
 
 // How far its eaves are above the ground, and the top of its roof.
 pub fn Design.house_eaves(self) -> Int { @house_lift() + @house.eaves }
 
-pub fn Design.house_top(self) -> Int { @house_lift() + @house.height }
+pub fn Design.house_top(self) -> Int {
+  // No legs push a doghouse through the cover, or above the fence.
+  claim result <= @height
+
+  @house_lift() + @house.height
+}
 
 // The corners that have a leg under them. The model draws these, and the kit counts them.
 pub fn Design.legs(self) -> List<Point> {
+  claim result.size == if has_legs(self) { 4 } else { 0 }
+  claim if has_legs(self) and without_legs(self).house_base() is some(base) {
+    every x in [base.left, base.right] {
+      every y in [base.front, base.back] { result.has(Point { x, y }) }
+    }
+  }
+
   base = @house_base() else return []
   if @leg_length == 0 { [] } else { base.corners() }
 }

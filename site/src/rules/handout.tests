@@ -106,3 +106,19 @@ test "the clock and the hours out change neither the kit nor the weak spots" {
       and hazards.find(timed) == hazards.find(plain)
   }
 }
+
+test "legs change no other line of the kit, and with no doghouse they change nothing at all" {
+  for seed in 0..30 {
+    plain = Design { ..samples.design_from(seed), leg_length: 0 }
+    leg_length = 10 + 10 * (seed % 3)
+    legs: List<Order> = if plain.house == :no_house {
+      []
+    } else {
+      [Order { count: 4, item: "Doghouse leg", width: leg_length }]
+    }
+
+    expect orders_in(text(Design { ..plain, leg_length })) == orders_in(text(plain)) + legs
+    empty = Design { ..plain, house: :no_house }
+    expect text(Design { ..empty, leg_length }) == text(empty)
+  }
+}

@@ -1,5 +1,5 @@
 // The ways that a dog could get out of a run, or that its gate couldn't be used.
-import ./design { Design, in_sun_time }
+import ./design { Design, has_legs, in_sun_time, without_legs }
 import ./fence { gate_width }
 import ./geometry { Point, Rect, Side }
 import ./reach { Ground, can_come_in }
@@ -84,6 +84,12 @@ pub fn find(design: Design) -> List<Hazard> {
 pub proof fn ignores_the_clock(design: Design) {
   claim find(design) == find(in_sun_time(design))
   claim step.room_to_spare(design) == step.room_to_spare(in_sun_time(design))
+}
+
+pub proof fn ignores_unused_legs(design: Design) {
+  require not has_legs(design)
+  claim find(design) == find(without_legs(design))
+  claim step.room_to_spare(design) == step.room_to_spare(without_legs(design))
 }
 
 fn can_be_climbed(design: Design, side: Side) -> Bool {

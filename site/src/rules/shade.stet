@@ -1,6 +1,6 @@
 // Whether the dog has shade, at one moment and through a day.
 import ./bed { Bed, counts_as_shade }
-import ./design { Design, in_sun_time }
+import ./design { Design, has_legs, in_sun_time, without_legs }
 import ./geometry { Rect }
 import ./periods { Period, is_during, is_out }
 import ./reach { Ground }
@@ -227,6 +227,21 @@ pub proof fn gaps_are_kept(timed: Day, plain: Day) {
 
   ends_meet(plain.design)
   turning_keeps_total(timed.checks, plain.checks, lead)
+}
+
+// Legs leave the dog the same ground. Those that are kept for no doghouse change no check.
+pub proof fn legs_change_only_a_shadow(design: Design, minute: Int) {
+  require 0 <= minute <= minutes_in_day
+  claim Ground(design) == Ground(without_legs(design))
+  claim has_legs(design) or true_light(design, minute) == true_light(without_legs(design), minute)
+
+  if has_legs(design) { return }
+  spec (plain, sun) = (without_legs(design), Sun(design, minute))
+  prove identical(sun, Sun(plain, minute))
+  prove identical(shadows.solids(plain), shadows.solids(design))
+  prove every found: Bed {
+    is_bed_in(plain, sun, found) == is_bed_in(design, sun, found)
+  }
 }
 
 // The minute at which to show a gap in the model.

@@ -43,6 +43,12 @@ pub fn ridge(design: Design, base: Rect) -> List<Vector> {
 
 // Mesh, chain link, posts, legs and light cloth aren't among these.
 pub fn solids(design: Design) -> List<Solid> {
+  base = design.house_base() else return surroundings(design)
+  body = block(base, design.house_lift(), design.house_eaves())
+  surroundings(design) + [Solid { base, corners: body.corners + ridge(design, base) }]
+}
+
+fn surroundings(design: Design) -> List<Solid> {
   var found = List<Solid>()
   if design.cover.gives_shade and design.covered_area() is some(area) {
     found.push(block(area, design.height, design.height))
@@ -53,11 +59,6 @@ pub fn solids(design: Design) -> List<Solid> {
     if section.style == :solid {
       found.push(block(Rect.between(section.from, section.to), 0, design.height))
     }
-  }
-
-  if design.house_base() is some(base) {
-    body = block(base, design.house_lift(), design.house_eaves())
-    found.push(Solid { base, corners: body.corners + ridge(design, base) })
   }
 
   found

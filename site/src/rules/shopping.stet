@@ -1,6 +1,6 @@
 // The kit, as the lines of a shopping list.
 import fields
-import ./design { Design, in_sun_time }
+import ./design { Design, has_legs, in_sun_time }
 import ./fence { gate_width }
 import ./geometry { Rect }
 import ./kit { Kit, are_posts_of, are_stacks_of, panels_like }
@@ -43,6 +43,15 @@ spec fn is_line_for(line: Line, panel: Section, design: Design) -> Bool {
     and line.count == panels_like(sections.all(design), panel.style, panel.width())
 }
 
+// Whether the lines end with the doghouse's, and then with one for the legs that the model draws.
+spec fn end_with_legs(lines: [Line], design: Design) -> Bool {
+  lines.size >= 2
+    and lines[lines.size - 2].item == design.house.label
+    and lines[lines.size - 1].item == "Doghouse leg"
+    and lines[lines.size - 1].count == design.legs().size
+    and lines[lines.size - 1].size == units.meters(design.leg_length)
+}
+
 pub fn list(design: Design) -> List<Line> {
   spec built = sections.all(design)
 
@@ -67,10 +76,15 @@ pub fn list(design: Design) -> List<Line> {
     == sections.round_run(design).size - 4
   claim bought(result, "Porch post") == if design.has_double_gate { 2 } else { 0 }
 
+  // There are four legs, on a line just after the doghouse's, or else there are none.
+  claim if has_legs(design) { end_with_legs(result, design) }
+  claim bought(result, "Doghouse leg") == if has_legs(design) { 4 } else { 0 }
+
   kit = Kit(design)
   (panels, gates) = (panel_lines(design, kit), gate_lines(design, kit))
   (posts, others) = (post_lines(design, kit), extras(design))
   proof adds_up(panels, gates, posts, others)
+  proof keeps_the_legs(panels, gates, posts, others, design)
   (panels + gates + posts + others).filter(line => line.count > 0)
 }
 
@@ -116,6 +130,11 @@ fn panel_lines(design: Design, kit: Kit) -> List<Line> {
 
 fn extras(design: Design) -> List<Line> {
   claim are_all(result, :other)
+  claim if has_legs(design) {
+    end_with_legs(result, design) and result[result.size - 2].count > 0
+  }
+
+  claim bought(result, "Doghouse leg") == design.legs().size
 
   cover_lines(design) + guard_lines(design) + house_lines(design)
 }
@@ -212,6 +231,10 @@ fn house_lines(design: Design) -> List<Line> {
   if house == :no_house { return [] }
   [
     Line { count: 1, item: house.label, size: units.by(house.length, house.width) },
-    Line { count: design.legs().size, item: "Doghouse leg", size: units.meters(design.house_lift()) },
+    Line {
+      count: design.legs().size,
+      item: "Doghouse leg",
+      size: units.meters(design.house_lift()),
+    },
   ]
 }

@@ -1,5 +1,5 @@
 // Notices when the doghouse's roof is a step over the fence.
-import ./design { Design }
+import ./design { Design, without_legs }
 import ./geometry { Point, Rect, Side }
 
 part proofs/step
@@ -47,6 +47,9 @@ pub spec fn is_step(design: Design) -> Bool {
 pub fn find(design: Design) -> Step? {
   claim if result is some(step) { is_way_out(design, step.from, step.to) }
   claim (result is none) == not is_step(design)
+  claim if result is some(step) {
+    0 <= step.rise == design.height - design.house.height - design.leg_length
+  }
 
   roof = try design.house_base()
   open = try design.unroofed_area()
@@ -59,6 +62,11 @@ pub fn find(design: Design) -> Step? {
   })
 
   steps.min_by(step => squared_distance(step.from, step.to))
+}
+
+// A doghouse that's a step on the ground is still noticed on legs.
+pub proof fn legs_hide_no_step(design: Design) {
+  claim if find(without_legs(design)) is not none { find(design) is not none }
 }
 
 pub spec fn are_within(a: Point, b: Point, leap: Int) -> Bool {

@@ -85,3 +85,33 @@ proof fn has_no_panel(lines: [Line], group: Group) {
   require are_all(lines, group) and group != :panel
   claim panels_bought(lines) == 0
 }
+
+proof fn keeps_the_legs(
+  panels: [Line],
+  gates: [Line],
+  posts: [Line],
+  others: [Line],
+  design: Design,
+) {
+  require are_all(panels, :panel) and are_all(gates, :gate)
+  require are_all(posts, :post) and are_all(others, :other)
+  require not has_legs(design)
+    or end_with_legs(others, design) and others[others.size - 2].count > 0
+
+  spec every_line = panels + gates + posts + others
+  spec whole = every_line.filter(line => line.count > 0)
+  claim if has_legs(design) { end_with_legs(whole, design) }
+  claim bought(whole, "Doghouse leg") == bought(others, "Doghouse leg")
+
+  prove group_of("Doghouse leg") == :other
+  drops_nothing(every_line, "Doghouse leg")
+  has_none(panels, :panel, "Doghouse leg")
+  has_none(gates, :gate, "Doghouse leg")
+  has_none(posts, :post, "Doghouse leg")
+  if has_legs(design) {
+    spec cut = every_line.size - 2
+    prove every_line == every_line[..cut] + every_line[cut..]
+    filter_join(every_line[..cut], every_line[cut..], line => line.count > 0)
+    filter_all(every_line[cut..], line => line.count > 0)
+  }
+}
