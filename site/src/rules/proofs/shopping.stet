@@ -105,13 +105,8 @@ proof fn keeps_the_legs(
 
   prove group_of("Doghouse leg") == :other
   drops_nothing(every_line, "Doghouse leg")
-  has_none(panels, :panel, "Doghouse leg")
-  has_none(gates, :gate, "Doghouse leg")
-  has_none(posts, :post, "Doghouse leg")
   if has_legs(design) {
     spec cut = every_line.size - 2
-    prove every_line == every_line[..cut] + every_line[cut..]
     filter_join(every_line[..cut], every_line[cut..], line => line.count > 0)
-    filter_all(every_line[cut..], line => line.count > 0)
   }
 }
