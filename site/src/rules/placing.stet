@@ -76,7 +76,10 @@ fn nearest_good(design: Design, places: [Point]) -> Design? {
 
   base = design.house_base() else panic("there's a doghouse")
   here = Point { x: base.left, y: base.front }
-  for place in places.sorted_by(place => squared_distance(place, here)) {
+  by_distance = places.sorted_by(place => squared_distance(place, here))
+  for at, place in by_distance {
+    invariant every i in 0..at { not is_worth_offering(design.with_house_at(by_distance[i])) }
+
     moved = design.with_house_at(place)
     ground = Ground(moved)
     if step.find(moved) is none and not ground.is_gate_blocked() and not ground.is_divided() {
