@@ -84,7 +84,7 @@ view Placing(base: Rect) {
   <small>
     "It's {units.by(house.length, house.width)}, and {units.meters(house.height)} high. "
     if design.house_lift() > 0 {
-      "Legs raise its roof to {units.meters(design.house_top())}, and let the sun under it. "
+      "Legs raise its roof to {units.meters(design.house_top())}, and let the sun under it, but not the dog. "
     }
     "Its shadow counts as shade. Its inside doesn't, since that traps heat."
   </small>
