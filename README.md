@@ -120,6 +120,8 @@ says so and shows the example, until the design is next changed.
 **A doghouse roof that's a step over the fence is noticed, and so is chain link that's a ladder.**
 - Proved: the doghouse is among the weak spots just when some point of its roof is within the dog's
   jump and leap of the rim of the unroofed area, which is all of the run that has no solid roof.
+- Proved: the roof is taken to be as high as the doghouse and its legs together. Legs never hide a
+  step that the doghouse would be on the ground, and never lift its roof above the fence.
 - Proved: room to spare is found just when distance alone keeps the doghouse from being a step, and
   it's the shortest leap from the roof to that rim, less the dog's.
 - Proved: a better place for the doghouse is no step, lets the dog walk from the gate to all the
@@ -135,6 +137,16 @@ says so and shows the example, until the design is next changed.
   one of those, that any change is tried at all, and the time that a suggestion says it leaves,
   beyond whether that's none.
 
+**The model, the kit list and the download show the same legs, and with none nothing changes.**
+- Proved: a doghouse with legs has one at each of its four corners, and otherwise there are none.
+  The shopping list then ends with the doghouse's line and one for those four, at the chosen length.
+  With no legs, or no doghouse, it buys none.
+- Proved: legs leave the dog the same ground. Those that are kept while there's no doghouse change
+  no weak spot and no check for shade.
+- Only tested: that the model draws those legs, that the table and the download show their line,
+  that they change no other line, and the raised doghouse's shadow, against the rays. That a design
+  with no legs gets the answers that it got before there were legs is only tested too.
+
 All that the page draws, and its controls, saving, undo and links, are only tested. That includes
 passing the current design to the rules, and showing their answers. A proof says nothing of a call
 that panics, and ranges such as a run's size are checked at run time as a design is read or changed.
@@ -142,7 +154,7 @@ that panics, and ranges such as a run's size are checked at run time as a design
 ## Assumptions and limits
 
 - Walls, solid panels, a solid roof, 90% cloth and the doghouse cast shade. Mesh, chain link, gates
-  and 50% cloth don't. The porch and the inside of the doghouse never count.
+  and 50% cloth don't. The porch, the inside of the doghouse and the ground under it never count.
 - Shade is judged on level ground, under a clear sky. The dog is a block of its length, width and
   height lying down, parallel to the fence, and no sun may fall on its top, its sides or the ground
   under it. It's 30 cm high in a design that was saved or shared with no height.
