@@ -63,32 +63,39 @@ says so and shows the example, until the design is next changed.
 
 ## The rules that it keeps
 
+What's proved holds for every design, and what's only tested has been tried on samples. Two things
+are only tested, and the rules below depend on them:
+
+- **Where the sunlight falls.** Every proof about shade starts from the sunlight that the page has
+  worked out, which is rounded toward more sun. The sun's place is tested against an almanac, and the
+  shadows against rays through a yard that's built separately, at every height up to the dog's.
+- **The page itself:** its controls, saving, undo and links, handing the current design to the rules,
+  and showing their answers, including how times, dates and sizes are written.
+
+A proof says nothing of a calculation that stops with an error. Ranges, such as a run's size, are
+checked each time a design is read or changed.
+
 **Shade counts only where the dog can reach it and lie with no sun on any part of it.**
-- Proved: a patch that counts is the dog's full size, inside the fence and clear of the doghouse. It
-  touches no place where sun was found, from the ground up to this dog's height. There's a way to it
-  that's 40 cm wide throughout, from the doorway, which is just inside the gate that's built.
-- Proved: if there's such a patch, parallel to the fence, by any route, one is found. That holds for
-  the model's bed and for a check at each minute from 0:00 to 24:00, and each uses this design's own
-  ground, dog, shadows and sun.
-- Proved: a minute that has sun and no patch always lies in a listed gap, and the gaps are just the
-  one-minute intervals that begin or end at such a minute. A gap is shown at one of those minutes.
-- Proved: with no hours out, the headline gives the time in those gaps, if there are any, and so
-  does a month's total for the whole day. They say "Shade to lie in all day" or "No gaps" just when
-  the sun is up at some check, and every such check finds a patch.
-- Only tested: where the sun is, against known values and an almanac's formula; and which things
-  cast shadows and where sun would fall on the dog, against rays through a yard that's built
-  separately from the design. The rays check both that no sun is taken for shade, at any height up
-  to the dog's, and that no one thing's shadow is missed, beyond the rounding. The proofs take those
-  answers as they come. How a time, a duration or a date is written is only tested too.
+- Proved: a patch that counts is the dog's full size, inside the fence, clear of the doghouse, and out
+  of the sunlight. A path that's 40 cm wide leads to it from just inside the gate.
+- Proved: if there's such a patch, parallel to the fence, one is found. That holds for the dog in the
+  model, and for a check at each minute from 0:00 to 24:00.
+- Proved: every check that has sun and no patch lies in a listed gap. A gap holds nothing but those
+  checks and the minute on each side of them. Pressing a gap shows one of those checks.
+- Proved: with no hours out, the headline gives the time in those gaps, and so does a month's total
+  for the whole day. They say "Shade to lie in all day" or "No gaps" just when the sun is up at some
+  check, and every such check finds a patch.
 
 **Shade is never promised while the dog is out if any minute of those hours has none.**
 - Proved: with hours out, the headline and a month's total for them give the time in the gaps inside
-  them. They speak of shade, or say "No gaps", just when the sun is up at some minute of those hours,
-  counting both ends of each period, and every such minute has a patch.
-- Proved: a change that's tried is found to leave no time without shade, while the dog is out or in
-  the whole day, just when that's so. "Leaves none" and "closes every gap" are said only then. The
-  one that's suggested shortens the time while out, and none leaves less, or as much and less in all.
-- Only tested: that the periods count just when the clock is on, and which change wins a full tie.
+  those hours. They speak of shade, or say "No gaps", just when the sun is up at some minute of those
+  hours, counting both ends of each period, and every such minute has a patch.
+- Proved: a suggestion says "leaves none" or "closes every gap" only when that's so.
+- Only tested: any other time that a suggestion says it leaves. The change with the best figures is
+  proved to be chosen, from the few that are tried, but that it really shortens the gaps rests on
+  those figures.
+- Only tested: that the periods count just when the clock is on, that any change is tried at all, and
+  which one wins a full tie.
 
 **The clock and the hours out never hide, lengthen or shorten a gap, or change a weak spot or the kit.**
 - Proved: the clock moves every check by the same number of minutes. Each gap is in one of the two
@@ -113,29 +120,28 @@ says so and shows the example, until the design is next changed.
 - Proved: the shopping list has a line for each style and width of panel that's built, with just
   that many, and no more panels in all. It has each gate and its latch, four corner posts, a post
   for each other joint, and the porch's posts.
-- Only tested: how a size is written, looking up the style that was chosen for a side, how far along
-  its side the gate is, that the fewest panels are used, which posts are called gate posts, the rest
-  of the kit, the notes on what it leaves out, and that the table and the download show it all.
+- Only tested: looking up the style that was chosen for a side, how far along its side the gate is,
+  that the fewest panels are used, which posts are called gate posts, the rest of the kit, the notes
+  on what it leaves out, and that the download has it all.
 
 **A doghouse roof that's a step over the fence is noticed, and so is chain link that's a ladder.**
 - Proved: the doghouse is among the weak spots just when some point of its roof is within the dog's
-  jump and leap of the rim of the unroofed area, which is all of the run that has no solid roof.
+  jump and leap of a way out. That's a solid roof's free edge, or any fence top with no solid roof.
 - Proved: the roof is taken to be as high as the doghouse and its legs together. Legs never hide a
   step that the doghouse would be on the ground, and never lift its roof above the fence.
 - Proved: room to spare is found just when distance alone keeps the doghouse from being a step, and
-  it's the shortest leap from the roof to that rim, less the dog's.
+  it's how far the nearest way out is beyond the dog's leap.
 - Proved: a better place for the doghouse is no step, lets the dog walk from the gate to all the
   ground that it fits in, and changes no other choice. If none is offered there is none, to the
   centimeter and either way round. Its shadow moves with it, which may open a gap in the shade.
-- Proved: a doghouse is said to block the gate just when the dog has no room in the doorway. No
-  change that's tried for more shade makes the doghouse a step, or any side a ladder.
+- Proved: a doghouse is said to block the gate just when the dog has no room just inside it.
+- Proved: no change that's tried for more shade makes the doghouse a step, or any side a ladder.
 - Proved: a side is listed as a ladder just when it's chain link and some point of it is within the
-  dog's leap of the unroofed area. So a solid roof closes the side that it starts from only if its
-  free edge is beyond the leap, or it covers the whole run.
+  dog's leap of a way out. So a solid roof closes the side that it starts from only if its free edge
+  is beyond the leap, or it covers the whole run.
 - Only tested: the doghouse's size, looking up a side's style, the words for a weak spot and for
-  room to spare, that the better place is a near one, the other weak spots, that no suggestion adds
-  one of those, that any change is tried at all, and the time that a suggestion says it leaves,
-  beyond whether that's none.
+  room to spare, that the better place is a near one, the other weak spots, and that no suggestion
+  adds one of those.
 
 **The model, the kit list and the download show the same legs, and with none nothing changes.**
 - Proved: a doghouse with legs has one at each of its four corners, and otherwise there are none.
@@ -147,10 +153,6 @@ says so and shows the example, until the design is next changed.
   that they change no other line, and the raised doghouse's shadow, against the rays. That a design
   with no legs gets the answers that it got before there were legs is only tested too.
 
-All that the page draws, and its controls, saving, undo and links, are only tested. That includes
-passing the current design to the rules, and showing their answers. A proof says nothing of a call
-that panics, and ranges such as a run's size are checked at run time as a design is read or changed.
-
 ## Assumptions and limits
 
 - Walls, solid panels, a solid roof, 90% cloth and the doghouse cast shade. Mesh, chain link, gates
@@ -159,8 +161,9 @@ that panics, and ranges such as a run's size are checked at run time as a design
   height lying down, parallel to the fence, and no sun may fall on its top, its sides or the ground
   under it. It's 30 cm high in a design that was saved or shared with no height.
 - Sunlight is rounded outward, by up to 1 cm, or 10 cm along a slanted edge. So a patch that only
-  just fits may go uncounted, which can lengthen a gap or add a short one, and none is gained. A
-  speck of sun that's less than 0.01 mm² is taken for an error of arithmetic.
+  just fits may go uncounted, and none is gained. That usually costs a few minutes, but where the
+  shade stays barely wider than the dog, it can add hours of gaps. A speck of sun that's less than
+  0.01 mm² is taken for an error of arithmetic.
 - All the time that the sun is up counts, however low it is. A gap that starts and ends between two
   checks, a minute apart, is missed.
 - The dog walks through a passage of 40 cm, which is a guess. A doghouse that you put across the run
