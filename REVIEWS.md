@@ -63,3 +63,67 @@ README.md names each of these gaps. The designs are as links give them, after `/
 
 4. **The model's caption and the year speak of shade with no warning about heat.** On a phone, the
    year's "No gaps" is more than a screen below the warning. Should the year have its own?
+
+## 2027-01-09, of 20479f8
+
+Two more bugs, both on a touch screen. I saw them in Chromium's phone emulation at 390 × 844, and
+had no real phone. The code hasn't changed since the review above, so its bugs and questions stand.
+
+### What I tried
+
+- **Whether the page keeps up with its design.** About 700 random uses of the controls, by mouse, key
+  and touch. After every third, the controls, findings, year and kit matched a fresh load of the save.
+- **The clock.** On all 365 dates, the sun's highest point is within 0.7 minutes of NOAA's formula.
+- **Suggestions.** In 1,000 yards with random clocks and hours out, all 625 suggestions shortened the
+  gaps as they said. In about 500 plain yards, none that was made for a cooler date worsened July 21.
+- **Saving.** Full, denied and cleared storage, and a tab that was frozen, or brought back by Back,
+  after another tab had changed the design. None undid newer work, and a failed save is announced.
+- **The rest of the page.** Leaving a typed number by each kind of control, scrolling by touch, zoom,
+  keyboard focus at five screen sizes, the print layout, and dark mode at 320 pixels.
+
+### Bugs
+
+**1. Scrolling with a finger that lands on a slider changes the design, and saves it.**
+- Input: open the link below. It has one weak spot, as the doghouse is a step over the fence. Under
+  Dog, put a finger on the track of "Leaps across", 30 pixels from its left end and away from its
+  thumb, and swipe straight up to scroll.
+
+      /?plan={"house":"gabled","house_left":100,"cover":"dense_cloth"}
+
+- Right answer: the page scrolls, and the leap stays at 1.2 m. Nobody chose another, and noticing
+  that step is one of the page's two jobs.
+- What it did: the leap became 0.6 m and was saved. The card, which was off the screen, changed to
+  "No weak spots found". Undo was off the screen too.
+- On the example, the same swipe on Date turns "3 h 11 min with no shade on July 21" into "Shade to
+  lie in all day on January 26", which a reload keeps.
+- A bare slider does this in Chromium too. But here sliders cover nearly a quarter of the Dog tab,
+  and a phone has to scroll past them to reach the year and the kit list.
+
+**2. A typed latitude can stay in its field while every answer is for the old one.**
+- Input: on the example, tap "Start the roof from the back". Tap Latitude and type 64.8, with no
+  Enter, as when a phone's keyboard is just put away. Scroll up by touch, and read the headline.
+- Right answer: "1 h 30 min with no shade on July 21", as it reads after Enter, or else some sign that
+  64.8 isn't in use yet.
+- What it did: the field reads 64.8, and the headline "Shade to lie in all day on July 21", which is
+  the answer for 45. The findings don't say which latitude they're for. A reload loses the 64.8.
+- Dragging the timeline, the model, the doghouse or Date by touch doesn't apply it either, though
+  the page responds to each. The same drags with a mouse do, and so does a tap on a button. A typed
+  longitude is left unused in the same way.
+
+### For the owner to decide
+
+1. **A clock that's turned on but never set can promise shade at the wrong hours.** On the example,
+   turn it on, leave it at longitude 0 on UTC, and give 17:30–20:00. The page says "Shade to lie in
+   while the dog is out", with no request to check the clock, while Yard shows Minneapolis. By that
+   town's clock, the dog has 1 h 9 min with none. README.md gives these starting values. Should the
+   page ask for a place before it judges the hours out?
+2. **The download gives its findings without saying where anything goes.** Take the example with its
+   doghouse 3.5 m from the left and 1.8 m from the front. With the cloth from the back, the download
+   says "Shade to lie in all day". From the front, it says "5 h 7 min with no shade", and only that
+   finding differs. Both say that the doghouse has 10 cm to spare, but not where it stands. Should
+   it give the cover's side and the doghouse's place, for whoever builds from it?
+3. **When the doghouse blocks the gate, the advice on shade can't work.** The page says "Try two
+   together, or a wall", though no shade counts until the doghouse is moved. The weak spots card does
+   say so. Should the suggestion point there?
+
+       {"house":"gabled","house_left":90,"house_front":0,"cover":"dense_cloth","cover_reach":600}
