@@ -20,3 +20,18 @@ pub fn download(tab: BrowserTab) -> List<Text> {
 pub fn saved_design(tab: BrowserTab) -> Design {
   json.decode<Design>(tab.stored(:local, "design") else panic("nothing is saved"))
 }
+
+pub fn open_on_phone(address: Str) -> BrowserTab {
+  tab = open_blank_tab()
+  tab.add_touch_screen()
+  tab.resize(390, 844)
+  tab.visit(address)
+  tab
+}
+
+// Puts a finger on the target, `x` pixels from its left end, and moves it without lifting it.
+pub fn swipe(tab: BrowserTab, target: Str, x: F64, right: F64 = 0.0, up: F64 = 0.0) {
+  y = tab.bounding_box(target).height / 2.0
+  tab.finger_down(target, x, y)
+  tab.finger_move(target, x + right, y - up)
+}
