@@ -1,4 +1,4 @@
-import test_tabs { BrowserTab, css }
+import test_tabs { BrowserTab, css, open_tab }
 import ../helpers { open_on_phone, saved_design, swipe }
 import ../rules/design { Design }
 
@@ -36,5 +36,44 @@ test "a swipe up from Date changes nothing, and a sideways drag is one step" {
   tab.finger_up()
   expect tab.is_visible("January 1") and saved_design(tab) == Design { ..plan.example, day: 1 }
   tab.tap("Undo")
+  expect tab.is_visible(example_headline) and tab.is_disabled("Undo")
+}
+
+// The lodge is too deep for the place that's kept for it, so it stands against the back fence.
+const lodged = Design { ..plan.example, house: :lodge, is_house_turned: true }
+
+test "a drag away and back leaves Undo and Redo as they were" {
+  for (button, expected) in [
+    ("Redo", Design { ..lodged, leg_length: 30 }),
+    ("Undo", Design { ..lodged, house: :gabled }),
+  ] {
+    tab = open_tab("/", browser: button)
+    for control in ["Shelter", "Turn it a quarter round", "Large lodge", "30 cm", "Undo"] {
+      tab.click(control)
+    }
+
+    track = tab.bounding_box("From the front")
+    tab.point_at("From the front", track.width - 8.0, track.height / 2.0)
+    tab.pointer_down()
+    for (share, reading) in [(0.73, "1.9 m"), (0.97, "2.5 m")] {
+      tab.point_at("From the front", share * track.width, track.height / 2.0)
+      expect tab.attribute("From the front", "aria-valuetext") == reading
+    }
+
+    tab.pointer_up()
+    tab.click(button)
+    expect saved_design(tab) == expected
+    expect tab.value("From the front") == if button == "Undo" { "280" } else { "250" }
+    tab.close()
+  }
+}
+
+test "a drag on Date that's interrupted goes back" {
+  tab = open_on_phone("/")
+  tab.focus("Date")
+  swipe(tab, "Date", 185.0, right: -110.0)
+  expect tab.has_text(css(".verdict h2"), "March")
+  tab.cancel_touch()
+  expect tab.value("Date") == "202" and tab.attribute("Date", "aria-valuetext") == "July 21"
   expect tab.is_visible(example_headline) and tab.is_disabled("Undo")
 }

@@ -62,3 +62,16 @@ test "a drag anywhere else turns the model, and changes no design" {
   tab.pointer_up()
   expect tab.texts(css(".side-name")) == ["Front", "Left"] and tab.is_disabled("Undo")
 }
+
+test "a doghouse that's dragged away and back is no change, though it was put beyond the fence" {
+  cramped = Design { ..boxed, house_front: 400 }
+  tab = open_with(cramped)
+  (x, y, scale) = find_house(tab)
+  tab.point_at(stage, x, y)
+  tab.pointer_down()
+  tab.point_at(stage, x, y + 150.0 * scale)
+  expect tab.is_visible("No weak spots found")
+  tab.point_at(stage, x, y)
+  tab.pointer_up()
+  expect saved_design(tab) == cramped and tab.is_disabled("Undo")
+}
