@@ -32,8 +32,9 @@ pub live can_redo = @history.can_redo()
 // after the design has been changed.
 pub live is_save_unreadable = @saved.is_unreadable and @settled == example
 
+// This replaces any draft, so that one finger never saves what another is still dragging.
 pub fn preview(make_change: fn(edit Design)) {
-  var design = @current
+  var design = @settled
   make_change(edit design)
   @draft = design
 }

@@ -1,5 +1,5 @@
 .slider { display: grid; grid-template-columns: 1fr auto; gap: 0.1rem 0.5rem; }
-.slider input { grid-column: 1 / -1; width: 100%; margin: 0; }
+.track { grid-column: 1 / -1; width: 100%; margin: 0; }
 .slider > span, .choices > span { font-size: 0.875rem; font-weight: 400; }
 .slider > .reading { font-weight: 600; font-variant-numeric: tabular-nums; }
 

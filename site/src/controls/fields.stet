@@ -2,6 +2,7 @@
 import ../plan
 import ../rules/geometry { Side }
 import ../rules/units
+import ./track { Track }
 
 // `on.slide` should preview its change, which is committed when the slider is let go.
 pub view Slider(
@@ -18,16 +19,17 @@ pub view Slider(
   <label class="slider">
     <span>{label}</span>
     <span class="reading" aria-hidden="true">{text}</span>
-    <input
-      type="range"
+    <Track
+      class="track"
       aria-label={label}
       aria-valuetext={text}
       min={least}
       max={most}
       step={step}
-      value={amount}
-      on.input={on.slide(value)}
-      on.change={plan.commit()}
+      amount={amount}
+      on.slide={on.slide(value)}
+      on.finish={plan.commit()}
+      on.go_back={plan.discard()}
     />
   </label>
 }

@@ -1,5 +1,5 @@
 import test_tabs { BrowserTab, css, open_tab }
-import ../helpers { open_on_phone, saved_design, swipe }
+import ../helpers { open_on_phone, open_with, saved_design, swipe }
 import ../rules/design { Design }
 
 with test_tabs
@@ -76,4 +76,36 @@ test "a drag on Date that's interrupted goes back" {
   tab.cancel_touch()
   expect tab.value("Date") == "202" and tab.attribute("Date", "aria-valuetext") == "July 21"
   expect tab.is_visible(example_headline) and tab.is_disabled("Undo")
+}
+
+test "a drag from between two marks to the nearest is a change, and is saved" {
+  tab = open_with(Design { ..plan.example, house_front: 3 })
+  tab.click("Shelter")
+  tab.point_at("From the front", 8.0, 10.0)
+  tab.pointer_down()
+  for x in [80.0, 8.0] { tab.point_at("From the front", x, 10.0) }
+  tab.pointer_up()
+  expect tab.attribute("From the front", "aria-valuetext") == "0 m"
+  expect saved_design(tab).house_front == 0
+}
+
+test "of two drags at once, one that's let go is saved, and one that's interrupted isn't" {
+  tab = open_on_phone("/")
+  tab.focus("Date")
+  tab.point_at("Front faces", 100.0, 10.0)
+  tab.pointer_down()
+  tab.point_at("Front faces", -5.0, 10.0)
+  swipe(tab, "Date", 185.0, right: -110.0)
+  tab.pointer_up()
+  tab.cancel_touch()
+  expect saved_design(tab) == Design { ..plan.example, facing: 0 }
+  expect tab.texts(css(".reading"))[..2] == ["north, 0°", "July 21"]
+}
+
+test "a scroll from the timeline doesn't stop the sun" {
+  tab = open_on_phone("/")
+  tab.tap("Play the day")
+  swipe(tab, "Sun time", 30.0, up: 100.0)
+  tab.finger_up()
+  expect tab.is_visible("Pause") and (tab.value("Sun time").to_int() else 0) >= 750
 }

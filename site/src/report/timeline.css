@@ -12,7 +12,7 @@
 rect.out { shape-rendering: crispEdges; }
 
 /* The slider lies over the hill, and reaches half of its thumb past each end. */
-input {
+.minute {
   appearance: none;
   position: absolute;
   inset: 0 -8px auto;
@@ -27,11 +27,11 @@ input {
     linear-gradient(var(--foreground) 0 0) center / 2px 100% no-repeat;
 }
 
-input:focus-visible { border-radius: 0.4rem; outline: 2px solid var(--primary); outline-offset: 2px; }
-input::-webkit-slider-runnable-track { height: 100%; background: none; }
-input::-moz-range-track { background: none; }
+.minute:focus-visible { border-radius: 0.4rem; outline: 2px solid var(--primary); outline-offset: 2px; }
+.minute::-webkit-slider-runnable-track { height: 100%; background: none; }
+.minute::-moz-range-track { background: none; }
 
-input::-webkit-slider-thumb {
+.minute::-webkit-slider-thumb {
   appearance: none;
   width: 16px;
   height: var(--chart-height);
@@ -43,7 +43,7 @@ input::-webkit-slider-thumb {
   background: var(--thumb);
 }
 
-input::-moz-range-thumb {
+.minute::-moz-range-thumb {
   width: 16px;
   height: var(--chart-height);
   border: 0;

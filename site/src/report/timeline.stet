@@ -1,6 +1,7 @@
 // The day as a hill that's as high as the sun, colored by whether there's shade. It's also the
 // slider that sets the time.
 import icons { Icon }
+import ../controls/track { Track }
 import ../plan
 import ../playback { minutes_a_step }
 import ../rules/design { Design }
@@ -26,15 +27,16 @@ pub view Timeline() {
           <polygon class="spell {spell.light.name}" points={hill(plan.current, spell)}/>
         }
       </svg>
-      <input
-        type="range"
+      <Track
+        class="minute"
         aria-label={if plan.current.clock.is_on { "Clock time" } else { "Sun time" }}
         aria-valuetext={units.time_of_day(playback.minute)}
         min="0"
         max={minutes_in_day}
         step={minutes_a_step}
-        value={playback.minute}
-        on.input={playback.go_to(value)}
+        amount={playback.minute}
+        on.slide={playback.go_to(value)}
+        on.go_back={playback.go_to(value)}
       />
       <Hours/>
     </div>
