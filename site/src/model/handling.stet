@@ -40,13 +40,18 @@ pub fn follow(event: PointerEvent) {
     units_a_pixel = max(frame_width / event.width, frame_height / event.height)
     (dx, dy) = Lens(@viewpoint, plan.current)
       .ground_move(motion.dx * units_a_pixel, motion.dy * units_a_pixel)
-    place = Point { x: snapped(x + dx), y: snapped(y + dy) }
     @carried = (x + dx, y + dy)
-    plan.preview(it => it = it.with_house_at(place))
+    show_house_at(x + dx, y + dy)
   } else {
     @viewpoint.orbit(-motion.dx * degrees_a_pixel, motion.dy * degrees_a_pixel)
     @viewpoint.zoom_by(motion.scale)
   }
+}
+
+// Back where it stood, it keeps the place that was asked for, which may be beyond the fence.
+fn show_house_at(x: F64, y: F64) {
+  moved = plan.settled.with_house_at(Point { x: snapped(x), y: snapped(y) })
+  plan.preview(it => if moved.house_base() != it.house_base() { it = moved })
 }
 
 fn snapped(centimeters: F64) -> Int {
@@ -54,8 +59,11 @@ fn snapped(centimeters: F64) -> Int {
 }
 
 pub fn lift(event: PointerEvent) {
-  @pointers.lift(event)
-  if @carried.take() is not none { plan.commit() }
+  is_tap = @pointers.lift(event)
+  if @carried.take() is some((x, y)) and not is_tap {
+    show_house_at(x, y)
+    plan.commit()
+  }
 }
 
 pub fn cancel(event: PointerEvent) {
