@@ -109,3 +109,16 @@ test "a scroll from the timeline doesn't stop the sun" {
   tab.finger_up()
   expect tab.is_visible("Pause") and (tab.value("Sun time").to_int() else 0) >= 750
 }
+
+test "a drag goes back if its slider is taken away" {
+  for control in ["Fence", "Set your clock"] {
+    tab = open_on_phone("/")
+    tab.focus("Date")
+    swipe(tab, "Date", 185.0, right: -110.0)
+    expect tab.has_text(css(".verdict h2"), "March")
+    tab.click(control)
+    tab.finger_up()
+    expect tab.is_visible(example_headline) and tab.is_disabled("Undo")
+    tab.close()
+  }
+}
