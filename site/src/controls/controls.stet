@@ -1,5 +1,6 @@
 // All the choices, a tab at a time.
 import widgets/tabs
+import ../plan
 import ./enclosure { Enclosure }
 import ./measures { Measures }
 import ./shelter { Shelter }
@@ -16,8 +17,14 @@ table Topic | label: Str {
 
 var topic = Topic.yard
 
+// This takes away any slider that's being dragged, which then can't be let go.
+fn show(chosen: Topic) {
+  plan.discard()
+  @topic = chosen
+}
+
 pub fn show_clock() {
-  @topic = :clock
+  show(:clock)
   Window.focus("use-clock")
 }
 
@@ -28,7 +35,7 @@ pub view Controls() {
       aria-label="Topics"
       items={Topic.all}
       selected={@topic}
-      on.select={@topic = value}
+      on.select={show(value)}
     >
       view label(item) { {item.label} }
     </tabs.Tabs>

@@ -18,6 +18,7 @@ type Idle =
   | interrupted_drag
   | finger_away_and_back
   | mouse_away_and_back
+  | mouse_drag_that_loses_focus
 
 // Each place is beyond the fence, so its slider's reading isn't the number that's saved. The date
 // is at an end, since a pixel is more than a day.
@@ -84,11 +85,17 @@ fn fidget(tab: BrowserTab, slider: Str, gesture: Idle, edit rng: random.Rng) {
       tab.finger_move(slider, thumb, 10.0)
     }
     :mouse_away_and_back => drag_by_mouse(tab, slider, [thumb, far, thumb])
+    :mouse_drag_that_loses_focus => {
+      tab.point_at(slider, far, 10.0)
+      tab.pointer_down()
+      tab.press("shift+tab")
+      tab.pointer_up()
+    }
   }
 
   match gesture {
     :interrupted_touch | :interrupted_drag => tab.cancel_touch()
-    :mouse_away_and_back => {}
+    :mouse_away_and_back | :mouse_drag_that_loses_focus => {}
     else => tab.finger_up()
   }
 }

@@ -11,8 +11,8 @@ type Hold =
   // A drag that hasn't moved the thumb yet.
   | pressed
   | dragged(from: Int, to: Int)
-  // The browser may go on moving the thumb under this finger, until it lifts.
-  | scrolling
+  // A scroll or an interrupted drag, in which the browser may go on moving the thumb.
+  | ignored
 
 // `on.slide` is sent each amount of a drag, and `on.finish` when that's let go. A key or a tap is a
 // drag of one move. `on.go_back` is sent the amount where the drag began, if it comes back there or
@@ -30,7 +30,7 @@ pub view Track(amount: Int, on.slide: Int, on.finish, on.go_back: Int, ...input)
     :touched(x, y, under) = @hold else return
     (across, down) = ((event.client_x - x).abs(), (event.client_y - y).abs())
     if max(across, down) <= tap_slack { return }
-    @hold = if across > down { :pressed } else { :scrolling }
+    @hold = if across > down { :pressed } else { :ignored }
     if under is some(to) { hear_thumb(to) }
   }
 
@@ -42,7 +42,7 @@ pub view Track(amount: Int, on.slide: Int, on.finish, on.go_back: Int, ...input)
       }
       :touched(x, y, none) => @hold = :touched(x, y, to)
       :touched(_, _, some(_)) | :pressed | :dragged(_, _) => drag(to)
-      :scrolling => {}
+      :ignored => {}
     }
   }
 
@@ -61,9 +61,13 @@ pub view Track(amount: Int, on.slide: Int, on.finish, on.go_back: Int, ...input)
     @hold = :free
   }
 
-  fn interrupt(event: PointerEvent) {
+  fn interrupt() {
     if @hold is :dragged(from, _) { on.go_back(from) }
-    @hold = if event.touch { :scrolling } else { :free }
+    @hold = :ignored
+  }
+
+  fn stop_ignoring() {
+    if @hold == :ignored { @hold = :free }
   }
 
   <input
@@ -73,13 +77,15 @@ pub view Track(amount: Int, on.slide: Int, on.finish, on.go_back: Int, ...input)
     on.pointermove={follow(event)}
     on.input={hear_thumb(value)}
     on.pointerup={let_go()}
-    on.pointercancel={interrupt(event)}
-    // A menu that opens during a drag can take its pointerup.
-    on.change={if @hold is :dragged(_, _) { let_go() }}
+    on.pointercancel={interrupt()}
+    // Another window or a menu can take a mouse away, with no pointerup or pointercancel.
+    on.blur={if @hold is :pressed | :dragged(_, _) { interrupt() }}
+    on.contextmenu={if @hold is :pressed | :dragged(_, _) { interrupt() }}
     // Once a scroll has begun, its fingers send only these.
-    on.touchstart={if @hold == :free { @hold = :scrolling }}
-    on.touchend={if @hold == :scrolling { @hold = :free }}
-    on.touchcancel={if @hold == :scrolling { @hold = :free }}
+    on.touchstart={if @hold == :free { @hold = :ignored }}
+    on.touchend={stop_ignoring()}
+    on.touchcancel={stop_ignoring()}
+    on.keydown={stop_ignoring()}
     ...
   />
 }
