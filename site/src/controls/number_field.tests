@@ -1,9 +1,14 @@
+import json
 import test_tabs { BrowserTab, css, wait }
 import ../helpers { open_on_phone, saved_design, swipe }
+import ../plan
+import ../rules/design { Design }
+import ../rules/samples { minneapolis }
 
 with test_tabs
 
 fn type_by_touch(tab: BrowserTab, field: Str, entry: Str) {
+  tab.focus(field)
   tab.tap(field)
   tab.type(field, entry)
 }
@@ -40,4 +45,52 @@ test "a longitude that's typed with no Enter is used at a drag along the timelin
   tab.finger_up()
   expect tab.has_text(css(".midday"), "the sun is highest at 13:06.")
   expect saved_design(tab).clock.longitude == -90.0
+}
+
+type Elsewhere = scroll | scroll_from_timeline | drag_of_model | resting_finger | tap | wheel
+
+// This leaves any finger down, since the touch alone has to be enough.
+fn touch(tab: BrowserTab, gesture: Elsewhere) {
+  hint = css(".pair + small", showing: "minus")
+  match gesture {
+    :scroll => swipe(tab, hint, 30.0, up: 30.0)
+    :scroll_from_timeline => swipe(tab, "Clock time", 30.0, up: -30.0)
+    :drag_of_model => swipe(tab, css(".stage"), 30.0, right: 60.0)
+    :resting_finger => tab.finger_down(hint, 30.0, 5.0)
+    :tap => tab.tap(hint)
+    :wheel => tab.scroll_by(hint, 0.0, 5.0)
+  }
+}
+
+// What the field, the findings and any message say, and what's saved. It then starts afresh.
+fn outcome(tab: BrowserTab, field: Str) -> (List<Text>, Design) {
+  said = [tab.value(field)] + tab.texts(css(".verdict h2, .gaps li, .midday, .toast"))
+  design = saved_design(tab)
+  if design != start { tab.click("Undo") }
+  wait(6s)
+  (said, design)
+}
+
+const start = Design { ..plan.example, clock: minneapolis }
+
+test "any entry, at any touch elsewhere, does what Enter does, and nothing until then" {
+  set_time_limit(4m)
+  (topic, field) = each(("Yard", "Latitude"), ("Clock", "Longitude"))
+  tab = open_on_phone("/?plan={json.encode(start).percent_encode()}")
+  tab.tap(topic)
+  for entry in ["64.8", "-33", "200", "-", ""] {
+    type_by_touch(tab, field, entry)
+    tab.press("enter")
+    tab.press("tab")
+    on_enter = outcome(tab, field)
+    for gesture in Elsewhere.all {
+      type_by_touch(tab, field, entry)
+      tab.tap(field)
+      expect saved_design(tab) == start and tab.is_focused(field)
+      touch(tab, gesture)
+      is_sent = saved_design(tab) == on_enter.1
+      if gesture is not :tap | :wheel { tab.finger_up() }
+      expect (entry, gesture, is_sent, outcome(tab, field)) == (entry, gesture, true, on_enter)
+    }
+  }
 }
