@@ -1,8 +1,8 @@
 import json
 import test_tabs { BrowserTab, css, wait }
-import ../helpers { open_on_phone, saved_design, swipe }
+import ../helpers { open_on_phone, open_with, saved_design, swipe }
 import ../plan
-import ../rules/design { Design }
+import ../rules/design { Design, Latitude }
 import ../rules/samples { minneapolis }
 
 with test_tabs
@@ -93,4 +93,29 @@ test "any entry, at any touch elsewhere, does what Enter does, and nothing until
       expect (entry, gesture, is_sent, outcome(tab, field)) == (entry, gesture, true, on_enter)
     }
   }
+}
+
+// With the top of the findings in view, the browser doesn't hold the controls still as they change.
+fn open_tall(latitude: Latitude) -> BrowserTab {
+  tab = open_with(Design { ..plan.example, cover_side: :back, latitude })
+  tab.resize(390, 1300)
+  tab
+}
+
+test "the tap that sends a latitude still presses its control, though the findings grow" {
+  tab = open_tall(45.0)
+  type_by_touch(tab, "Latitude", "64.8")
+  tab.tap("Fence")
+  expect tab.is_visible("Width")
+  expect saved_design(tab) == Design { ..plan.example, cover_side: :back, latitude: 64.8 }
+}
+
+test "if its control can't be kept under the finger, that tap presses no other" {
+  tab = open_tall(64.8)
+  type_by_touch(tab, "Latitude", "45")
+  finger = tab.bounding_box("Yard")
+  tab.finger_down("Yard", 20.0, 25.0)
+  tab.finger_up()
+  expect tab.bounding_box("Latitude").overlaps(finger) and not tab.is_focused("Latitude")
+  expect saved_design(tab) == Design { ..plan.example, cover_side: :back }
 }

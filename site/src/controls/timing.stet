@@ -11,6 +11,7 @@ import ../rules/sun { minutes_in_day }
 import ../rules/units
 
 import ./fields { Group }
+import ./number_field { NumberField }
 import ./towns { Town }
 
 pub view Timing() {
@@ -48,13 +49,8 @@ fn enter_longitude(degrees: F64) {
 view Settings(clock: LocalClock) {
   live town = Town.all.first_where(town => town.clock() == clock)
 
-  degrees: F64 = clock.longitude
-
   <div class="pair">
-    <label>
-      "Longitude"
-      <input type="number" step="any" value={degrees} on.change={enter_longitude(value)}/>
-    </label>
+    <NumberField label="Longitude" number={clock.longitude} on.enter={enter_longitude(value)}/>
     <label>
       "Or fill in from"
       <select

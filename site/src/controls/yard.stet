@@ -8,6 +8,7 @@ import ../rules/geometry { Side }
 import ../rules/units
 import ../rules/wording
 import ./fields { Group, SideChoices, Slider }
+import ./number_field { NumberField }
 import ./towns { Town }
 
 // Across the equator, the same date is in the opposite season. Left alone, a summer's check would
@@ -34,14 +35,10 @@ pub view Yard() {
   live town = Town.all.first_where(town => town.latitude == plan.current.latitude)
 
   design = plan.current
-  degrees: F64 = design.latitude
 
   <Group title="Place and date">
     <div class="pair">
-      <label>
-        "Latitude"
-        <input type="number" step="any" value={degrees} on.change={enter_latitude(value)}/>
-      </label>
+      <NumberField label="Latitude" number={design.latitude} on.enter={enter_latitude(value)}/>
       <label>
         "Or level with"
         <select value={@town} on.change={if value is some(chosen) { move_to(chosen.latitude) }}>
