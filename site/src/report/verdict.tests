@@ -213,3 +213,30 @@ test "a day with no gap at all lists no other hours" {
   expect findings(tab)
     == ["Shade to lie in while the dog is out on January 21", "The whole day has no gaps."]
 }
+
+const longitude_notice = "Your longitude is still 0, so these times may be wrong. Give yours under Clock, or pick a town there."
+
+// Whether the findings show it as a warning, and whether the download has it.
+fn says(tab: BrowserTab, notice: Str) -> (Bool, Bool) {
+  (tab.texts(css(".verdict .warning[role=alert]")).has(notice), download(tab).has(notice))
+}
+
+test "a clock that was never set says so, until a town is picked" {
+  tab = open_with(Design { ..plan.example, periods: [out(17.5, 20.0)] })
+  expect says(tab, longitude_notice) == (false, false)
+  tab.click("Clock")
+  tab.click("Use my clock")
+  expect findings(tab)[0] == "Shade to lie in while the dog is out on July 21"
+  expect says(tab, longitude_notice) == (true, true)
+
+  tab.type("Or fill in from", "Minneapolis")
+  expect findings(tab)[0] == "1 h 9 min with no shade while the dog is out on July 21"
+  expect says(tab, longitude_notice) == (false, false)
+
+  tab.type("Zone in winter", "UTC+0")
+  for (longitude, is_said) in [("-0.2", false), ("-0", true)] {
+    tab.type("Longitude", longitude)
+    tab.press("enter")
+    expect says(tab, longitude_notice) == (is_said, is_said)
+  }
+}
