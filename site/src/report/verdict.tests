@@ -1,7 +1,7 @@
 import test_tabs { BrowserTab, css, open_tab, wait }
 import ../helpers { download, open_with }
 import ../rules/design { Design, Styles }
-import ../rules/local_clock { LocalClock }
+import ../rules/local_clock { LocalClock, Longitude }
 import ../rules/samples { minneapolis, out }
 
 with test_tabs
@@ -238,5 +238,22 @@ test "a clock that was never set says so, until a town is picked" {
     tab.type("Longitude", longitude)
     tab.press("enter")
     expect says(tab, longitude_notice) == (is_said, is_said)
+  }
+}
+
+test "the findings and the download ask about every clock that needs it, and no other" {
+  set_time_limit(2m)
+  odd_hour =
+    "That's an odd hour for the sun to be highest. Check the longitude's sign and the zone."
+  for seed in 0..24 {
+    drawn = samples.timed_design_from(seed)
+    longitude: Longitude = [0.0, drawn.clock.longitude, 0.001][seed % 3]
+    clock = LocalClock { ..drawn.clock, is_on: seed % 4 != 0, longitude }
+    tab = open_with(Design { ..drawn, clock })
+    is_unset = clock.is_on and seed % 3 == 0
+    is_odd = not (10 * 60 <= clock.midday(drawn.day) <= 16 * 60)
+    expect says(tab, longitude_notice) == (is_unset, is_unset)
+    expect says(tab, odd_hour) == (is_odd, is_odd)
+    tab.close()
   }
 }
