@@ -46,6 +46,9 @@ says so and shows the example, until the design is next changed.
   equation of time. A date runs from 0:00 to 24:00 by the clock, and what's shifted off one end comes
   in at the other. If the sun is highest before 10:00 or after 16:00, you're asked to check the
   longitude's sign and the zone.
+- While the clock is on and its longitude is exactly 0, the findings and the download say that the
+  times may be wrong, and no figure changes. **The page can't know where you live,** so it says that
+  on the Greenwich meridian too, and not of any other longitude or zone, however wrong.
 - Summer time is an hour ahead on these dates, inclusive: North American, March 11–November 3;
   European, March 28–October 27; Australian, October 4–April 3; New Zealand's, September 27–April 3.
   **The real dates vary by year,** so within a week of a change the page may be an hour off.

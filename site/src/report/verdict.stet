@@ -53,7 +53,7 @@ view ClockNote() {
       " to judge just the hours when the dog is out."
     }
   </p>
-  if wording.clock_doubt(plan.current) is some(doubt) {
+  for doubt in wording.clock_doubts(plan.current) {
     <p class="alert warning doubt" role="alert">{doubt}</p>
   }
 }

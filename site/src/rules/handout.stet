@@ -57,7 +57,7 @@ fn clock_lines(design: Design) -> List<Text> {
     "Clock: longitude {clock.longitude}°, on {units.zone(clock.zone)} with {summer} summer time",
     wording.midday(design),
   ]
-  if wording.clock_doubt(design) is some(doubt) { lines.push(doubt) }
+  lines.append(wording.clock_doubts(design))
   if design.has_hours_out() {
     lines.push("The dog is out {wording.hours_out(design)} clock time.")
   }

@@ -179,9 +179,17 @@ pub fn midday(design: Design) -> Text {
   "Times are {kind_of_time(design)}, and the sun is highest at {time}."
 }
 
-pub fn clock_doubt(design: Design) -> Str? {
-  if not design.clock.is_doubtful(design.day) { return none }
-  "That's an odd hour for the sun to be highest. Check the longitude's sign and the zone."
+const unset_longitude = "Your longitude is still 0, so these times may be wrong. Give yours under Clock, or pick a town there."
+const odd_hour = "That's an odd hour for the sun to be highest. Check the longitude's sign and the zone."
+
+pub fn clock_doubts(design: Design) -> List<Text> {
+  claim result.has(unset_longitude) == (design.clock.is_on and design.clock.longitude == 0.0)
+
+  clock = design.clock
+  var doubts = List<Text>()
+  if clock.is_on and clock.longitude == 0.0 { doubts.push(unset_longitude) }
+  if clock.is_doubtful(design.day) { doubts.push(odd_hour) }
+  doubts
 }
 
 pub fn off_center(wall: Wall) -> Text {
