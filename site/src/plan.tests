@@ -1,4 +1,4 @@
-import test_tabs { css, open_tab }
+import test_tabs { BrowserTab, css, open_tab }
 import ./helpers { saved_design }
 
 with test_tabs
@@ -142,4 +142,40 @@ test "starting over asks first, brings back the example, and can be undone" {
   expect tab.value("Latitude") == "45" and saved_design(tab) == example
   tab.click("Undo")
   expect tab.value("Latitude") == "51" and saved_design(tab) == mine
+}
+
+fn start_over_from_latitude_51() -> BrowserTab {
+  tab = open_tab("/")
+  tab.type("Latitude", "51")
+  tab.press("enter")
+  tab.click("Start over")
+  tab.click("Use the example")
+  tab
+}
+
+test "Undo gets back to what Start over replaced, after a key has gone through the whole year" {
+  set_time_limit(6m)
+  tab = start_over_from_latitude_51()
+  tab.focus("Date")
+  for _ in 0..201 { tab.press("left") }
+  expect tab.is_visible("January 1")
+  for _ in 0..364 { tab.press("right") }
+  expect tab.is_visible("December 31")
+
+  for _ in 0..201 + 364 + 1 { tab.click("Undo") }
+  expect saved_design(tab) == Design { ..example, latitude: 51.0 }
+  tab.click("Undo")
+  expect saved_design(tab) == example and tab.is_disabled("Undo")
+}
+
+test "Start over names both things that end its Undo" {
+  tab = start_over_from_latitude_51()
+  _ = open_tab("/")
+  expect tab.is_enabled("Undo")
+  _ = open_tab("/?plan={`{"latitude":30}`.percent_encode()}")
+  expect tab.is_disabled("Undo")
+  tab.click("Start over")
+  expect tab.is_visible(
+    "The example replaces your design. Undo brings it back, until the page is reloaded or the design is changed in another tab."
+  )
 }
