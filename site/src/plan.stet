@@ -20,7 +20,9 @@ live saved = storage.slot("design", example, on.outside_change: forget_changes()
 
 // What the design looks like partway through a drag. It's saved, as one step, when that ends.
 var draft: Design? = none
-var history = undo.History<Design>.new(max_steps: 200)
+var history = empty_history()
+
+fn empty_history() -> undo.History<Design> { undo.History<Design>.new(max_steps: 200) }
 
 pub live settled = @saved.value
 pub live current = @draft else @settled

@@ -179,3 +179,16 @@ test "Start over names both things that end its Undo" {
     "The example replaces your design. Undo brings it back, until the page is reloaded or the design is changed in another tab."
   )
 }
+
+// The most is nearly an hour of a held key.
+test "every change is undone, in order, however many there are" {
+  count = each(1, 1000, 100_000)
+  var steps = empty_history(), design = copy example
+  for step in 0..count { steps.change(edit design, it => it.day = 1 + step % 365) }
+  for step in reverse 0..count {
+    expect design.day == 1 + step % 365
+    steps.undo(edit design)
+  }
+
+  expect design == example and not steps.can_undo()
+}
