@@ -20,8 +20,10 @@ whose pages are experimental, and it has been tried only in Chromium.
    The kit list fits a phone that's 320 pixels wide, with no sideways scrolling.
 
 The design is saved in your browser, and **Share** copies a link that holds it. **Start over**
-asks first, and can be undone until the page is reloaded. If a saved design can't be read, the page
-says so and shows the example, until the design is next changed.
+asks first, and the example then replaces your design. Undo brings it back, until the page is
+reloaded or the design is changed in another tab, as by opening a shared link there. Undo has no
+limit on its steps. If a saved design can't be read, the page says so and shows the example, until
+the design is next changed.
 
 ## The doghouse's legs
 

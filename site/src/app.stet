@@ -71,7 +71,7 @@ action start_over() {
 
   if await dialog.confirm(
     "Start over?",
-    detail: "The example replaces your design. Undo brings it back, until the page is reloaded.",
+    detail: "The example replaces your design. Undo brings it back, until the page is reloaded or the design is changed in another tab.",
     accept: "Use the example",
     decline: "Keep mine",
     is_destructive: true,

@@ -22,7 +22,8 @@ live saved = storage.slot("design", example, on.outside_change: forget_changes()
 var draft: Design? = none
 var history = empty_history()
 
-fn empty_history() -> undo.History<Design> { undo.History<Design>.new(max_steps: 200) }
+// It forgets no step, since Start over promises that Undo brings the design back.
+fn empty_history() -> undo.History<Design> { undo.History<Design>.new(max_steps: Size.largest()) }
 
 pub live settled = @saved.value
 pub live current = @draft else @settled
