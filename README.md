@@ -17,13 +17,28 @@ whose pages are experimental, and it has been tried only in Chromium.
 4. Press play, or drag along the timeline. Drag the model to turn it, and the doghouse to move it.
 5. Read the hours with no shade, the weak spots, the whole year and the kit list, which you can
    download. The page suggests a change that shortens the gaps, and a better place for the doghouse.
-   The kit list fits a phone that's 320 pixels wide, with no sideways scrolling.
+   The kit list fits a phone that's 320 pixels wide, with no sideways scrolling. The download gives
+   neither the cover's side nor the doghouse's place, though its findings depend on both.
 
 The design is saved in your browser, and **Share** copies a link that holds it. **Start over**
 asks first, and the example then replaces your design. Undo brings it back, until the page is
 reloaded or the design is changed in another tab, as by opening a shared link there. Undo has no
 limit on its steps. If a saved design can't be read, the page says so and shows the example, until
 the design is next changed.
+
+## Dragging and typing
+
+Whenever you're not dragging or typing, the controls, the findings and the saved design agree.
+
+- **Scrolling from a slider never sets it,** and leaves Undo and Redo alone. A sideways drag, a tap
+  on the track or a key sets it, as one step for Undo. A finger that rests on it sets nothing until
+  it lifts or moves sideways. The timeline takes the same gestures, but isn't saved or undone.
+- A drag that ends at the reading where it began is no change, and nor is putting the doghouse back
+  where it stood. One that's interrupted, as by a call or by opening another topic, goes back.
+- A typed latitude or longitude is used, or refused, on Enter, or as soon as you touch the page
+  anywhere else or turn the mouse's wheel. Until then it's left alone. If the new findings move what
+  you touched, the page scrolls to keep it under your finger, and where it can't, that tap presses
+  nothing.
 
 ## The doghouse's legs
 
@@ -75,7 +90,9 @@ are only tested, and the rules below depend on them:
   worked out, which is rounded toward more sun. The sun's place is tested against an almanac, and the
   shadows against rays through a yard that's built separately, at every height up to the dog's.
 - **The page itself:** its controls, saving, undo and links, handing the current design to the rules,
-  and showing their answers, including how times, dates and sizes are written.
+  and showing their answers, including how times, dates and sizes are written. Each slider is tried
+  with taps, drags, scrolls and interruptions, in Chromium's emulation of a touch screen and not on a
+  real phone.
 
 A proof says nothing of a calculation that stops with an error. Ranges, such as a run's size, are
 checked each time a design is read or changed.
@@ -107,9 +124,11 @@ checked each time a design is read or changed.
   lists, by whether the dog is out, and their minutes add up to the day's total in sun time.
 - Proved: the weak spots, the room to spare, the kit list and its notes are the same as they'd be
   with no clock and no hours out.
+- Proved: the notice about the longitude is raised just when the clock is on and that's exactly 0.
 - Only tested: what that number of minutes is, against an almanac's times and a second formula; the
-  towns' settings; when the sun is said to be highest, and the request to check the clock; and that
-  the download has the clock, the periods and both lists.
+  towns' settings; when the sun is said to be highest, and the request to check an odd hour; that the
+  findings and the download show that request and the notice; and that the download has the clock,
+  the periods and both lists.
 
 **Shade is never presented as proof of a safe temperature.**
 - Proved: a day's headline always comes with the warning about heat, and the download ends with it.
@@ -194,7 +213,9 @@ checked each time a design is read or changed.
 In site/src, rules/ has the geometry, the shade, the kit and their claims, with no vars or views.
 Its longer lemmas are in rules/proofs/, and rules/rays.tests is the slow model of the shadows, which
 must never call the code that it checks. plan.stet and playback.stet hold the state. model/ draws
-the yard, controls/ has the choices, and report/ has the findings.
+the yard, controls/ has the choices, and report/ has the findings. Build any slider on
+controls/track.stet, and any typed number on controls/number_field.stet, since the browser's own
+don't keep the rules for dragging and typing.
 
 It uses Stet's look, icons, tabs, toasts, dialog, extra/data_table, extra/gestures, extra/undo and
 extra/zoomable's buttons. It leaves out extra/zoomable's frame, where a drag pans, since here a drag
