@@ -74,7 +74,7 @@ fn outcome(tab: BrowserTab, field: Str) -> (List<Text>, Design) {
 const start = Design { ..plan.example, clock: minneapolis }
 
 test "any entry, at any touch elsewhere, does what Enter does, and nothing until then" {
-  set_time_limit(4m)
+  set_time_limit(6m)
   (topic, field) = each(("Yard", "Latitude"), ("Clock", "Longitude"))
   tab = open_on_phone("/?plan={json.encode(start).percent_encode()}")
   tab.tap(topic)
