@@ -180,7 +180,9 @@ pub fn midday(design: Design) -> Text {
 }
 
 const unset_longitude = "Your longitude is still 0, so these times may be wrong. Give yours under Clock, or pick a town there."
-const odd_hour = "That's an odd hour for the sun to be highest. Check the longitude's sign and the zone."
+
+const odd_hour =
+  "That's an odd hour for the sun to be highest. Check the longitude's sign and the zone."
 
 pub fn clock_doubts(design: Design) -> List<Text> {
   claim result.has(unset_longitude) == (design.clock.is_on and design.clock.longitude == 0.0)
