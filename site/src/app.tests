@@ -18,6 +18,18 @@ const largest = Design {
   house: :lodge,
 }
 
+test "the example's gap and weak spot are mended as README.md shows" {
+  tab = open_tab("/")
+  expect tab.texts(css(".findings h2, .gaps li"))
+    == ["3 h 11 min with no shade on July 21", "14:08–17:19", "1 weak spot"]
+  wait(1s)
+  tab.click("Start the roof from the back")
+  tab.click("Move it out of range")
+  expect tab.texts(css(".findings h2, .gaps li"))
+    == ["Shade to lie in all day on July 21", "No weak spots found"]
+  expect tab.has_text(css(".spare"), "with 10 cm to spare")
+}
+
 test "the largest design can be changed and played" {
   tab = open_with(largest)
   for day in 170..175 { tab.type("Date", "{day}") }

@@ -10,6 +10,9 @@ pub fn open_with(design: Design) -> BrowserTab {
   tab
 }
 
+// The address that opens a design. Its JSON may leave fields out, or be damaged.
+pub fn link_with(plan_json: Str) -> Text { "/?plan={plan_json.percent_encode()}" }
+
 pub fn download(tab: BrowserTab) -> List<Text> {
   earlier = tab.downloads().size
   tab.click("Download")

@@ -96,3 +96,18 @@ test "the example's gaps and its roof's height follow its legs" {
   // Its taller shadow ends the afternoon's gap sooner, but the evening sun gets under it.
   expect tab.texts(css(".gaps li")) == ["14:08–16:21", "19:01–19:29"]
 }
+
+test "50% cloth gives no more shade than open sky, but is bought with its rails and ties" {
+  tab = open_tab("/")
+  tab.click("Shelter")
+  for cover in ["Open sky", "50% shade cloth"] {
+    tab.click(cover)
+    expect tab.texts(css(".verdict h2, .gaps li"))
+      == ["6 h 46 min with no shade on July 21", "10:33–17:19"]
+  }
+
+  lines = download(tab)
+  for line in ["  1 × 50% shade cloth, 4 × 1.5 m", "  3 × Roof rail, 4 m", "  44 × Cloth tie"] {
+    expect lines.has(line)
+  }
+}

@@ -43,6 +43,24 @@ test "a town fills in the whole clock and no latitude, and Or level with does th
   expect saved_design(tab) == Design { latitude: 48.1, clock: minneapolis }
 }
 
+test "each list names a town for just as long as its own settings are that town's" {
+  tab = open_clock(plan.example)
+  tab.click("Use my clock")
+  tab.type("Or fill in from", "Queenstown")
+  expect ["Or fill in from", "Longitude", "Zone in winter", "Summer time"].map(
+    field => tab.value(field)
+  ) == ["queenstown", "168.7", "720", "new_zealand"]
+  expect tab.has_text(css(".midday"), "the sun is highest at 12:52.")
+  tab.type("Summer time", "None")
+  expect tab.value("Or fill in from") == ""
+
+  tab.click("Yard")
+  expect tab.value("Or level with") == "minneapolis"
+  tab.type("Latitude", "45.1")
+  tab.press("enter")
+  expect tab.value("Or level with") == ""
+}
+
 test "by each town's clock, the midsummer sun is highest when an almanac says" {
   highest = Town.all.map(
     town => units.time_of_day(town.clock().midday(if town.latitude > 0.0 { 172 } else { 355 }))

@@ -65,3 +65,14 @@ test "from above, the sides' names are drawn over all else, and clear of the hou
     tab.close()
   }
 }
+
+test "the model zooms in to three times its size and back, with nothing to undo" {
+  tab = open_tab("/")
+  first_width = tab.bounding_box(css(".floor")).width
+  expect tab.is_disabled("Zoom out") and tab.is_disabled("Undo")
+  for _ in 0..4 { tab.click("Zoom in") }
+  expect tab.bounding_box(css(".floor")).width.is_near(3.0 * first_width, 0.5)
+  expect tab.is_disabled("Zoom in") and tab.is_disabled("Undo")
+  tab.click("Show all")
+  expect tab.bounding_box(css(".floor")).width == first_width and tab.is_disabled("Undo")
+}

@@ -1,5 +1,5 @@
 import test_tabs { css, open_tab }
-import ../helpers { open_with, saved_design }
+import ../helpers { link_with, open_with, saved_design }
 import ../rules/design { Design, Dog, Styles, Wall }
 import ../rules/parts { Cover }
 
@@ -124,6 +124,18 @@ test "every weak spot is listed" {
   expect tab.has_text(css(".escapes"), "the top of the front side is 0.3 m up and right overhead.")
   expect tab.has_text(css(".escapes"), "on the right and left.")
   expect not tab.has_text(css(".escapes"), "roof's edge")
+}
+
+test "a low fence and a wall by the gate are explained, until each is mended" {
+  low_fence = "The fence is too low. This dog scrambles up 1.5 m from the ground."
+  wall = "A wall is in the gate's way. The outermost gate needs 1 m to swing open."
+  tab = open_tab(link_with(`{"height":150,"walls":[{"side":"front","gap":240}]}`))
+  expect tab.texts(css(".hazard p")) == [low_fence, wall]
+  tab.type("Distance", "250")
+  expect tab.texts(css(".hazard p")) == [low_fence]
+  tab.click("Dog")
+  tab.type("Scrambles up", "140")
+  expect tab.is_visible("No weak spots found")
 }
 
 test "chain link under a solid roof is a ladder if the roof's edge is within the dog's leap" {

@@ -1,5 +1,5 @@
-import test_tabs { css, wait }
-import ../helpers { open_with }
+import test_tabs { css, open_tab, wait }
+import ../helpers { link_with, open_with }
 import ../rules/samples { minneapolis, out }
 
 with test_tabs
@@ -19,6 +19,19 @@ test "following the suggestions closes the gaps, as each one says it will" {
   tab.click("Make the left side solid")
   expect tab.is_visible("Shade to lie in all day on March 21")
     and tab.count(css(".suggestion")) == 0
+}
+
+test "a run under open sky is offered cloth, and then a solid side" {
+  tab = open_tab(link_with(`{"cover":"open"}`))
+  wait(1s)
+  expect tab.texts(css(".verdict h2, .suggestion")) == [
+    "14 h 58 min with no shade on July 21",
+    "Put 2 m of 90% cloth at the back leaves 3 h 46 min",
+  ]
+  tab.click("Put 2 m of 90% cloth at the back")
+  wait(1s)
+  expect tab.texts(css(".gaps li, .suggestion"))
+    == ["4:31–6:24", "17:36–19:29", "Make the back side solid closes every gap"]
 }
 
 test "nothing is suggested if nothing helps" {

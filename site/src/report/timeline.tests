@@ -1,5 +1,5 @@
-import test_tabs { css, wait }
-import ../helpers { open_with }
+import test_tabs { css, open_tab, wait }
+import ../helpers { link_with, open_with }
 import ../rules/design { Styles }
 import ../rules/samples { minneapolis, out }
 
@@ -45,6 +45,17 @@ test "playing moves the sun, skips the night, and stops when the slider is moved
   tab.type("Sun time", "600")
   wait(1s)
   expect tab.value("Sun time") == "600" and tab.is_visible("Play the day")
+}
+
+test "a day with no sun is played on through midnight" {
+  tab = open_tab(link_with(`{"latitude":80,"day":355}`))
+  expect tab.is_visible("The sun doesn't rise on December 21")
+  tab.type("Sun time", "1435")
+  tab.click("Play the day")
+  for time in ["0:00", "0:05"] {
+    wait(75ms)
+    expect tab.texts(css(".now p")) == ["{time} sun time", "The sun is down"]
+  }
 }
 
 test "the hours out are marked, at both ends of the date if they run past midnight" {

@@ -216,6 +216,9 @@ test "a day with no gap at all lists no other hours" {
 
 const longitude_notice = "Your longitude is still 0, so these times may be wrong. Give yours under Clock, or pick a town there."
 
+const odd_hour =
+  "That's an odd hour for the sun to be highest. Check the longitude's sign and the zone."
+
 // Whether the findings show it as a warning, and whether the download has it.
 fn says(tab: BrowserTab, notice: Str) -> (Bool, Bool) {
   (tab.texts(css(".verdict .warning[role=alert]")).has(notice), download(tab).has(notice))
@@ -241,10 +244,23 @@ test "a clock that was never set says so, until a town is picked" {
   }
 }
 
+test "the notice about the longitude comes before the request about an odd hour" {
+  tab = open_tab("/")
+  tab.click("Clock")
+  tab.click("Use my clock")
+  tab.type("Zone in winter", "UTC-6")
+  expect tab.texts(css(".gaps li, .doubt")) == ["8:14–11:25", longitude_notice, odd_hour]
+  lines = download(tab)
+  expect lines[lines.size - 9..lines.size - 5] == [
+    "Clock: longitude 0°, on UTC-6 with no summer time",
+    "Times are clock time, and the sun is highest at 6:06.",
+    longitude_notice,
+    odd_hour,
+  ]
+}
+
 test "the findings and the download ask about every clock that needs it, and no other" {
   set_time_limit(2m)
-  odd_hour =
-    "That's an odd hour for the sun to be highest. Check the longitude's sign and the zone."
   for seed in 0..24 {
     drawn = samples.timed_design_from(seed)
     longitude: Longitude = [0.0, drawn.clock.longitude, 0.001][seed % 3]
