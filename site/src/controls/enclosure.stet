@@ -4,7 +4,6 @@ import ../rules/geometry { Side }
 import ../rules/outline { panel_step }
 import ../rules/parts { DigGuard, Style }
 import ../rules/units
-import ../rules/wording
 import ./fields { Choices, Group, SideChoices, Slider }
 
 const panel_lengths: List<Int> = [150, 200, 250]
@@ -78,6 +77,14 @@ pub view Enclosure() {
   </Group>
 }
 
+// The corner that places along a side are measured from.
+table first_corner(side: Side) -> Str {
+  :front => "front left"
+  :right => "front right"
+  :back  => "back right"
+  :left  => "back left"
+}
+
 view Gate() {
   design = plan.current
 
@@ -88,7 +95,7 @@ view Gate() {
       on.choose={plan.change(it => it.gate_side = value)}
     />
     <Slider
-      label="From the {wording.first_corner(design.gate_side)} corner"
+      label="From the {first_corner(design.gate_side)} corner"
       amount={design.gate_place()}
       least={0}
       most={design.last_gate_place()}

@@ -6,7 +6,6 @@ import ../rules/calendar
 import ../rules/design { Latitude, Wall, max_walls }
 import ../rules/geometry { Side }
 import ../rules/units
-import ../rules/wording
 import ./fields { Group, SideChoices, Slider }
 import ./number_field { NumberField }
 import ./towns { Town }
@@ -93,6 +92,12 @@ fn remove_wall(index: Int) {
   Window.focus("add-wall")
 }
 
+fn off_center(wall: Wall) -> Text {
+  if wall.shift == 0 { return units.meters(0) }
+  toward = if wall.shift > 0 { wall.side.next() } else { wall.side.previous() }
+  "{units.meters(wall.shift.abs())} toward the {toward.name}"
+}
+
 view WallFields(index: Int, wall: Wall) {
   name = "Wall {index + 1}"
 
@@ -137,7 +142,7 @@ view WallFields(index: Int, wall: Wall) {
       amount={wall.shift}
       least={-500}
       most={500}
-      reading={wording.off_center(wall)}
+      reading={off_center(wall)}
       on.slide={plan.preview(it => it.walls[index].shift = value)}
     />
   </div>

@@ -1,9 +1,9 @@
 // The ways out of the run, each with what to do about it.
 import icons { Icon }
 import ../plan
+import ../rules/hazard_wording
 import ../rules/hazards { Hazard }
 import ../rules/placing
-import ../rules/wording
 
 pub view Escapes() {
   live found = hazards.find(plan.current)
@@ -22,14 +22,14 @@ pub view Escapes() {
       </p>
     }
     for i, hazard in @found key i {
-      (title, detail) = wording.explain(hazard, plan.current)
+      (title, detail) = hazard_wording.explain(hazard, plan.current)
       <div class="hazard">
         <Icon name={icons.triangle_alert}/>
         <p><strong>{title}</strong>" {detail}"</p>
         if hazard is :step(_) { <StepCure/> }
       </div>
     }
-    if wording.room_to_spare(plan.current) is some(note) { <p class="spare">{note}</p> }
+    if hazard_wording.room_to_spare(plan.current) is some(note) { <p class="spare">{note}</p> }
   </section>
 }
 

@@ -1,7 +1,7 @@
 // What the findings rest on.
 import ../plan
+import ../rules/clock_wording
 import ../rules/reach { passage }
-import ../rules/wording
 
 pub view Method() {
   <section class="sheet" aria-label="How shade is counted">
@@ -20,7 +20,7 @@ pub view Method() {
         </dd>
       </div>
       <div>
-        <dt>"In {wording.kind_of_time(plan.current)}"</dt>
+        <dt>"In {clock_wording.kind_of_time(plan.current)}"</dt>
         <dd>
           if plan.current.clock.is_on {
             "Your longitude, zone and summer time say how far your clock is from the sun on each date. "

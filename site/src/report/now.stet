@@ -1,15 +1,16 @@
 // A caption for the model, which says what it shows at this moment.
 import ../plan
 import ../playback
+import ../rules/clock_wording
 import ../rules/units
-import ../rules/wording
 
 pub view Now() {
   (sun, dog) = (playback.sun, plan.current.dog)
 
   <div class="now">
     <p class="time">
-      <strong>{units.time_of_day(playback.minute)}</strong>" {wording.kind_of_time(plan.current)}"
+      <strong>{units.time_of_day(playback.minute)}</strong>
+      " {clock_wording.kind_of_time(plan.current)}"
     </p>
     if sun.is_up() {
       <p class="finding" class.exposed={playback.bed is none}>

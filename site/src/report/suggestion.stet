@@ -3,7 +3,7 @@ import icons { Icon }
 import ../plan
 import ../rules/design { Design }
 import ../rules/remedies { Advice }
-import ../rules/wording
+import ../rules/shade_wording
 
 var considered: Design? = none
 var advice: Advice? = none
@@ -37,7 +37,7 @@ pub view Suggestion() {
       <button class="small" on.click={follow(found)}>
         <Icon name={icons.lightbulb}/>{found.remedy.label}
       </button>
-      {wording.outcome(found)}
+      {shade_wording.outcome(found)}
     } else {
       "None of the usual changes helps by itself. Try two together, or a wall."
     }

@@ -3,8 +3,9 @@ import icons { Icon }
 import ../controls/controls
 import ../plan
 import ../playback
+import ../rules/clock_wording
 import ../rules/shade { Spell }
-import ../rules/wording { Finding }
+import ../rules/shade_wording { Finding }
 import ./suggestion { Suggestion }
 
 pub view Verdict() {
@@ -27,7 +28,7 @@ view Gaps(label: Str, gaps: [Spell]) {
     for gap in gaps key gap.from {
       <li>
         <button class="small" title="Show this in the model" on.click={show(gap)}>
-          <Icon name={icons.sun}/>{wording.hours(gap)}
+          <Icon name={icons.sun}/>{shade_wording.hours(gap)}
         </button>
       </li>
     }
@@ -40,20 +41,20 @@ view OtherHours() {
   <div class="other-hours">
     if not gaps.is_empty() { <h3>"At other hours"</h3> }
     <Gaps label="No shade at other hours" gaps={gaps}/>
-    <p class="note">{wording.whole_day(plan.day)}</p>
+    <p class="note">{shade_wording.whole_day(plan.day)}</p>
   </div>
 }
 
 view ClockNote() {
   <p class="note midday">
-    {wording.midday(plan.current)}
+    {clock_wording.midday(plan.current)}
     if not plan.current.clock.is_on {
       " "
       <button class="link" on.click={controls.show_clock()}>"Set your clock"</button>
       " to judge just the hours when the dog is out."
     }
   </p>
-  for doubt in wording.clock_doubts(plan.current) {
+  for doubt in clock_wording.doubts(plan.current) {
     <p class="alert warning doubt" role="alert">{doubt}</p>
   }
 }

@@ -3,8 +3,8 @@ import ../plan
 import ../rules/calendar { Month }
 import ../rules/design { Design }
 import ../rules/shade { Day }
+import ../rules/shade_wording
 import ../rules/sun { minutes_in_day }
-import ../rules/wording
 import ./timeline { Hours, Legend }
 
 // The solstices fall on about this day.
@@ -62,7 +62,7 @@ fn show(month: Month) {
 
 view MonthRow(month: Month, day: Day?, is_stale: Bool) {
   (while_out, total) = if not is_stale and day is some(known) {
-    (wording.total_while_out(known), wording.total(known))
+    (shade_wording.total_while_out(known), shade_wording.total(known))
   } else {
     ("…", "…")
   }
@@ -86,7 +86,7 @@ view MonthRow(month: Month, day: Day?, is_stale: Bool) {
         <span
           class={spell.light.name}
           class.out={day?.design.has_hours_out() == true and spell.is_out}
-          title={wording.hours(spell)}
+          title={shade_wording.hours(spell)}
           style.width="{100.0 * F64(spell.length()) / F64(minutes_in_day)}%"
         ></span>
       }

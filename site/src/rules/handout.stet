@@ -1,10 +1,12 @@
 // The plan as plain text, to take to a shop or a builder.
+import ./clock_wording
 import ./design { Design }
+import ./hazard_wording
 import ./hazards
 import ./shade { Day, Spell }
+import ./shade_wording { Finding, heat_warning }
 import ./shopping
 import ./units
-import ./wording { Finding, heat_warning }
 
 pub fn text(design: Design) -> Text {
   claim result.ends_with("{heat_warning}\n")
@@ -28,25 +30,25 @@ pub fn text(design: Design) -> Text {
 
   for note in shopping.notes(design) { lines.extend(["", note]) }
   for hazard in hazards.find(design) {
-    (title, detail) = wording.explain(hazard, design)
+    (title, detail) = hazard_wording.explain(hazard, design)
     lines.extend(["", "Weak spot: {title} {detail}"])
   }
 
-  if wording.room_to_spare(design) is some(note) { lines.extend(["", note]) }
+  if hazard_wording.room_to_spare(design) is some(note) { lines.extend(["", note]) }
   if design.clock.is_on { lines.append(clock_lines(design)) }
   lines.extend(["", finding.headline])
   lines.append(gap_lines(day.gaps_while_out(), design))
   if design.has_hours_out() {
     others = day.gaps_at_other_hours()
     if not others.is_empty() { lines.extend(["At other hours"] + gap_lines(others, design)) }
-    lines.push(wording.whole_day(day))
+    lines.push(shade_wording.whole_day(day))
   }
 
   "{lines.join("\n")}\n\n{finding.warning}\n"
 }
 
 fn gap_lines(gaps: [Spell], design: Design) -> List<Text> {
-  gaps.map(gap => "  {wording.hours(gap)} {wording.kind_of_time(design)}")
+  gaps.map(gap => "  {shade_wording.hours(gap)} {clock_wording.kind_of_time(design)}")
 }
 
 fn clock_lines(design: Design) -> List<Text> {
@@ -55,11 +57,11 @@ fn clock_lines(design: Design) -> List<Text> {
   var lines: List<Text> = [
     "",
     "Clock: longitude {clock.longitude}°, on {units.zone(clock.zone)} with {summer} summer time",
-    wording.midday(design),
+    clock_wording.midday(design),
   ]
-  lines.append(wording.clock_doubts(design))
+  lines.append(clock_wording.doubts(design))
   if design.has_hours_out() {
-    lines.push("The dog is out {wording.hours_out(design)} clock time.")
+    lines.push("The dog is out {clock_wording.hours_out(design)} clock time.")
   }
 
   lines

@@ -94,7 +94,7 @@ test "the download leaves out no line of the kit, no weak spot and no gap" {
     expect lines.count(line => line.starts_with("Weak spot: ")) == hazards.find(design).size
     expect lines.has(Finding(day).headline)
     expect lines.filter(line => line.ends_with(" sun time")).join("")
-      == day.gaps().map(gap => "  {wording.hours(gap)} sun time").join("")
+      == day.gaps().map(gap => "  {shade_wording.hours(gap)} sun time").join("")
   }
 }
 

@@ -63,8 +63,12 @@ pub fn LocalClock.lead(self, day: DayOfYear) -> Int {
 // The minute at which the sun is highest.
 pub fn LocalClock.midday(self, day: DayOfYear) -> Int { (noon + @lead(day)) % minutes_in_day }
 
+// Whether the clock is in use with the longitude that it starts with. The page can't tell that from
+// someone who lives on the Greenwich meridian.
+pub fn LocalClock.is_longitude_unset(self) -> Bool { @is_on and @longitude == 0.0 }
+
 // Whether the sun is highest at an hour that suggests a mistake in the settings.
-pub fn LocalClock.is_doubtful(self, day: DayOfYear) -> Bool {
+pub fn LocalClock.has_odd_midday(self, day: DayOfYear) -> Bool {
   not (10 * 60 <= @midday(day) <= 16 * 60)
 }
 

@@ -18,18 +18,18 @@ test "the sun is highest when an almanac says" {
 
 test "a zone across the date line is no mistake, but a longitude with the wrong sign is" {
   kiritimati = LocalClock { is_on: true, longitude: -157.4, zone: 14 * 60 }
-  expect highest(kiritimati, :july, 21) == "12:36" and not kiritimati.is_doubtful(202)
+  expect highest(kiritimati, :july, 21) == "12:36" and not kiritimati.has_odd_midday(202)
 
   slip = LocalClock { ..minneapolis, longitude: 105.0, zone: -7 * 60 }
-  expect highest(slip, :july, 21) == "23:06" and slip.is_doubtful(202)
+  expect highest(slip, :july, 21) == "23:06" and slip.has_odd_midday(202)
 }
 
 test "10:00 and 16:00 themselves aren't doubted" {
-  for (longitude, time, is_doubtful) in [
+  for (longitude, time, is_odd) in [
     (31.75, "9:59", true), (31.5, "10:00", false), (-58.5, "16:00", false), (-58.75, "16:01", true),
   ] {
     clock = LocalClock { is_on: true, longitude }
-    expect (highest(clock, :july, 21), clock.is_doubtful(202)) == (time, is_doubtful)
+    expect (highest(clock, :july, 21), clock.has_odd_midday(202)) == (time, is_odd)
   }
 }
 

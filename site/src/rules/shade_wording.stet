@@ -1,15 +1,11 @@
-// What's said about a design. Shade is spoken of as shade alone, and never as how hot the dog will
-// be.
+// What's said about the shade. It's spoken of as shade alone, and never as how hot the dog will be.
 import ./calendar
-import ./design { Design, Wall }
-import ./geometry { Side }
-import ./hazards { Hazard }
+import ./design { Design }
 import ./periods { is_during }
 import ./remedies { Advice }
 import ./shade {
   Day, Light, Spell, check_count, has_shade, interval, is_ever_while_out, true_light,
 }
-import ./step { Step }
 import ./sun { Sun }
 import ./units
 
@@ -162,88 +158,4 @@ pub fn outcome(advice: Advice) -> Text {
 
 pub fn hours(spell: Spell) -> Text {
   "{units.time_of_day(spell.from)}–{units.time_of_day(spell.to)}"
-}
-
-pub fn hours_out(design: Design) -> Text {
-  design.hours_out()
-    .map(period => "{units.time_of_day(period.from)}–{units.time_of_day(period.end())}")
-    .join(", ")
-}
-
-pub fn kind_of_time(design: Design) -> Str {
-  if design.clock.is_on { "clock time" } else { "sun time" }
-}
-
-pub fn midday(design: Design) -> Text {
-  time = units.time_of_day(design.clock.midday(design.day))
-  "Times are {kind_of_time(design)}, and the sun is highest at {time}."
-}
-
-const unset_longitude = "Your longitude is still 0, so these times may be wrong. Give yours under Clock, or pick a town there."
-
-const odd_hour =
-  "That's an odd hour for the sun to be highest. Check the longitude's sign and the zone."
-
-pub fn clock_doubts(design: Design) -> List<Text> {
-  claim result.has(unset_longitude) == (design.clock.is_on and design.clock.longitude == 0.0)
-
-  clock = design.clock
-  var doubts = List<Text>()
-  if clock.is_on and clock.longitude == 0.0 { doubts.push(unset_longitude) }
-  if clock.is_doubtful(design.day) { doubts.push(odd_hour) }
-  doubts
-}
-
-pub fn off_center(wall: Wall) -> Text {
-  if wall.shift == 0 { return units.meters(0) }
-  toward = if wall.shift > 0 { wall.side.next() } else { wall.side.previous() }
-  "{units.meters(wall.shift.abs())} toward the {toward.name}"
-}
-
-// The corner that places along a side are measured from.
-pub table first_corner(side: Side) -> Str {
-  :front => "front left"
-  :right => "front right"
-  :back  => "back right"
-  :left  => "back left"
-}
-
-// This isn't a weak spot.
-pub fn room_to_spare(design: Design) -> Text? {
-  spare = try step.room_to_spare(design)
-  "The doghouse is out of range, with {spare} cm to spare: the nearest way out is that far beyond the dog's leap."
-}
-
-// A title, and then the details.
-pub fn explain(hazard: Hazard, design: Design) -> (Text, Text) {
-  match hazard {
-    :step(found) => ("The doghouse is a step over the fence.", explain_step(found, design))
-    :low_fence => (
-      "The fence is too low.",
-      "This dog scrambles up {units.meters(design.dog.jump)} from the ground.",
-    )
-    :climbable(sides) => ("Chain link is a ladder.", explain_ladder(sides, design))
-    :digging => ("Nothing stops digging.", "Add a guard along the foot of the fence.")
-    :single_gate => ("There's only one gate.", "A dog can slip past you as you open it.")
-    :house_at_gate => ("The doghouse blocks the gate.", "The dog can't get in, so no shade counts.")
-    :wall_at_gate => ("A wall is in the gate's way.", "The outermost gate needs 1 m to swing open.")
-  }
-}
-
-fn explain_step(step: Step, design: Design) -> Text {
-  is_fence = hazards.is_unroofed(design, step.side)
-  goal = if is_fence { "the top of the {step.side.name} side" } else { "the solid roof's edge" }
-  distance = if step.distance() == 0 {
-    "right overhead"
-  } else {
-    "{units.meters(step.distance())} away"
-  }
-
-  "From its roof, {goal} is {units.meters(step.rise)} up and {distance}."
-}
-
-fn explain_ladder(sides: [Side], design: Design) -> Text {
-  footholds = "A paw fits in it, on the {sides.map(side => side.name).join(" and ")}."
-  roofed = sides.first_where(side => not hazards.is_unroofed(design, side)) else return footholds
-  "{footholds} From the top of the {roofed.name} side, the solid roof's edge is within the dog's leap."
 }
