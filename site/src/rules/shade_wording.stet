@@ -11,6 +11,25 @@ import ./units
 
 pub const heat_warning = "Shade is not proof of a safe temperature. A thick-coated dog can overheat in full shade, so give it water, watch it, and bring it indoors on hot or humid days."
 
+// What the whole day, or its hours out, come to. Every headline and total puts one into words.
+type Tally = no_sun | no_gaps | gaps(minutes: Int)
+
+fn Tally.new(has_sun: Bool, exposed_minutes: Int) -> Tally {
+  if not has_sun {
+    :no_sun
+  } else if exposed_minutes == 0 {
+    :no_gaps
+  } else {
+    :gaps(exposed_minutes)
+  }
+}
+
+fn Tally.all_day(day: Day) -> Tally { Tally(day.has_sun(), day.exposed_minutes()) }
+
+fn Tally.while_out(day: Day) -> Tally {
+  Tally(day.has_sun_while_out(), day.exposed_minutes_while_out())
+}
+
 // A finding can only be made here, so there's none that comes without the warning.
 pub type Finding { pub readonly headline: Text, pub readonly warning: Text }
   claim @warning == heat_warning
@@ -52,12 +71,7 @@ pub fn Finding.new(day: Day) -> Finding {
     }
   }
 
-  headline = if day.design.has_hours_out() {
-    headline_while_out(day)
-  } else {
-    headline_all_day(day)
-  }
-
+  headline = headline_for(day)
   prove if headline.starts_with("Shade") {
     headline[0] == 'S' and not is_ever_while_out(day.design, :exposed)
   }
@@ -65,35 +79,24 @@ pub fn Finding.new(day: Day) -> Finding {
   Finding { headline, warning: heat_warning }
 }
 
-fn headline_all_day(day: Day) -> Text {
-  date = calendar.date(day.design.day)
-  if not day.has_sun() {
-    "The sun doesn't rise on {date}"
-  } else if day.gaps().is_empty() {
-    "Shade to lie in all day on {date}"
-  } else {
-    "{units.duration(day.exposed_minutes())} with no shade on {date}"
-  }
-}
-
-fn headline_while_out(day: Day) -> Text {
-  (date, minutes) = (calendar.date(day.design.day), day.exposed_minutes_while_out())
-  if not day.has_sun_while_out() {
-    "The sun isn't up while the dog is out on {date}"
-  } else if minutes == 0 {
-    "Shade to lie in while the dog is out on {date}"
-  } else {
-    "{units.duration(minutes)} with no shade while the dog is out on {date}"
+// With no hours out, the dog is out for the whole day.
+fn headline_for(day: Day) -> Text {
+  on = calendar.date(day.design.day)
+  match (day.design.has_hours_out(), Tally.while_out(day)) {
+    (false, :no_sun) => "The sun doesn't rise on {on}"
+    (false, :no_gaps) => "Shade to lie in all day on {on}"
+    (false, :gaps(minutes)) => "{units.duration(minutes)} with no shade on {on}"
+    (true, :no_sun) => "The sun isn't up while the dog is out on {on}"
+    (true, :no_gaps) => "Shade to lie in while the dog is out on {on}"
+    (true, :gaps(minutes)) => "{units.duration(minutes)} with no shade while the dog is out on {on}"
   }
 }
 
 // This goes under the gaps at other hours.
 pub fn whole_day(day: Day) -> Text {
-  minutes = day.exposed_minutes()
-  if minutes == 0 {
-    "The whole day has no gaps."
-  } else {
-    "The whole day has {units.duration(minutes)} with no shade."
+  match Tally.all_day(day) {
+    :no_sun | :no_gaps => "The whole day has no gaps."
+    :gaps(minutes) => "The whole day has {units.duration(minutes)} with no shade."
   }
 }
 
@@ -108,13 +111,7 @@ pub fn total(day: Day) -> Text {
       "No sun"
     }
 
-  if not day.has_sun() {
-    "No sun"
-  } else if day.gaps().is_empty() {
-    "No gaps"
-  } else {
-    units.duration(day.exposed_minutes())
-  }
+  in_brief(Tally.all_day(day))
 }
 
 pub fn total_while_out(day: Day) -> Text {
@@ -127,13 +124,14 @@ pub fn total_while_out(day: Day) -> Text {
       "No sun"
     }
 
-  minutes = day.exposed_minutes_while_out()
-  if not day.has_sun_while_out() {
-    "No sun"
-  } else if minutes == 0 {
-    "No gaps"
-  } else {
-    units.duration(minutes)
+  in_brief(Tally.while_out(day))
+}
+
+fn in_brief(tally: Tally) -> Text {
+  match tally {
+    :no_sun => "No sun"
+    :no_gaps => "No gaps"
+    :gaps(minutes) => units.duration(minutes)
   }
 }
 
