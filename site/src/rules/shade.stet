@@ -10,9 +10,8 @@ import ./sun { Sun, minutes_in_day }
 part proofs/hours_out
 part proofs/turning
 
-// The day is checked this often, in minutes.
-pub const interval = 1
-pub const check_count = minutes_in_day / interval + 1
+// There's a check at each minute from 0:00 to 24:00, so a minute is also the index of its check.
+const check_count = minutes_in_day + 1
 
 pub type Light = night | shaded | exposed
 
@@ -32,6 +31,11 @@ pub spec fn true_light(design: Design, minute: Int) -> Light {
 
   sun = Sun(design, minute)
   if not sun.is_up() { :night } else if has_shade(design, sun) { :shaded } else { :exposed }
+}
+
+// Whether there's a minute of the day with this light.
+pub spec fn is_ever(design: Design, light: Light) -> Bool {
+  any minute in 0..=24 * 60 { true_light(design, minute) == light }
 }
 
 // Whether there's a minute of the hours out, or of the whole day if there are none, with this
@@ -82,45 +86,37 @@ pub data Spell { from: Int, to: Int, light: Light, is_out: Bool }
 
 pub fn Spell.length(self) -> Int { @to - @from }
 
-// The minutes in the intervals that have a check with no shade at one end or both.
+// How many minutes have a check with no shade at one end or both.
 pub spec fn minutes_in_sun(checks: [Light]) -> Int {
-  interval
-    * range_list(1, checks.size).count(i => checks[i - 1] == :exposed or checks[i] == :exposed)
+  range_list(1, checks.size).count(i => checks[i - 1] == :exposed or checks[i] == :exposed)
 }
 
 // Those of them in which the dog is out.
 pub spec fn minutes_out_in_sun(checks: [Light], hours_out: [Period]) -> Int {
-  interval * range_list(1, checks.size).count(
-    i => (checks[i - 1] == :exposed or checks[i] == :exposed)
-      and is_out(hours_out, (i - 1) * interval)
-  )
+  range_list(1, checks.size)
+    .count(i => (checks[i - 1] == :exposed or checks[i] == :exposed) and is_out(hours_out, i - 1))
 }
 
-// Whether the spells fill the time from the first check to the last, in order, and each is a whole
-// number of intervals.
+// Whether the spells fill the time from the first check to the last, in order.
 spec fn fill_day(spells: [Spell], checks: [Light]) -> Bool {
   spells.size > 0
     and spells[0].from == 0
-    and spells[spells.size - 1].to == (checks.size - 1) * interval
+    and spells[spells.size - 1].to == checks.size - 1
     and (every i in 1..spells.size {
       spells[i].from == spells[i - 1].to
         and (spells[i].light != spells[i - 1].light or spells[i].is_out != spells[i - 1].is_out)
     })
-    and every spell in spells {
-      0 <= spell.from < spell.to <= (checks.size - 1) * interval
-        and spell.from % interval == 0
-        and spell.to % interval == 0
-    }
+    and every spell in spells { 0 <= spell.from < spell.to <= checks.size - 1 }
 }
 
-// Whether a spell says what was found at the ends of each of its intervals, and whether the dog is
+// Whether a spell says what was found at the ends of each of its minutes, and whether the dog is
 // out then.
 spec fn is_true_to(spell: Spell, checks: [Light], hours_out: [Period]) -> Bool {
   every i in 1..checks.size {
-    if spell.from < i * interval <= spell.to {
+    if spell.from < i <= spell.to {
       (spell.light == :exposed) == (checks[i - 1] == :exposed or checks[i] == :exposed)
         and (spell.light == :night) == (checks[i - 1] == :night and checks[i] == :night)
-        and spell.is_out == is_out(hours_out, (i - 1) * interval)
+        and spell.is_out == is_out(hours_out, i - 1)
     }
   }
 }
@@ -129,7 +125,7 @@ spec fn tell_of(spells: [Spell], checks: [Light], hours_out: [Period]) -> Bool {
   fill_day(spells, checks)
     and (every spell in spells { is_true_to(spell, checks, hours_out) })
     and (every i in 1..checks.size {
-      any spell in spells { spell.from < i * interval <= spell.to }
+      any spell in spells { spell.from < i <= spell.to }
     })
     and spells.sum(spell => if spell.light == :exposed { spell.to - spell.from } else { 0 })
       == minutes_in_sun(checks)
@@ -146,16 +142,16 @@ pub type Day {
   pub readonly checks: List<Light>,
   pub readonly spells: List<Spell>,
 }
-  // There's a check for each interval from 0:00 to 24:00, and the spells say what they found.
-  claim @checks.size == check_count
-  claim every i in 0..check_count { @checks[i] == true_light(@design, i * interval) }
+  // Every minute from 0:00 to 24:00 is judged, and the spells say what was found.
+  claim @checks.size == 24 * 60 + 1
+  claim every minute in 0..=24 * 60 { @checks[minute] == true_light(@design, minute) }
   claim tell_of(@spells, @checks, @design.hours_out())
 
 pub fn Day.new(design: Design) -> Day {
   claim identical(result.design, design)
 
   survey = Survey(design)
-  checks = List.filled_by(check_count, i => survey.light_at(i * interval))
+  checks = List.filled_by(check_count, minute => survey.light_at(minute))
   Day { design, spells: spells_from(checks, design.hours_out()), checks }
 }
 
@@ -163,21 +159,14 @@ pub fn Day.new(design: Design) -> Day {
 pub fn Day.gaps(self) -> List<Spell> {
   claim result.is_empty() == not @checks.has(:exposed)
 
-  // No check that finds no shade is left out of them.
-  claim every i in 0..check_count {
-    if @checks[i] == :exposed {
-      any gap in result { gap.from <= i * interval <= gap.to }
-    }
-  }
-
-  // Nor is any minute of the day at which the dog has none, however the checks are spaced.
+  // No minute of the day at which the dog has no shade is left out of them.
   claim every minute in 0..=24 * 60 {
     if true_light(@design, minute) == :exposed {
       any gap in result { gap.from <= minute <= gap.to }
     }
   }
 
-  // Every interval in them has a check with no shade at one end.
+  // Every minute in them has a check with no shade at one end.
   claim every gap in result {
     gap.light == :exposed and is_true_to(gap, @checks, @design.hours_out())
   }
@@ -250,8 +239,8 @@ pub fn Day.minute_to_show(self, gap: Spell) -> Int {
   claim gap.from <= result <= gap.to and true_light(@design, result) == :exposed
 
   // A gap may hold a lone check that found shade, but never two in a row.
-  middle = (gap.from + gap.to) / 2 / interval
-  interval * if @checks[middle] == :exposed { middle } else { middle + 1 }
+  middle = (gap.from + gap.to) / 2
+  if @checks[middle] == :exposed { middle } else { middle + 1 }
 }
 
 pub fn Day.exposed_minutes(self) -> Int {
@@ -266,9 +255,8 @@ pub fn Day.exposed_minutes_while_out(self) -> Int {
   claim (result > 0) == is_ever_while_out(@design, :exposed)
 
   proof checks_cover_hours_out(self, :exposed)
-  prove if is_found_while_out(@checks, @design.hours_out(), :exposed) {
-    any spell in @spells { spell.light == :exposed and spell.is_out }
-  }
+  prove (minutes_out_in_sun(@checks, @design.hours_out()) > 0)
+    == is_found_while_out(@checks, @design.hours_out(), :exposed)
 
   @gaps_while_out().sum(gap => gap.length())
 }
@@ -293,7 +281,7 @@ pub fn Day.has_sun(self) -> Bool {
 
   prove every spell in @spells {
     if spell.light != :night {
-      @checks[spell.to / interval - 1] != :night or @checks[spell.to / interval] != :night
+      @checks[spell.to - 1] != :night or @checks[spell.to] != :night
     }
   }
 
@@ -316,9 +304,7 @@ fn spells_from(checks: [Light], hours_out: [Period]) -> List<Spell> {
   // No spell but a gap so much as touches a check that found no shade.
   claim every spell in result {
     every i in 0..checks.size {
-      if spell.from <= i * interval <= spell.to and checks[i] == :exposed {
-        spell.light == :exposed
-      }
+      if spell.from <= i <= spell.to and checks[i] == :exposed { spell.light == :exposed }
     }
   }
 
@@ -327,17 +313,17 @@ fn spells_from(checks: [Light], hours_out: [Period]) -> List<Spell> {
     invariant if i == 1 { spells.is_empty() } else { fill_day(spells, checks[..i]) }
     invariant every spell in spells { is_true_to(spell, checks, hours_out) }
 
-    // No interval so far has been left out.
+    // No minute so far has been left out.
     invariant every j in 1..i {
-      any spell in spells { spell.from < j * interval <= spell.to }
+      any spell in spells { spell.from < j <= spell.to }
     }
 
     light = between(checks[i - 1], checks[i])
-    is_dog_out = is_out(hours_out, (i - 1) * interval)
+    is_dog_out = is_out(hours_out, i - 1)
     if spells.last() is some(last) and last.light == light and last.is_out == is_dog_out {
-      spells[spells.size - 1].to = i * interval
+      spells[spells.size - 1].to = i
     } else {
-      spells.push(Spell { from: (i - 1) * interval, to: i * interval, light, is_out: is_dog_out })
+      spells.push(Spell { from: i - 1, to: i, light, is_out: is_dog_out })
     }
   }
 

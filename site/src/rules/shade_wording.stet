@@ -1,11 +1,8 @@
 // What's said about the shade. It's spoken of as shade alone, and never as how hot the dog will be.
 import ./calendar
-import ./design { Design }
 import ./periods { is_during }
 import ./remedies { Advice }
-import ./shade {
-  Day, Light, Spell, check_count, has_shade, interval, is_ever_while_out, true_light,
-}
+import ./shade { Day, Spell, has_shade, is_ever, is_ever_while_out }
 import ./sun { Sun }
 import ./units
 
@@ -33,10 +30,6 @@ fn Tally.while_out(day: Day) -> Tally {
 // A finding can only be made here, so there's none that comes without the warning.
 pub type Finding { pub readonly headline: Text, pub readonly warning: Text }
   claim @warning == heat_warning
-
-spec fn is_ever(design: Design, light: Light) -> Bool {
-  any i in 0..check_count { true_light(design, i * interval) == light }
-}
 
 pub fn Finding.new(day: Day) -> Finding {
   spec on = calendar.date(day.design.day)

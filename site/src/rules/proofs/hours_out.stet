@@ -1,7 +1,7 @@
-// Why the intervals in which the dog is out take in every moment of its hours, and no other.
+// Why the minutes in which the dog is out take in every moment of its hours, and no other.
 part of shade
 
-// Whether an interval in which the dog is out has a check with this light at one end.
+// Whether a minute in which the dog is out has a check with this light at one end.
 spec fn is_found_while_out(checks: [Light], hours_out: [Period], light: Light) -> Bool {
   any i in 1..checks.size {
     is_out(hours_out, i - 1) and (checks[i - 1] == light or checks[i] == light)
@@ -19,7 +19,7 @@ proof fn checks_cover_hours_out(day: Day, light: Light) {
       is_found_while_out(day.checks, hours, light)
     }
   } by {
-    // A moment ends one interval and starts another, and the dog is out for at least one of them.
+    // A moment ends one minute and starts another, and the dog is out for at least one of them.
     spec (before, after) = (
       if minute == 0 { minutes_in_day } else { minute },
       if minute == minutes_in_day { 1 } else { minute + 1 },
