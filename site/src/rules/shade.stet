@@ -7,8 +7,9 @@ import ./reach { Ground }
 import ./shadows { Solid }
 import ./sun { Sun, minutes_in_day }
 
+part proofs/clock
 part proofs/hours_out
-part proofs/turning
+part proofs/legs
 
 // There's a check at each minute from 0:00 to 24:00, so a minute is also the index of its check.
 const check_count = minutes_in_day + 1
@@ -136,158 +137,6 @@ spec fn tell_of(spells: [Spell], checks: [Light], hours_out: [Period]) -> Bool {
     }) == minutes_out_in_sun(checks, hours_out)
 }
 
-// A day can only be made here, and keeps its design, so it can't be taken for another design's.
-pub type Day {
-  pub readonly design: Design,
-  pub readonly checks: List<Light>,
-  pub readonly spells: List<Spell>,
-}
-  // Every minute from 0:00 to 24:00 is judged, and the spells say what was found.
-  claim @checks.size == 24 * 60 + 1
-  claim every minute in 0..=24 * 60 { @checks[minute] == true_light(@design, minute) }
-  claim tell_of(@spells, @checks, @design.hours_out())
-
-pub fn Day.new(design: Design) -> Day {
-  claim identical(result.design, design)
-
-  survey = Survey(design)
-  checks = List.filled_by(check_count, minute => survey.light_at(minute))
-  Day { design, spells: spells_from(checks, design.hours_out()), checks }
-}
-
-// These are the hours that the page and the download list, cut where the dog goes out or comes in.
-pub fn Day.gaps(self) -> List<Spell> {
-  claim result.is_empty() == not @checks.has(:exposed)
-
-  // No minute of the day at which the dog has no shade is left out of them.
-  claim every minute in 0..=24 * 60 {
-    if true_light(@design, minute) == :exposed {
-      any gap in result { gap.from <= minute <= gap.to }
-    }
-  }
-
-  // Every minute in them has a check with no shade at one end.
-  claim every gap in result {
-    gap.light == :exposed and is_true_to(gap, @checks, @design.hours_out())
-  }
-
-  claim result.sum(gap => gap.to - gap.from) == minutes_in_sun(@checks)
-
-  @spells.filter(spell => spell.light == :exposed)
-}
-
-pub fn Day.gaps_while_out(self) -> List<Spell> {
-  claim every gap in result { @gaps().has(gap) and gap.is_out }
-  claim every gap in @gaps() { result.has(gap) or not gap.is_out }
-  claim result.sum(gap => gap.to - gap.from) == minutes_out_in_sun(@checks, @design.hours_out())
-
-  @spells.filter(spell => spell.light == :exposed and spell.is_out)
-}
-
-pub fn Day.gaps_at_other_hours(self) -> List<Spell> {
-  claim every gap in result { @gaps().has(gap) and not gap.is_out }
-  claim every gap in @gaps() { result.has(gap) or gap.is_out }
-  claim result.sum(gap => gap.to - gap.from)
-    == minutes_in_sun(@checks) - minutes_out_in_sun(@checks, @design.hours_out())
-
-  @spells.filter(spell => spell.light == :exposed and not spell.is_out)
-}
-
-// The clock and the hours out never hide, lengthen or shorten a gap.
-pub proof fn gaps_are_kept(timed: Day, plain: Day) {
-  require identical(plain.design, in_sun_time(timed.design))
-
-  // Every check is moved by the same number of minutes.
-  spec lead = timed.design.clock.lead(timed.design.day)
-  claim every i in 0..check_count {
-    timed.checks[i] == plain.checks[(i - lead).floor_mod(minutes_in_day)]
-  }
-
-  claim timed.gaps_while_out().sum(gap => gap.to - gap.from)
-      + timed.gaps_at_other_hours().sum(gap => gap.to - gap.from)
-    == plain.exposed_minutes()
-  claim timed.exposed_minutes() == plain.exposed_minutes()
-
-  prove every i in 0..check_count {
-    timed.checks[i] == plain.checks[(i - lead).floor_mod(minutes_in_day)]
-  } by {
-    light_follows_the_sun(timed.design, i)
-  }
-
-  ends_meet(plain.design)
-  turning_keeps_total(timed.checks, plain.checks, lead)
-}
-
-// Legs leave the dog the same ground. Those that are kept for no doghouse change no check.
-pub proof fn legs_change_only_a_shadow(design: Design, minute: Int) {
-  require 0 <= minute <= minutes_in_day
-  claim Ground(design) == Ground(without_legs(design))
-  claim has_legs(design) or true_light(design, minute) == true_light(without_legs(design), minute)
-
-  if has_legs(design) { return }
-  spec (plain, sun) = (without_legs(design), Sun(design, minute))
-  prove identical(sun, Sun(plain, minute))
-  prove identical(shadows.solids(plain), shadows.solids(design))
-  prove every found: Bed {
-    is_bed_in(plain, sun, found) == is_bed_in(design, sun, found)
-  }
-}
-
-// The minute at which to show a gap in the model.
-pub fn Day.minute_to_show(self, gap: Spell) -> Int {
-  require @gaps().has(gap)
-  claim gap.from <= result <= gap.to and true_light(@design, result) == :exposed
-
-  // A gap may hold a lone check that found shade, but never two in a row.
-  middle = (gap.from + gap.to) / 2
-  if @checks[middle] == :exposed { middle } else { middle + 1 }
-}
-
-pub fn Day.exposed_minutes(self) -> Int {
-  claim result == minutes_in_sun(@checks)
-  claim (result > 0) == @checks.has(:exposed)
-
-  @gaps().sum(gap => gap.length())
-}
-
-pub fn Day.exposed_minutes_while_out(self) -> Int {
-  claim result == minutes_out_in_sun(@checks, @design.hours_out())
-  claim (result > 0) == is_ever_while_out(@design, :exposed)
-
-  proof checks_cover_hours_out(self, :exposed)
-  prove (minutes_out_in_sun(@checks, @design.hours_out()) > 0)
-    == is_found_while_out(@checks, @design.hours_out(), :exposed)
-
-  @gaps_while_out().sum(gap => gap.length())
-}
-
-pub fn Day.has_sun_while_out(self) -> Bool {
-  claim result == (is_ever_while_out(@design, :exposed) or is_ever_while_out(@design, :shaded))
-
-  proof checks_cover_hours_out(self, :exposed)
-  proof checks_cover_hours_out(self, :shaded)
-  prove every spell in @spells {
-    if spell.is_out and spell.light != :night {
-      is_out(@design.hours_out(), spell.to - 1)
-        and (@checks[spell.to - 1] != :night or @checks[spell.to] != :night)
-    }
-  }
-
-  @spells.any(spell => spell.is_out and spell.light != :night)
-}
-
-pub fn Day.has_sun(self) -> Bool {
-  claim result == any light in @checks { light != :night }
-
-  prove every spell in @spells {
-    if spell.light != :night {
-      @checks[spell.to - 1] != :night or @checks[spell.to] != :night
-    }
-  }
-
-  @spells.any(spell => spell.light != :night)
-}
-
 // The time between two checks takes the worse of them, so that a gap is never reported short.
 table between(before: Light, after: Light) -> Light {
   :exposed | _        => :exposed
@@ -328,4 +177,120 @@ fn spells_from(checks: [Light], hours_out: [Period]) -> List<Spell> {
   }
 
   spells
+}
+
+// A day can only be made here, and keeps its design, so it can't be taken for another design's.
+pub type Day {
+  pub readonly design: Design,
+  pub readonly checks: List<Light>,
+  pub readonly spells: List<Spell>,
+}
+  // Every minute from 0:00 to 24:00 is judged, and the spells say what was found.
+  claim @checks.size == 24 * 60 + 1
+  claim every minute in 0..=24 * 60 { @checks[minute] == true_light(@design, minute) }
+  claim tell_of(@spells, @checks, @design.hours_out())
+
+pub fn Day.new(design: Design) -> Day {
+  claim identical(result.design, design)
+
+  survey = Survey(design)
+  checks = List.filled_by(check_count, minute => survey.light_at(minute))
+  Day { design, spells: spells_from(checks, design.hours_out()), checks }
+}
+
+// The whole day.
+
+pub fn Day.has_sun(self) -> Bool {
+  claim result == any light in @checks { light != :night }
+
+  prove every spell in @spells {
+    if spell.light != :night {
+      @checks[spell.to - 1] != :night or @checks[spell.to] != :night
+    }
+  }
+
+  @spells.any(spell => spell.light != :night)
+}
+
+// These are the hours that the page and the download list, cut where the dog goes out or comes in.
+pub fn Day.gaps(self) -> List<Spell> {
+  claim result.is_empty() == not @checks.has(:exposed)
+
+  // No minute of the day at which the dog has no shade is left out of them.
+  claim every minute in 0..=24 * 60 {
+    if true_light(@design, minute) == :exposed {
+      any gap in result { gap.from <= minute <= gap.to }
+    }
+  }
+
+  // Every minute in them has a check with no shade at one end.
+  claim every gap in result {
+    gap.light == :exposed and is_true_to(gap, @checks, @design.hours_out())
+  }
+
+  claim result.sum(gap => gap.to - gap.from) == minutes_in_sun(@checks)
+
+  @spells.filter(spell => spell.light == :exposed)
+}
+
+pub fn Day.exposed_minutes(self) -> Int {
+  claim result == minutes_in_sun(@checks)
+  claim (result > 0) == @checks.has(:exposed)
+
+  @gaps().sum(gap => gap.length())
+}
+
+// The minute at which to show a gap in the model.
+pub fn Day.minute_to_show(self, gap: Spell) -> Int {
+  require @gaps().has(gap)
+  claim gap.from <= result <= gap.to and true_light(@design, result) == :exposed
+
+  // A gap may hold a lone check that found shade, but never two in a row.
+  middle = (gap.from + gap.to) / 2
+  if @checks[middle] == :exposed { middle } else { middle + 1 }
+}
+
+// The hours when the dog is out, which are the whole day if none are given.
+
+pub fn Day.has_sun_while_out(self) -> Bool {
+  claim result == (is_ever_while_out(@design, :exposed) or is_ever_while_out(@design, :shaded))
+
+  proof checks_cover_hours_out(self, :exposed)
+  proof checks_cover_hours_out(self, :shaded)
+  prove every spell in @spells {
+    if spell.is_out and spell.light != :night {
+      is_out(@design.hours_out(), spell.to - 1)
+        and (@checks[spell.to - 1] != :night or @checks[spell.to] != :night)
+    }
+  }
+
+  @spells.any(spell => spell.is_out and spell.light != :night)
+}
+
+pub fn Day.gaps_while_out(self) -> List<Spell> {
+  claim every gap in result { @gaps().has(gap) and gap.is_out }
+  claim every gap in @gaps() { result.has(gap) or not gap.is_out }
+  claim result.sum(gap => gap.to - gap.from) == minutes_out_in_sun(@checks, @design.hours_out())
+
+  @spells.filter(spell => spell.light == :exposed and spell.is_out)
+}
+
+pub fn Day.exposed_minutes_while_out(self) -> Int {
+  claim result == minutes_out_in_sun(@checks, @design.hours_out())
+  claim (result > 0) == is_ever_while_out(@design, :exposed)
+
+  proof checks_cover_hours_out(self, :exposed)
+  prove (minutes_out_in_sun(@checks, @design.hours_out()) > 0)
+    == is_found_while_out(@checks, @design.hours_out(), :exposed)
+
+  @gaps_while_out().sum(gap => gap.length())
+}
+
+pub fn Day.gaps_at_other_hours(self) -> List<Spell> {
+  claim every gap in result { @gaps().has(gap) and not gap.is_out }
+  claim every gap in @gaps() { result.has(gap) or gap.is_out }
+  claim result.sum(gap => gap.to - gap.from)
+    == minutes_in_sun(@checks) - minutes_out_in_sun(@checks, @design.hours_out())
+
+  @spells.filter(spell => spell.light == :exposed and not spell.is_out)
 }

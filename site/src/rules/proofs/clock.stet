@@ -1,6 +1,31 @@
 // Why a clock only turns the day round, and so keeps its total.
 part of shade
 
+// The clock and the hours out never hide, lengthen or shorten a gap.
+pub proof fn gaps_are_kept(timed: Day, plain: Day) {
+  require identical(plain.design, in_sun_time(timed.design))
+
+  // Every check is moved by the same number of minutes.
+  spec lead = timed.design.clock.lead(timed.design.day)
+  claim every i in 0..check_count {
+    timed.checks[i] == plain.checks[(i - lead).floor_mod(minutes_in_day)]
+  }
+
+  claim timed.gaps_while_out().sum(gap => gap.to - gap.from)
+      + timed.gaps_at_other_hours().sum(gap => gap.to - gap.from)
+    == plain.exposed_minutes()
+  claim timed.exposed_minutes() == plain.exposed_minutes()
+
+  prove every i in 0..check_count {
+    timed.checks[i] == plain.checks[(i - lead).floor_mod(minutes_in_day)]
+  } by {
+    light_follows_the_sun(timed.design, i)
+  }
+
+  ends_meet(plain.design)
+  turning_keeps_total(timed.checks, plain.checks, lead)
+}
+
 spec fn gap_marks(checks: [Light]) -> [Bool] {
   range_list(1, checks.size).map(i => checks[i - 1] == :exposed or checks[i] == :exposed)
 }
