@@ -1,10 +1,11 @@
 // The ways that a dog could get out of a run, or that its gate couldn't be used.
 import ./design { Design, has_legs, in_sun_time, without_legs }
+import ./distance { are_within, is_on, nearest_within }
 import ./fence { gate_width }
 import ./geometry { Point, Rect, Side }
 import ./reach { Ground, can_come_in }
 import ./sections { porch_depth }
-import ./step { Step, are_within, is_on, is_step }
+import ./step { Step, is_step }
 
 pub type Hazard =
   | step(Step)
@@ -97,7 +98,7 @@ fn can_be_climbed(design: Design, side: Side) -> Bool {
 
   open = design.unroofed_area() else return false
   design.styles.on(side) == :chain_link
-    and step.leap_between(design.floor().edge(side), open, design.dog.leap) is not none
+    and nearest_within(design.floor().edge(side), open, design.dog.leap) is not none
 }
 
 // Whether any of a side of the fence has no solid roof on it.

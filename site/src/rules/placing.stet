@@ -1,8 +1,9 @@
 // Finds a place for the doghouse where it's no step over the fence, and isn't in the dog's way.
 import ./design { Design }
+import ./distance { squared_distance }
 import ./geometry { Point, Rect }
 import ./reach { Ground, can_come_in, can_roam, is_open }
-import ./step { is_step, squared_distance }
+import ./step { is_step }
 
 // The doghouse is moved this many centimeters at a time, unless it fits only between two of them.
 pub const nudge = 10

@@ -1,5 +1,6 @@
 // Notices when the doghouse's roof is a step over the fence.
 import ./design { Design, without_legs }
+import ./distance { are_within, is_on, nearest_within, squared_distance, squares_keep_order }
 import ./geometry { Point, Rect, Side }
 
 part proofs/step
@@ -10,14 +11,6 @@ pub data Step { from: Point, to: Point, side: Side, rise: Int }
 
 pub fn Step.distance(self) -> Int {
   F64(squared_distance(@from, @to)).sqrt().round().to_int_clamped()
-}
-
-pub fn squared_distance(a: Point, b: Point) -> Int {
-  (a.x - b.x) * (a.x - b.x) + (a.y - b.y) * (a.y - b.y)
-}
-
-pub spec fn is_on(point: Point, area: Rect) -> Bool {
-  area.left <= point.x <= area.right and area.front <= point.y <= area.back
 }
 
 // Whether a dog that stands on the roof at `from` could get out at `to`, if it could leap that far.
@@ -57,7 +50,7 @@ pub fn find(design: Design) -> Step? {
   if rise > design.dog.jump { return none }
 
   steps = Side.all.filter_map(side => {
-    (from, to) = try leap_between(roof, open.edge(side), design.dog.leap)
+    (from, to) = try nearest_within(roof, open.edge(side), design.dog.leap)
     Step { from, to, side, rise }
   })
 
@@ -67,51 +60,6 @@ pub fn find(design: Design) -> Step? {
 // A doghouse that's a step on the ground is still noticed on legs.
 pub proof fn legs_hide_no_step(design: Design) {
   claim if find(without_legs(design)) is not none { find(design) is not none }
-}
-
-pub spec fn are_within(a: Point, b: Point, leap: Int) -> Bool {
-  (a.x - b.x) * (a.x - b.x) + (a.y - b.y) * (a.y - b.y) <= leap * leap
-}
-
-// The nearest two points, if they're within a leap of each other.
-pub fn leap_between(start: Rect, goal: Rect, leap: Int) -> (Point, Point)? {
-  proved require start.left <= start.right and start.front <= start.back
-  proved require goal.left <= goal.right and goal.front <= goal.back
-  claim if result is some((from, to)) {
-    is_on(from, start) and is_on(to, goal) and are_within(from, to, leap)
-  }
-
-  claim if result is none {
-    every a: Point {
-      every b: Point {
-        not (is_on(a, start) and is_on(b, goal) and are_within(a, b, leap))
-      }
-    }
-  }
-
-  to = goal.nearest_to(start.middle())
-  from = start.nearest_to(to)
-  if squared_distance(from, to) <= leap * leap { return (from, to) }
-
-  // No other two points are nearer along either axis, so none are nearer in all.
-  prove every a: Point {
-    every b: Point {
-      not (is_on(a, start) and is_on(b, goal) and are_within(a, b, leap))
-    }
-  } by {
-    if is_on(a, start) and is_on(b, goal) {
-      // The argument is the same for each axis.
-      squares_keep_order(from.x - to.x, a.x - b.x)
-      squares_keep_order(from.y - to.y, a.y - b.y)
-    }
-  }
-
-  none
-}
-
-proof fn squares_keep_order(small: Int, large: Int) {
-  require small.abs() <= large.abs()
-  claim small * small <= large * large
 }
 
 // How far the nearest way out is beyond the dog's leap, if only that keeps the doghouse from being
