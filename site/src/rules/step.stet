@@ -1,4 +1,14 @@
-// Notices when the doghouse's roof is a step over the fence.
+// Notices when the doghouse's roof is a step over the fence. It is one if the top of the run is
+// within the dog's jump of it, and a way out is within the dog's leap.
+//
+// The leap is measured in three ways, since each gives something that the others can't:
+// - `find` needs the leap's two ends and its side, to draw it and to describe it. So it looks for
+//   the nearest points, and has their distance only as a square.
+// - `room_to_spare` needs an exact length, however far beyond the leap. `clearance` gives that with
+//   no square root, since the shortest leap is never a slanted one.
+// - `zones_out_of_range` has no roof to measure from. It turns `clearance` round, to give all the
+//   places where one could stand.
+// Their claims tie all three to `is_step`, so they can't disagree.
 import ./design { Design, without_legs }
 import ./distance { are_within, is_on, nearest_within, squared_distance, squares_keep_order }
 import ./geometry { Point, Rect, Side }
@@ -37,6 +47,10 @@ pub spec fn is_step(design: Design) -> Bool {
   }
 }
 
+// Whether the dog could scramble from the doghouse's roof up to the top of the run. `is_route` says
+// this in its own words, so that the claims would catch a slip here.
+fn is_within_jump(design: Design) -> Bool { design.height - design.house_top() <= design.dog.jump }
+
 pub fn find(design: Design) -> Step? {
   claim if result is some(step) { is_way_out(design, step.from, step.to) }
   claim (result is none) == not is_step(design)
@@ -46,9 +60,9 @@ pub fn find(design: Design) -> Step? {
 
   roof = try design.house_base()
   open = try design.unroofed_area()
-  rise = design.height - design.house_top()
-  if rise > design.dog.jump { return none }
+  if not is_within_jump(design) { return none }
 
+  rise = design.height - design.house_top()
   steps = Side.all.filter_map(side => {
     (from, to) = try nearest_within(roof, open.edge(side), design.dog.leap)
     Step { from, to, side, rise }
@@ -76,7 +90,7 @@ pub fn room_to_spare(design: Design) -> Int? {
 
   roof = try design.house_base()
   open = try design.unroofed_area()
-  if design.height - design.house_top() > design.dog.jump { return none }
+  if not is_within_jump(design) { return none }
   spare = clearance(roof, open) - design.dog.leap
   proof is_step_if_near(design, roof, open)
   proof is_no_step_if_far(design, roof, open)
@@ -120,7 +134,7 @@ pub fn zones_out_of_range(design: Design) -> List<Rect> {
 
   floor = design.floor()
   open = design.unroofed_area() else return [floor]
-  if design.house_top() + design.dog.jump < design.height { return [floor] }
+  if not is_within_jump(design) { return [floor] }
   margin = design.dog.leap + 1
   proof if design.house_base() is some(base) {
     is_step_if_near(design, base, open)

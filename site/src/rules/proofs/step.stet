@@ -25,7 +25,7 @@ proof fn is_no_step_if_far(design: Design, roof: Rect, open: Rect) {
 // The unroofed area spans the run, so the shortest leap is never a slanted one.
 proof fn is_step_if_near(design: Design, roof: Rect, open: Rect) {
   require design.house_base() == some(roof) and design.unroofed_area() == some(open)
-  require design.house_top() + design.dog.jump >= design.height
+  require is_within_jump(design)
   claim if not is_far(roof, open, design.dog.leap) { is_step(design) }
 
   (x, y) = (roof.left, roof.front)
@@ -37,7 +37,7 @@ proof fn is_step_if_near(design: Design, roof: Rect, open: Rect) {
 
 proof fn clearance_is_shortest(design: Design, roof: Rect, open: Rect) {
   require design.house_base() == some(roof) and design.unroofed_area() == some(open)
-  require design.house_top() + design.dog.jump >= design.height and clearance(roof, open) > 0
+  require is_within_jump(design) and clearance(roof, open) > 0
   claim is_shortest_route(design, clearance(roof, open))
 
   length = clearance(roof, open)
@@ -61,7 +61,7 @@ proof fn clearance_is_shortest(design: Design, roof: Rect, open: Rect) {
 
 proof fn leaps_straight(design: Design, roof: Rect, open: Rect, to: Point, length: Int) {
   require design.house_base() == some(roof) and design.unroofed_area() == some(open)
-  require design.house_top() + design.dog.jump >= design.height
+  require is_within_jump(design)
   require to.x == open.left or to.x == open.right or to.y == open.front or to.y == open.back
 
   spec from = roof.nearest_to(to)
