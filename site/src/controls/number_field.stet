@@ -1,6 +1,8 @@
 // A field whose number is sent on Enter, or as soon as the page is touched or scrolled anywhere
 // else. A browser would wait for the focus to leave, which a scroll or a finger's drag doesn't do.
 import browser
+import json { Json }
+import widgets/toasts
 
 // What a finger landed on, and how far down the window that was. The number that it sends changes
 // the findings, which can move the page under it.
@@ -59,4 +61,14 @@ pub view NumberField(label: Str, number: F64, on.enter: F64) {
       on.mount={watch(element)}
     />
   </label>
+}
+
+// The field takes any number. Given a type such as Latitude, it would refuse 95 without saying why.
+// So pass what it sends through this, which refuses with the message in that type's `where`.
+pub fn accept<T: Json + Owned>(number: F64) -> T? {
+  // `T.of` doesn't give the message, but a reader such as JSON's does.
+  json.decode<T>(json.encode(number)) catch refusal {
+    toasts.show(refusal.public_message(), kind: :error)
+    return none
+  }
 }

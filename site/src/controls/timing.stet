@@ -1,6 +1,5 @@
 // The clock that times are given by, and the hours when the dog is out.
 import icons { Icon }
-import widgets/toasts
 import ../plan
 import ../rules/calendar
 import ../rules/local_clock {
@@ -11,7 +10,7 @@ import ../rules/sun { minutes_in_day }
 import ../rules/units
 
 import ./fields { Group }
-import ./number_field { NumberField }
+import ./number_field { NumberField, accept }
 import ./towns { Town }
 
 pub view Timing() {
@@ -37,20 +36,19 @@ pub view Timing() {
   if clock.is_on { <HoursOut periods={plan.current.periods}/> }
 }
 
-// The field takes any number. Given a Longitude, it would refuse 200 without saying why.
-fn enter_longitude(degrees: F64) {
-  if Longitude.of(degrees) is some(longitude) {
-    plan.change(it => it.clock.longitude = longitude)
-  } else {
-    toasts.show("Give a longitude from -180 to 180.", kind: :error)
-  }
-}
-
 view Settings(clock: LocalClock) {
   live town = Town.all.first_where(town => town.clock() == clock)
 
   <div class="pair">
-    <NumberField label="Longitude" number={clock.longitude} on.enter={enter_longitude(value)}/>
+    <NumberField
+      label="Longitude"
+      number={clock.longitude}
+      on.enter={
+        if accept<Longitude>(value) is some(longitude) {
+          plan.change(it => it.clock.longitude = longitude)
+        }
+      }
+    />
     <label>
       "Or fill in from"
       <select

@@ -7,7 +7,7 @@ import ../rules/design { Latitude, Wall, max_walls }
 import ../rules/geometry { Side }
 import ../rules/units
 import ./fields { Group, SideChoices, Slider }
-import ./number_field { NumberField }
+import ./number_field { NumberField, accept }
 import ./towns { Town }
 
 // Across the equator, the same date is in the opposite season. Left alone, a summer's check would
@@ -21,15 +21,6 @@ fn move_to(latitude: Latitude) {
   }
 }
 
-// The field takes any number. Given a Latitude, it would refuse 95 without saying why.
-fn enter_latitude(degrees: F64) {
-  if Latitude.of(degrees) is some(latitude) {
-    move_to(latitude)
-  } else {
-    toasts.show("Give a latitude from -90 to 90.", kind: :error)
-  }
-}
-
 pub view Yard() {
   live town = Town.all.first_where(town => town.latitude == plan.current.latitude)
 
@@ -37,7 +28,11 @@ pub view Yard() {
 
   <Group title="Place and date">
     <div class="pair">
-      <NumberField label="Latitude" number={design.latitude} on.enter={enter_latitude(value)}/>
+      <NumberField
+        label="Latitude"
+        number={design.latitude}
+        on.enter={if accept<Latitude>(value) is some(latitude) { move_to(latitude) }}
+      />
       <label>
         "Or level with"
         <select value={@town} on.change={if value is some(chosen) { move_to(chosen.latitude) }}>
