@@ -11,7 +11,7 @@ import ../rules/units
 
 import ./fields { Group }
 import ./number_field { NumberField, accept }
-import ./towns { Town }
+import ./towns { Town, TownList }
 
 pub view Timing() {
   clock = plan.current.clock
@@ -49,16 +49,11 @@ view Settings(clock: LocalClock) {
         }
       }
     />
-    <label>
-      "Or fill in from"
-      <select
-        value={@town}
-        on.change={if value is some(chosen) { plan.change(it => it.clock = chosen.clock()) }}
-      >
-        <option value="" disabled>"Pick a town"</option>
-        for choice in Town.all { <option value={choice.name}>{choice.label}</option> }
-      </select>
-    </label>
+    <TownList
+      label="Or fill in from"
+      matching={@town}
+      on.pick={plan.change(it => it.clock = value.clock())}
+    />
   </div>
   <small>"West of Greenwich, as in the Americas, put a minus before it."</small>
   <div class="pair">

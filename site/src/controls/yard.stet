@@ -8,7 +8,7 @@ import ../rules/geometry { Side }
 import ../rules/units
 import ./fields { Group, SideChoices, Slider }
 import ./number_field { NumberField, accept }
-import ./towns { Town }
+import ./towns { Town, TownList }
 
 // Across the equator, the same date is in the opposite season. Left alone, a summer's check would
 // quietly become a winter's.
@@ -33,13 +33,7 @@ pub view Yard() {
         number={design.latitude}
         on.enter={if accept<Latitude>(value) is some(latitude) { move_to(latitude) }}
       />
-      <label>
-        "Or level with"
-        <select value={@town} on.change={if value is some(chosen) { move_to(chosen.latitude) }}>
-          <option value="" disabled>"Pick a town"</option>
-          for choice in Town.all { <option value={choice.name}>{choice.label}</option> }
-        </select>
-      </label>
+      <TownList label="Or level with" matching={@town} on.pick={move_to(value.latitude)}/>
     </div>
     <small>"South of the equator, put a minus before it."</small>
     <Slider
