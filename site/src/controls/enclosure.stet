@@ -4,7 +4,7 @@ import ../rules/geometry { Side }
 import ../rules/outline { panel_step }
 import ../rules/parts { DigGuard, Style }
 import ../rules/units
-import ./fields { Choices, Group, SideChoices, Slider }
+import ./fields { Choices, Group, SideChoices, Slider, Switch }
 
 const panel_lengths: List<Int> = [150, 200, 250]
 const fence_heights: List<Int> = [150, 180, 210, 240]
@@ -102,14 +102,10 @@ view Gate() {
       step={panel_step}
       on.slide={plan.preview(it => it.gate_at = value)}
     />
-    <label>
-      <input
-        type="checkbox"
-        role="switch"
-        checked={design.has_double_gate}
-        on.change={plan.change(it => it.has_double_gate = checked)}
-      />
-      "Double gate, with a porch between"
-    </label>
+    <Switch
+      label="Double gate, with a porch between"
+      is_on={design.has_double_gate}
+      on.flip={plan.change(it => it.has_double_gate = value)}
+    />
   </Group>
 }

@@ -65,6 +65,13 @@ pub view SideChoices(legend: Str, chosen: Side, on.choose: Side) {
   </Choices>
 }
 
+pub view Switch(label: Str, is_on: Bool, on.flip: Bool, ...input) {
+  <label>
+    <input type="checkbox" role="switch" checked={is_on} on.change={on.flip(checked)} .../>
+    {label}
+  </label>
+}
+
 pub view Group(title: Str, children: view()) {
   <section class="group" aria-label={title}>
     <h3>{title}</h3>

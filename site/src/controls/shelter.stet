@@ -6,7 +6,7 @@ import ../rules/outline { panel_step }
 import ../rules/parts { Cover, Doghouse }
 import ../rules/placing { nudge }
 import ../rules/units
-import ./fields { Choices, Group, SideChoices, Slider }
+import ./fields { Choices, Group, SideChoices, Slider, Switch }
 
 const leg_lengths: List<LegLength> = [0, 10, 20, 30]
 
@@ -106,13 +106,9 @@ view Placing(base: Rect) {
       on.slide={plan.preview(it => it.house_front = value)}
     />
   </div>
-  <label>
-    <input
-      type="checkbox"
-      role="switch"
-      checked={design.is_house_turned}
-      on.change={plan.change(it => it.is_house_turned = checked)}
-    />
-    "Turn it a quarter round"
-  </label>
+  <Switch
+    label="Turn it a quarter round"
+    is_on={design.is_house_turned}
+    on.flip={plan.change(it => it.is_house_turned = value)}
+  />
 }

@@ -8,8 +8,7 @@ import ../rules/local_clock {
 import ../rules/periods { Period, max_periods }
 import ../rules/sun { minutes_in_day }
 import ../rules/units
-
-import ./fields { Group }
+import ./fields { Group, Switch }
 import ./number_field { NumberField, accept }
 import ./towns { Town, TownList }
 
@@ -17,16 +16,12 @@ pub view Timing() {
   clock = plan.current.clock
 
   <Group title="Your clock">
-    <label>
-      <input
-        type="checkbox"
-        role="switch"
-        id="use-clock"
-        checked={clock.is_on}
-        on.change={plan.change(it => it.clock.is_on = checked)}
-      />
-      "Use my clock"
-    </label>
+    <Switch
+      label="Use my clock"
+      id="use-clock"
+      is_on={clock.is_on}
+      on.flip={plan.change(it => it.clock.is_on = value)}
+    />
     if clock.is_on {
       <Settings clock={clock}/>
     } else {
