@@ -56,7 +56,7 @@ test "from above, the sides' names are drawn over all else, and clear of the hou
     tab.click("From above")
     expect tab.count(css(".side-name")) == 4
       and tab.count(css(".side-name ~ :not(.side-name)")) == 0
-    hours = tab.bounding_boxes(css(".track text"))
+    hours = tab.bounding_boxes(css(".sun-path text"))
     expect hours.size == 5
     for name in tab.bounding_boxes(css(".side-name")) {
       expect not hours.any(hour => hour.overlaps(name))

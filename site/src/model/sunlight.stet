@@ -22,7 +22,7 @@ pub view Shadows(design: Design, sun: Sun) {
 
 // The half of the sky that's on the viewer's side, or else the far half.
 pub view Sky(design: Design, lens: Lens, sun: Sun, is_near: Bool) {
-  <Track design={design} lens={lens} sun={sun} is_near={is_near}/>
+  <SunPath design={design} lens={lens} sun={sun} is_near={is_near}/>
   if is_in_half(sun, lens, is_near) {
     <g class="sun" transform="translate({camera.pair(lens.project(on_dome(lens, sun.toward)))})">
       <circle r="34" opacity="0.16"/>
@@ -32,8 +32,8 @@ pub view Sky(design: Design, lens: Lens, sun: Sun, is_near: Bool) {
   }
 }
 
-view Track(design: Design, lens: Lens, sun: Sun, is_near: Bool) {
-  <g class="track">
+view SunPath(design: Design, lens: Lens, sun: Sun, is_near: Bool) {
+  <g class="sun-path">
     for minute in 0..minutes_in_day by minutes_a_dot {
       passing = Sun(design, minute)
       if not is_in_half(passing, lens, is_near) { continue }

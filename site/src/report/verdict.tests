@@ -88,7 +88,7 @@ test "with the clock on, every time is clock time, and is called that" {
   expect (tab.attribute(css(".spell.exposed"), "points") else "").starts_with("928,0 ")
 
   // The sun rises at 5:52 and sets at 20:48, so the path is marked at 6:00 and not at 21:00.
-  expect tab.texts(css(".track text")).sorted() == ["12:00", "15:00", "18:00", "6:00", "9:00"]
+  expect tab.texts(css(".sun-path text")).sorted() == ["12:00", "15:00", "18:00", "6:00", "9:00"]
   tab.type("Clock time", "800")
   expect tab.is_visible("13:20 clock time") and tab.is_visible("Sun 66° high, in the south")
   tab.click("15:28–18:39")
