@@ -82,10 +82,15 @@ pub fn list(design: Design) -> List<Line> {
 
   kit = Kit(design)
   (panels, gates) = (panel_lines(design, kit), gate_lines(design, kit))
-  (posts, others) = (post_lines(design, kit), extras(design))
-  proof adds_up(panels, gates, posts, others)
-  proof keeps_the_legs(panels, gates, posts, others, design)
-  (panels + gates + posts + others).filter(line => line.count > 0)
+  posts = post_lines(design, kit)
+  others = cover_lines(design) + guard_lines(design) + house_lines(design)
+  legs = leg_lines(design)
+  proof buys_nothing_else(panels, :panel)
+  proof buys_nothing_else(gates, :gate)
+  proof buys_nothing_else(posts, :post)
+  proof buys_nothing_else(others, :other)
+  proof buys_nothing_else(legs, :leg)
+  panels + gates + posts + others + legs
 }
 
 // What the list leaves out.
@@ -128,19 +133,8 @@ fn panel_lines(design: Design, kit: Kit) -> List<Line> {
   })
 }
 
-fn extras(design: Design) -> List<Line> {
-  claim are_all(result, :other)
-  claim if has_legs(design) {
-    end_with_legs(result, design) and result[result.size - 2].count > 0
-  }
-
-  claim bought(result, "Doghouse leg") == design.legs().size
-
-  cover_lines(design) + guard_lines(design) + house_lines(design)
-}
-
 fn gate_lines(design: Design, kit: Kit) -> List<Line> {
-  proved require kit.gates >= 0 and every stack in kit.panels { stack.count > 0 }
+  proved require kit.gates > 0 and kit.panels.sum(stack => stack.count) > 0
   claim are_all(result, :gate)
   claim bought(result, "Mesh gate with hinges") == kit.gates
   claim bought(result, "Latch with a locking clip") == kit.gates
@@ -168,12 +162,15 @@ fn post_lines(design: Design, kit: Kit) -> List<Line> {
   claim bought(result, "Porch post") == kit.posts.porch
 
   size = units.meters(design.height + post_footing)
-  [
+  lines: List<Line> = [
     Line { count: kit.posts.corner, item: "Corner post", size },
     Line { count: kit.posts.line, item: "Line post", size },
     Line { count: kit.posts.gate, item: "Gate post", size },
     Line { count: kit.posts.porch, item: "Porch post", size },
   ]
+
+  // A small run may have no line post, and a single gate has no porch.
+  lines.filter(line => line.count > 0)
 }
 
 // How long the rails are, and how far they're spread. No post stands inside the run, so they go
@@ -193,12 +190,15 @@ fn cover_lines(design: Design) -> List<Line> {
   area = design.covered_area() else return []
   (long, short) = (max(area.width(), area.depth()), min(area.width(), area.depth()))
   (span, spread) = rails_under(design, area)
-  ties = if design.cover == :solid_roof { 0 } else { 2 * (long + short) / tie_spacing }
-  [
+  var lines: List<Line> = [
     Line { count: 1, item: design.cover.label, size: units.by(long, short) },
     Line { count: spread.ceil_div(rail_spacing) + 1, item: "Roof rail", size: units.meters(span) },
-    Line { count: ties, item: "Cloth tie" },
   ]
+  if design.cover != :solid_roof {
+    lines.push(Line { count: 2 * (long + short) / tie_spacing, item: "Cloth tie" })
+  }
+
+  lines
 }
 
 fn guard_lines(design: Design) -> List<Line> {
@@ -229,12 +229,14 @@ fn house_lines(design: Design) -> List<Line> {
 
   house = design.house
   if house == :no_house { return [] }
-  [
-    Line { count: 1, item: house.label, size: units.by(house.length, house.width) },
-    Line {
-      count: design.legs().size,
-      item: "Doghouse leg",
-      size: units.meters(design.house_lift()),
-    },
-  ]
+  [Line { count: 1, item: house.label, size: units.by(house.length, house.width) }]
+}
+
+fn leg_lines(design: Design) -> List<Line> {
+  claim are_all(result, :leg)
+  claim bought(result, "Doghouse leg") == design.legs().size
+
+  legs = design.legs()
+  if legs.is_empty() { return [] }
+  [Line { count: legs.size, item: "Doghouse leg", size: units.meters(design.house_lift()) }]
 }
