@@ -1,6 +1,12 @@
+// What the page's tests share. The rules' tests have theirs in rules/samples.tests.
 import json
 import test_tabs { BrowserTab, open_blank_tab }
+import ./plan
 import ./rules/design { Design }
+import ./rules/samples { minneapolis }
+
+// Its gap is from 15:28 to 18:39.
+pub const example_with_clock = Design { ..plan.example, clock: minneapolis }
 
 // Opens the page as it would be for someone who had saved this design.
 pub fn open_with(design: Design) -> BrowserTab {

@@ -1,5 +1,5 @@
 import test_tabs { css, open_tab }
-import ./helpers { open_with, saved_design }
+import ./helpers { example_with_clock, open_with, saved_design }
 import ./rules/design { Dog }
 import ./rules/samples { minneapolis, out }
 
@@ -30,7 +30,7 @@ test "a link opens the same design in another browser, and a reload keeps later 
 }
 
 test "a link and a reload keep the clock and the hours out" {
-  timed = Design { ..plan.example, clock: minneapolis, periods: [out(8.0, 12.0), out(16.0, 18.0)] }
+  timed = Design { ..example_with_clock, periods: [out(8.0, 12.0), out(16.0, 18.0)] }
   tab = open_tab(link_to(timed), browser: "friend")
   for _ in 0..2 {
     expect tab.is_visible("2 h with no shade while the dog is out on July 21")

@@ -1,9 +1,8 @@
 import json
 import test_tabs { BrowserTab, css, wait }
-import ../helpers { open_on_phone, open_with, saved_design, swipe }
+import ../helpers { example_with_clock, open_on_phone, open_with, saved_design, swipe }
 import ../plan
 import ../rules/design { Design, Latitude }
-import ../rules/samples { minneapolis }
 
 with test_tabs
 
@@ -66,17 +65,15 @@ fn touch(tab: BrowserTab, gesture: Elsewhere) {
 fn outcome(tab: BrowserTab, field: Str) -> (List<Text>, Design) {
   said = [tab.value(field)] + tab.texts(css(".verdict h2, .gaps li, .midday, .toast"))
   design = saved_design(tab)
-  if design != start { tab.click("Undo") }
+  if design != example_with_clock { tab.click("Undo") }
   wait(6s)
   (said, design)
 }
 
-const start = Design { ..plan.example, clock: minneapolis }
-
 test "any entry, at any touch elsewhere, does what Enter does, and nothing until then" {
   set_time_limit(6m)
   (topic, field) = each(("Yard", "Latitude"), ("Clock", "Longitude"))
-  tab = open_on_phone("/?plan={json.encode(start).percent_encode()}")
+  tab = open_on_phone("/?plan={json.encode(example_with_clock).percent_encode()}")
   tab.tap(topic)
   for entry in ["64.8", "-33", "200", "-", ""] {
     type_by_touch(tab, field, entry)
@@ -86,7 +83,7 @@ test "any entry, at any touch elsewhere, does what Enter does, and nothing until
     for gesture in Elsewhere.all {
       type_by_touch(tab, field, entry)
       tab.tap(field)
-      expect saved_design(tab) == start and tab.is_focused(field)
+      expect saved_design(tab) == example_with_clock and tab.is_focused(field)
       touch(tab, gesture)
       is_sent = saved_design(tab) == on_enter.1
       if gesture is not :tap | :wheel { tab.finger_up() }

@@ -1,5 +1,5 @@
 import test_tabs { BrowserTab, css, open_tab }
-import ../helpers { download, open_with, saved_design }
+import ../helpers { download, example_with_clock, open_with, saved_design }
 import ../rules/design { Design }
 import ../rules/samples { minneapolis, out }
 
@@ -115,7 +115,7 @@ test "up to three periods are added, and the right one is changed, removed and b
 }
 
 test "with the clock off the whole day is judged, and its settings and the periods are kept" {
-  design = Design { ..plan.example, clock: minneapolis, periods: [out(16.0, 18.0)] }
+  design = Design { ..example_with_clock, periods: [out(16.0, 18.0)] }
   tab = open_clock(design)
   tab.click("Use my clock")
   tab.reload()

@@ -1,9 +1,10 @@
 import test_tabs { css }
 import ../helpers { open_with }
+import ../rules/samples { on_equator }
 
 with test_tabs
 
-const covered_on_left = Design { latitude: 0.0, day: 80, cover: :dense_cloth }
+const covered_on_left = Design { ..on_equator, cover: :dense_cloth }
 
 test "the dog lies in the middle of the shade, and sits up when there's none" {
   tab = open_with(covered_on_left)

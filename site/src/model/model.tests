@@ -1,6 +1,7 @@
 import test_tabs { BrowserTab, css, open_tab }
 import ../helpers { open_with }
 import ../rules/design { Wall }
+import ../rules/samples { on_equator }
 
 with test_tabs
 
@@ -30,7 +31,7 @@ fn numbers_in(tab: BrowserTab, target: Str, name: Str) -> List<Int> {
 
 test "from above a run that faces east, the morning sun and the E are in front of it" {
   // The yard's radius is 255, and a sun that's 45° high is 0.707 of that from the middle.
-  tab = open_with(Design { latitude: 0.0, day: 80, facing: 90 })
+  tab = open_with(Design { ..on_equator, facing: 90 })
   tab.click("From above")
   tab.type("Sun time", "540")
   expect numbers_in(tab, css(".sun"), "transform") == [0, 180]

@@ -1,7 +1,7 @@
 import test_tabs { BrowserTab, css, open_tab }
 import ../helpers { open_with }
 import ../rules/design { Design, Styles }
-import ../rules/samples { boarded }
+import ../rules/samples { boarded, on_equator }
 
 with test_tabs
 
@@ -80,8 +80,7 @@ test "legs add one line to the kit and to the download, just after the doghouse'
 
 test "the download has the kit, the weak spots, the hours and the warning" {
   tab = open_with(Design {
-    latitude: 0.0,
-    day: 80,
+    ..on_equator,
     cover: :dense_cloth,
     dig_guard: :skirt,
     has_double_gate: false,

@@ -1,12 +1,12 @@
 import test_tabs { css, open_tab, wait }
-import ../helpers { link_with, open_with }
-import ../rules/samples { minneapolis, out }
+import ../helpers { example_with_clock, link_with, open_with }
+import ../rules/samples { minneapolis, on_equator, out }
 
 with test_tabs
 
 test "following the suggestions closes the gaps, as each one says it will" {
   // The gaps are 5:59 to 9:37 and 16:44 to 18:01. A solid right side, to the east, ends the first.
-  tab = open_with(Design { latitude: 0.0, day: 80, cover: :dense_cloth })
+  tab = open_with(Design { ..on_equator, cover: :dense_cloth })
   wait(1s)
   expect tab.has_text(css(".suggestion"), "leaves 1 h 17 min")
   tab.click("Make the right side solid")
@@ -72,11 +72,10 @@ test "a suggestion says what it leaves of both totals" {
   expect suggestion_for(Design { ..under_cloth, periods: [out(6.0, 20.0)] }) == [
     "Make the right side solid leaves 1 h 4 min while the dog is out, and 1 h 53 min in the whole day",
   ]
-  expect suggestion_for(Design { ..plan.example, clock: minneapolis, periods: [out(16.0, 18.0)] })
+  expect suggestion_for(Design { ..example_with_clock, periods: [out(16.0, 18.0)] })
     == ["Start the roof from the back closes every gap, while the dog is out and at other hours"]
 }
 
 test "nothing is suggested for a gap at other hours" {
-  expect suggestion_for(Design { ..plan.example, clock: minneapolis, periods: [out(8.0, 15.0)] })
-    .is_empty()
+  expect suggestion_for(Design { ..example_with_clock, periods: [out(8.0, 15.0)] }).is_empty()
 }

@@ -1,12 +1,11 @@
 import test_tabs { css, open_tab, wait }
 import ../helpers { link_with, open_with }
 import ../rules/design { Styles }
-import ../rules/samples { minneapolis, out }
+import ../rules/samples { minneapolis, on_equator, out }
 
 with test_tabs
 
-// The sun goes straight overhead, and is up from 6:00 to 18:00.
-const solid_ends = Design { latitude: 0.0, day: 80, styles: Styles { left: :solid, right: :solid } }
+const solid_ends = Design { ..on_equator, styles: Styles { left: :solid, right: :solid } }
 
 test "the hill is marked where the shade is too narrow" {
   tab = open_with(solid_ends)
@@ -22,7 +21,7 @@ test "a mark begins and ends with its gap, even between two of the slider's step
 }
 
 test "shadows follow the slider, and there are none at night" {
-  tab = open_with(Design { latitude: 0.0, day: 80, cover: :dense_cloth })
+  tab = open_with(Design { ..on_equator, cover: :dense_cloth })
   tab.type("Sun time", "900")
 
   // At 15:00 the sun is 45° to the left, so the cover's shadow is 180 cm to the right of it.

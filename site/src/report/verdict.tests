@@ -1,12 +1,10 @@
 import test_tabs { BrowserTab, css, open_tab, wait }
-import ../helpers { download, open_with }
+import ../helpers { download, example_with_clock, open_with }
 import ../rules/design { Design, Styles }
 import ../rules/local_clock { LocalClock, Longitude }
-import ../rules/samples { minneapolis, out }
+import ../rules/samples { minneapolis, on_equator, out }
 
 with test_tabs
-
-const on_equator = Design { latitude: 0.0, day: 80 }
 
 test "each gap is listed, and pressing one shows it in the model" {
   // The cover's shadow has room for the dog from 9:37 to 16:44. The sun is up from 6:00 to 18:00.
@@ -79,7 +77,7 @@ test "while the clock is off, the findings point to it" {
 }
 
 test "with the clock on, every time is clock time, and is called that" {
-  tab = open_with(Design { ..plan.example, clock: minneapolis })
+  tab = open_with(example_with_clock)
   wait(1s)
   expect tab.texts(css(".midday")) == ["Times are clock time, and the sun is highest at 13:20."]
   expect not tab.screen().lower_ascii().contains("sun time")
@@ -132,8 +130,6 @@ fn findings(tab: BrowserTab) -> List<Text> {
   expect tab.has_text(css(".verdict"), "Shade is not proof of a safe temperature.")
   tab.texts(css(".verdict h2, .gaps li, .other-hours h3, .other-hours p"))
 }
-
-const example_with_clock = Design { ..plan.example, clock: minneapolis }
 
 test "a gap is cut where the dog goes out and comes in, on the page and in the download" {
   tab = open_with(Design { ..example_with_clock, periods: [out(8.0, 12.0), out(16.0, 18.0)] })

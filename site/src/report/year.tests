@@ -1,5 +1,5 @@
 import test_tabs { css, wait }
-import ../helpers { open_with }
+import ../helpers { example_with_clock, open_with }
 import ../rules/samples { minneapolis, out }
 
 with test_tabs
@@ -46,11 +46,7 @@ test "each month is shifted by its own date's difference from sun time" {
 }
 
 test "each month marks the hours out, and gives both totals" {
-  tab = open_with(Design {
-    ..plan.example,
-    clock: minneapolis,
-    periods: [out(8.0, 12.0), out(16.0, 18.0)],
-  })
+  tab = open_with(Design { ..example_with_clock, periods: [out(8.0, 12.0), out(16.0, 18.0)] })
 
   wait(1s)
   expect tab.texts(css(".month[aria-label^=March] .totals > span")) == ["1 h 8 min", "1 h 46 min"]
@@ -71,7 +67,7 @@ test "each month marks the hours out, and gives both totals" {
 }
 
 test "a month in which the dog is out only in the dark says so" {
-  tab = open_with(Design { ..plan.example, clock: minneapolis, periods: [out(18.0, 7.0)] })
+  tab = open_with(Design { ..example_with_clock, periods: [out(18.0, 7.0)] })
   wait(1s)
   expect tab.is_visible("December 21: No sun while the dog is out, No gaps in the whole day")
   expect tab.is_visible("July 21: 39 min while the dog is out, 3 h 11 min in the whole day")

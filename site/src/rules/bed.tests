@@ -1,4 +1,4 @@
-fn rect(left: Int, front: Int, right: Int, back: Int) -> Rect { Rect { left, front, right, back } }
+import ./samples { rect }
 
 const run = Ground { floor: rect(0, 0, 600, 200), house: none, doorway: rect(0, 0, 100, 40) }
 

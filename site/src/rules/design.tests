@@ -1,6 +1,4 @@
-import ./samples { minneapolis, out }
-
-fn rect(left: Int, front: Int, right: Int, back: Int) -> Rect { Rect { left, front, right, back } }
+import ./samples { minneapolis, out, rect }
 
 test "the doghouse, the gate and the cover stay in a run that shrinks" {
   small = Design {

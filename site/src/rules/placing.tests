@@ -1,7 +1,5 @@
 import ./design { Dog }
-
-// The box is 110 by 80 cm and 70 cm high. The fence is 180 cm, and the dog jumps 150 and leaps 120.
-const boxed = Design { house: :sled_box, house_left: 250, house_front: 160 }
+import ./samples { boxed }
 
 test "a better place is the nearest one, and a narrow run has none" {
   expect better_place(Design { ..boxed, house_left: 490, house_front: 320 })

@@ -1,4 +1,4 @@
-fn rect(left: Int, front: Int, right: Int, back: Int) -> Rect { Rect { left, front, right, back } }
+import ./samples { rect }
 
 fn around(points: [(F64, F64)]) -> Polygon { Polygon.around(points.map(((x, y)) => Spot { x, y })) }
 

@@ -1,10 +1,21 @@
-// Generated designs lean toward the ends of their ranges. These are spread evenly, as people's are.
+// The designs and other values that several files' tests share.
 import random
 import ./design { Design, Dog, Styles, Wall }
-import ./geometry { Side }
+import ./geometry { Rect, Side }
 import ./local_clock { LocalClock, SummerTime }
 import ./parts { Cover, DigGuard, Doghouse, Style }
 import ./periods { Period }
+
+pub fn rect(left: Int, front: Int, right: Int, back: Int) -> Rect {
+  Rect { left, front, right, back }
+}
+
+// On the equator at an equinox, the sun is up from 6:00 to 18:00, and goes straight overhead at 15°
+// an hour.
+pub const on_equator = Design { latitude: 0.0, day: 80 }
+
+// The box is 110 by 80 cm and 70 cm high. The fence is 180 cm, and the dog jumps 150 and leaps 120.
+pub const boxed = Design { house: :sled_box, house_left: 250, house_front: 160 }
 
 // It has shade all day, and its doghouse is 1.5 m from the nearest side.
 pub const boarded = Design {
@@ -41,6 +52,7 @@ pub fn timed_design_from(seed: Int) -> Design {
   Design { ..design_from(seed), clock, periods }
 }
 
+// Generated designs lean toward the ends of their ranges. These are spread evenly, as people's are.
 pub fn design_from(seed: Int) -> Design {
   var rng = random.new(u64.wrap(seed))
   (width, depth) = (200 + 50 * rng.below(17), 200 + 50 * rng.below(9))

@@ -1,7 +1,7 @@
 import ./design { Dog, Styles, Wall }
 import ./local_clock { LocalClock }
 import ./rays
-import ./samples { out }
+import ./samples { on_equator, out }
 
 fn times_of(spells: [Spell]) -> List<(Int, Int)> { spells.map(spell => (spell.from, spell.to)) }
 
@@ -15,9 +15,6 @@ test "a bare mesh run has no shade from sunrise to sunset" {
   // The sun is up from 4:17 to 19:43.
   expect times_of(Day(Design { day: 172 }).gaps()) == [(4 * 60 + 17, 19 * 60 + 43)]
 }
-
-// On the equator at an equinox, the sun goes straight overhead at 15° an hour.
-const on_equator = Design { latitude: 0.0, day: 80 }
 
 test "solid ends shade the morning and the evening, until their shadows are narrower than the dog" {
   // The fence is 150 cm higher than the dog. That shades 70 cm with the sun 25.02° from overhead,

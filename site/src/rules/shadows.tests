@@ -1,7 +1,7 @@
 import ./design { Styles, Wall }
 import ./parts { Doghouse }
 import ./rays
-import ./samples
+import ./samples { rect }
 
 // A sun that's 45° high and straight in front, so that each shadow is as long as its thing is tall.
 // On the back of a dog that's 30 cm high, it falls 30 cm nearer the front.
@@ -10,8 +10,6 @@ const from_front = Sun {
   altitude: 45.0,
   bearing: 180.0,
 }
-
-fn rect(left: Int, front: Int, right: Int, back: Int) -> Rect { Rect { left, front, right, back } }
 
 fn lit_by(design: Design, sun: Sun) -> List<Rect> {
   sunlit(Ground(design), solids(design), sun, design.dog.height)

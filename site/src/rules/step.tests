@@ -1,5 +1,4 @@
-// The box is 110 by 80 cm and 70 cm high. The fence is 180 cm, and the dog jumps 150 and leaps 120.
-const boxed = Design { house: :sled_box, house_left: 250, house_front: 160 }
+import ./samples { boxed }
 
 test "a roof is a step up to the very end of the dog's leap" {
   expect find(Design { ..boxed, house_front: 199 }) is none
