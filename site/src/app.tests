@@ -1,5 +1,5 @@
 import test_tabs { css, open_tab, wait }
-import ./helpers { open_with }
+import ./helpers { link_with, open_with }
 import ./rules/design { Design, Styles, Wall }
 import ./rules/geometry { Side }
 import ./rules/samples { minneapolis, out }
@@ -60,7 +60,7 @@ test "every tab fits a phone, with the clock off or on" {
 
 test "each question's title is clear of the words under it" {
   tab = open_with(Design {})
-  tab.visit("/?plan={`{"day":1}`.percent_encode()}")
+  tab.visit(link_with(`{"day":1}`))
   expect not tab.bounding_box(css("dialog h2")).overlaps(tab.bounding_box(css("dialog p")))
   tab.click("Keep mine")
   tab.click("Start over")

@@ -1,6 +1,6 @@
 // What the page's tests share. The rules' tests have theirs in rules/samples.tests.
 import json
-import test_tabs { BrowserTab, open_blank_tab }
+import test_tabs { BrowserTab, css, open_blank_tab }
 import ./plan
 import ./rules/design { Design }
 import ./rules/samples { minneapolis }
@@ -19,6 +19,21 @@ pub fn open_with(design: Design) -> BrowserTab {
 // The address that opens a design. Its JSON may leave fields out, or be damaged.
 pub fn link_with(plan_json: Str) -> Text { "/?plan={plan_json.percent_encode()}" }
 
+pub fn link_to(design: Design) -> Text { link_with(json.encode(design)) }
+
+// Presses Share, and gives the address that the page copied.
+pub fn share(tab: BrowserTab) -> Text {
+  tab.click("Share")
+  link = tab.copied() else panic("nothing was copied")
+  "/?{link.cut('?').1 else ""}"
+}
+
+// Each row of the kit list, as "item | size | count".
+pub fn kit_rows(tab: BrowserTab) -> List<Text> {
+  tab.texts(css(".kit tbody :is(td, th)")).chunks(3).map(row => row.join(" | "))
+}
+
+// Presses Download, and gives the file's lines.
 pub fn download(tab: BrowserTab) -> List<Text> {
   earlier = tab.downloads().size
   tab.click("Download")
@@ -43,4 +58,15 @@ pub fn swipe(tab: BrowserTab, target: Str, x: F64, right: F64 = 0.0, up: F64 = 0
   y = tab.bounding_box(target).height / 2.0
   tab.finger_down(target, x, y)
   tab.finger_move(target, x + right, y - up)
+}
+
+pub const stage = css(".stage")
+
+// Looks from above at a run that's 6 m wide. It gives the middle of the doghouse, in the stage, and
+// the pixels to a centimeter.
+pub fn find_house(tab: BrowserTab) -> (F64, F64, F64) {
+  tab.click("From above")
+  (frame, house) = (tab.bounding_box(stage), tab.bounding_box(css(".doghouse")))
+  scale = tab.bounding_box(css(".floor")).width / 600.0
+  (house.x + house.width / 2.0 - frame.x, house.y + house.height / 2.0 - frame.y, scale)
 }

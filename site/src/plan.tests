@@ -1,5 +1,5 @@
 import test_tabs { BrowserTab, css, open_tab }
-import ./helpers { saved_design }
+import ./helpers { link_with, saved_design }
 
 with test_tabs
 
@@ -45,7 +45,7 @@ test "the example opens from a save or a link that has no clock, no legs and no 
   from_save = open_tab("/")
   from_save.store(:local, "design", older)
   from_save.reload()
-  for tab in [from_save, open_tab("/?plan={older.percent_encode()}", browser: "friend")] {
+  for tab in [from_save, open_tab(link_with(older), browser: "friend")] {
     // Exact shadows end the gap at 17:14, and rounding may add up to 15 minutes.
     expect tab.texts(css(".gaps li")) == ["14:08–17:19"]
     expect not tab.has_text(css("body"), "couldn't be read")
@@ -172,7 +172,7 @@ test "Start over names both things that end its Undo" {
   tab = start_over_from_latitude_51()
   _ = open_tab("/")
   expect tab.is_enabled("Undo")
-  _ = open_tab("/?plan={`{"latitude":30}`.percent_encode()}")
+  _ = open_tab(link_with(`{"latitude":30}`))
   expect tab.is_disabled("Undo")
   tab.click("Start over")
   expect tab.is_visible(

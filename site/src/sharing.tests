@@ -1,5 +1,5 @@
 import test_tabs { css, open_tab }
-import ./helpers { example_with_clock, open_with, saved_design }
+import ./helpers { example_with_clock, link_with, open_with, saved_design, share }
 import ./rules/design { Dog }
 import ./rules/samples { minneapolis, out }
 
@@ -13,16 +13,16 @@ const theirs = Design {
   dog: Dog { height: 40 },
 }
 
-fn link_to(design: Design) -> Text {
+// The page makes this link itself, unlike one from `link_to`.
+fn shared_link_to(design: Design) -> Text {
   tab = open_with(design)
-  tab.click("Share")
-  link = tab.copied() else panic("nothing was copied")
+  link = share(tab)
   tab.close()
-  "/?{link.cut('?').1 else ""}"
+  link
 }
 
 test "a link opens the same design in another browser, and a reload keeps later changes" {
-  tab = open_tab(link_to(theirs), browser: "friend")
+  tab = open_tab(shared_link_to(theirs), browser: "friend")
   expect saved_design(tab) == theirs and tab.address() == "/"
   tab.type("Date", "30")
   tab.reload()
@@ -31,7 +31,7 @@ test "a link opens the same design in another browser, and a reload keeps later 
 
 test "a link and a reload keep the clock and the hours out" {
   timed = Design { ..example_with_clock, periods: [out(8.0, 12.0), out(16.0, 18.0)] }
-  tab = open_tab(link_to(timed), browser: "friend")
+  tab = open_tab(shared_link_to(timed), browser: "friend")
   for _ in 0..2 {
     expect tab.is_visible("2 h with no shade while the dog is out on July 21")
     expect tab.texts(css(".gaps li")) == ["16:00–18:00", "15:28–16:00", "18:00–18:39"]
@@ -42,7 +42,7 @@ test "a link and a reload keep the clock and the hours out" {
 }
 
 test "a link asks before it replaces someone's own design" {
-  link = link_to(theirs)
+  link = shared_link_to(theirs)
   mine = Design { day: 100 }
   tab = open_with(mine)
   tab.visit(link)
@@ -56,13 +56,13 @@ test "a link asks before it replaces someone's own design" {
 }
 
 test "a link to a run that can't be built is refused" {
-  tab = open_tab("/?plan={`{"width":625}`.percent_encode()}")
+  tab = open_tab(link_with(`{"width":625}`))
   expect tab.is_visible("That link is damaged, so it wasn't opened.")
   expect tab.stored(:local, "design") is none
 }
 
 test "a link doesn't hide that the saved design couldn't be read" {
-  link = link_to(theirs)
+  link = shared_link_to(theirs)
   tab = open_tab("/")
   tab.store(:local, "design", `{"width":123}`)
   tab.visit(link)
@@ -72,8 +72,7 @@ test "a link doesn't hide that the saved design couldn't be read" {
 
 test "a link with legs of any other length is refused" {
   for length in [25, 40] {
-    link = "\{\"house\":\"gabled\",\"leg_length\":{length}}"
-    tab = open_tab("/?plan={link.percent_encode()}")
+    tab = open_tab(link_with("\{\"house\":\"gabled\",\"leg_length\":{length}}"))
     expect tab.is_visible("That link is damaged, so it wasn't opened.")
     expect tab.stored(:local, "design") is none
     tab.close()

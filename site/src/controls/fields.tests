@@ -1,5 +1,5 @@
 import test_tabs { BrowserTab, css, open_tab }
-import ../helpers { open_on_phone, open_with, saved_design, swipe }
+import ../helpers { link_with, open_on_phone, open_with, saved_design, swipe }
 import ../rules/design { Design }
 
 with test_tabs
@@ -15,8 +15,7 @@ fn scroll_from(tab: BrowserTab, slider: Str) {
 }
 
 test "a swipe up from the leap's track scrolls, and leaves the weak spot" {
-  link = `{"house":"gabled","house_left":100,"cover":"dense_cloth"}`
-  tab = open_on_phone("/?plan={link.percent_encode()}")
+  tab = open_on_phone(link_with(`{"house":"gabled","house_left":100,"cover":"dense_cloth"}`))
   tab.tap("Dog")
   scroll_from(tab, "Leaps across")
   for _ in 0..2 {

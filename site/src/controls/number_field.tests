@@ -1,6 +1,7 @@
-import json
 import test_tabs { BrowserTab, css, wait }
-import ../helpers { example_with_clock, open_on_phone, open_with, saved_design, swipe }
+import ../helpers {
+  example_with_clock, link_to, open_on_phone, open_with, saved_design, stage, swipe,
+}
 import ../plan
 import ../rules/design { Design, Latitude }
 
@@ -54,7 +55,7 @@ fn touch(tab: BrowserTab, gesture: Elsewhere) {
   match gesture {
     :scroll => swipe(tab, hint, 30.0, up: 30.0)
     :scroll_from_timeline => swipe(tab, "Clock time", 30.0, up: -30.0)
-    :drag_of_model => swipe(tab, css(".stage"), 30.0, right: 60.0)
+    :drag_of_model => swipe(tab, stage, 30.0, right: 60.0)
     :resting_finger => tab.finger_down(hint, 30.0, 5.0)
     :tap => tab.tap(hint)
     :wheel => tab.scroll_by(hint, 0.0, 5.0)
@@ -73,7 +74,7 @@ fn outcome(tab: BrowserTab, field: Str) -> (List<Text>, Design) {
 test "any entry, at any touch elsewhere, does what Enter does, and nothing until then" {
   set_time_limit(6m)
   (topic, field) = each(("Yard", "Latitude"), ("Clock", "Longitude"))
-  tab = open_on_phone("/?plan={json.encode(example_with_clock).percent_encode()}")
+  tab = open_on_phone(link_to(example_with_clock))
   tab.tap(topic)
   for entry in ["64.8", "-33", "200", "-", ""] {
     type_by_touch(tab, field, entry)

@@ -1,5 +1,5 @@
 import test_tabs { BrowserTab, css, open_tab, wait }
-import ../helpers { download, open_with, saved_design }
+import ../helpers { download, kit_rows, open_with, saved_design, share }
 import ../rules/design { Design }
 import ../rules/samples { boarded }
 
@@ -13,10 +13,9 @@ fn chosen(tab: BrowserTab) -> List<Text> {
 
 // How many legs the model has, and the lines for them in the kit list and in the download.
 fn legs_shown(tab: BrowserTab) -> (Int, List<Text>, List<Text>) {
-  rows = tab.texts(css(".kit tbody :is(td, th)")).chunks(3).map(row => row.join(" | "))
   (
     tab.count(css(".leg")),
-    rows.filter(row => row.contains("Doghouse leg")),
+    kit_rows(tab).filter(row => row.contains("Doghouse leg")),
     download(tab).filter(line => line.contains("Doghouse leg")),
   )
 }
@@ -76,9 +75,7 @@ test "legs are undone, redone, saved and shared" {
   expect_no_legs(tab)
   tab.click("Redo")
   tab.reload()
-  tab.click("Share")
-  link = tab.copied() else panic("nothing was copied")
-  for opened in [tab, open_tab("/?{link.cut('?').1 else ""}", browser: "friend")] {
+  for opened in [tab, open_tab(share(tab), browser: "friend")] {
     opened.click("Shelter")
     expect chosen(opened) == ["10 cm"]
     expect_legs(opened, "0.1 m")

@@ -1,8 +1,7 @@
 // Every slider on the page gets every kind of gesture, from places and at angles that are drawn.
-import json
 import random
 import test_tabs { BrowserTab, css }
-import ../helpers { open_on_phone, saved_design, swipe }
+import ../helpers { link_to, open_on_phone, saved_design, swipe }
 import ../plan
 import ../rules/design { Design }
 
@@ -105,7 +104,7 @@ fn shown(tab: BrowserTab, slider: Str) -> List<Text> {
 }
 
 fn open_at_start() -> BrowserTab {
-  tab = open_on_phone("/?plan={json.encode(start).percent_encode()}")
+  tab = open_on_phone(link_to(start))
   tab.reload()
   tab
 }

@@ -1,5 +1,5 @@
 import test_tabs { BrowserTab, css }
-import ../helpers { open_with, saved_design }
+import ../helpers { find_house, open_with, saved_design, stage }
 import ../rules/samples { boarded }
 import ./camera { Camera }
 
@@ -46,14 +46,10 @@ test "the legs stay under the corners of a doghouse that's turned and dragged" {
   kit = tab.texts(css(".kit tbody tr"))
   tab.click("Shelter")
   tab.click("Turn it a quarter round")
-  tab.click("From above")
-  (house, scale) =
-    (tab.bounding_box(css(".doghouse")), tab.bounding_box(css(".floor")).width / 600.0)
-  stage = tab.bounding_box(css(".stage"))
-  (x, y) = (house.x + house.width / 2.0 - stage.x, house.y + house.height / 2.0 - stage.y)
-  tab.point_at(css(".stage"), x, y)
+  (x, y, scale) = find_house(tab)
+  tab.point_at(stage, x, y)
   tab.pointer_down()
-  tab.point_at(css(".stage"), x + 10.0 * scale, y)
+  tab.point_at(stage, x + 10.0 * scale, y)
   tab.pointer_up()
   tab.click("From above")
 

@@ -1,20 +1,11 @@
-import test_tabs { BrowserTab, css }
-import ../helpers { open_with, saved_design }
+import test_tabs { css }
+import ../helpers { find_house, open_with, saved_design, stage }
 import ../rules/design { Design }
 import ../rules/samples { boxed }
 
 with test_tabs
 
 const covered_box = Design { ..boxed, cover: :dense_cloth, cover_reach: 600 }
-const stage = css(".stage")
-
-// The middle of the doghouse as seen from above, in the stage, and the pixels to a centimeter.
-fn find_house(tab: BrowserTab) -> (F64, F64, F64) {
-  tab.click("From above")
-  (frame, house) = (tab.bounding_box(stage), tab.bounding_box(css(".doghouse")))
-  scale = tab.bounding_box(css(".floor")).width / 600.0
-  (house.x + house.width / 2.0 - frame.x, house.y + house.height / 2.0 - frame.y, scale)
-}
 
 test "the doghouse follows the pointer under a cover, stops at the fence, and moves as one step" {
   tab = open_with(covered_box)

@@ -1,5 +1,5 @@
 import test_tabs { css, open_tab }
-import ../helpers { link_with, open_with, saved_design }
+import ../helpers { download, link_with, open_with, saved_design }
 import ../rules/design { Design, Dog, Styles, Wall }
 import ../rules/parts { Cover }
 
@@ -28,7 +28,7 @@ test "a doghouse that its legs make a step is flagged, drawn and in the download
   tab = open_with(Design { ..low, leg_length: 30 })
   step = "The doghouse is a step over the fence. From its roof, the top of the back side is 1.4 m up and 0.2 m away."
   expect tab.texts(css(".hazard p")) == [step] and tab.count(css(".leap")) == 1
-  expect helpers.download(tab).has("Weak spot: {step}")
+  expect download(tab).has("Weak spot: {step}")
   tab.click("Move it out of range")
   expect tab.is_visible("No weak spots found")
     and saved_design(tab) == Design { ..low, leg_length: 30, house_front: 190 }
@@ -42,14 +42,12 @@ test "the card and the download say how much room a doghouse has to spare" {
   tab.click("Move it out of range")
   note = "The doghouse is out of range, with 10 cm to spare: the nearest way out is that far beyond the dog's leap."
   expect tab.is_visible("No weak spots found") and tab.texts(css(".escapes .spare")) == [note]
-  tab.click("Download")
-  expect tab.downloads()[0].text().lines().has(note)
+  expect download(tab).has(note)
 
   tab.click("Dog")
   tab.type("Leaps across", "130")
   expect tab.is_visible("1 weak spot") and not tab.has_text(css(".escapes"), "to spare")
-  tab.click("Download")
-  expect not tab.downloads()[1].text().contains("to spare")
+  expect not download(tab).any(line => line.contains("to spare"))
 }
 
 test "room to spare is given beside other weak spots, and isn't one" {

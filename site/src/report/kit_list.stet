@@ -11,7 +11,7 @@ import ./layout { Layout }
 // A page of the table holds more lines than any kit has.
 const whole_list = Query { page_size: 100 }
 
-fn download() {
+fn save_handout() {
   Files.download(File([handout.text(plan.current)], "shady-run.txt"))
 }
 
@@ -31,7 +31,9 @@ pub view KitList() {
   <section class="sheet kit" aria-label="Kit list">
     <header>
       <h2>"Kit list"</h2>
-      <button class="small" on.click={download()}><Icon name={icons.download}/>"Download"</button>
+      <button class="small" on.click={save_handout()}>
+        <Icon name={icons.download}/>"Download"
+      </button>
     </header>
     <p class="note">
       "The panels and the gate close {units.meters(plan.current.outline().perimeter())} of fence with nothing to cut. "

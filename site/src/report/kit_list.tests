@@ -1,21 +1,16 @@
-import test_tabs { BrowserTab, css, open_tab }
-import ../helpers { open_with }
+import test_tabs { css, open_tab }
+import ../helpers { download, kit_rows, open_with }
 import ../rules/design { Design, Styles }
 import ../rules/samples { boarded, on_equator }
 
 with test_tabs
-
-fn rows(tab: BrowserTab) -> List<Text> {
-  cells = tab.texts(css(".kit tbody :is(td, th)"))
-  cells.chunks(3).map(row => row.join(" | "))
-}
 
 test "the example's kit, counted by hand" {
   // The front is 2 + 2 m, the gate and 1 m. The back has three panels, and each end has two.
   // The rails go from the front fence to the back one, since the cloth's free edge has no post.
   tab = open_tab("/")
   expect tab.has_text(css(".kit"), "close 20 m of fence")
-  expect rows(tab) == [
+  expect kit_rows(tab) == [
     "Welded mesh panel | 2 × 1.8 m | 9",
     "Welded mesh panel | 1.5 × 1.8 m | 2",
     "Welded mesh panel | 1 × 1.8 m | 1",
@@ -49,7 +44,7 @@ test "a small run's kit leaves out what it has none of, and counts each corner s
     cover_reach: 250,
   })
 
-  expect rows(tab) == [
+  expect kit_rows(tab) == [
     "Welded mesh panel | 2 × 2.4 m | 2",
     "Welded mesh panel | 1.5 × 2.4 m | 1",
     "Solid board panel | 2.5 × 2.4 m | 1",
@@ -66,14 +61,14 @@ test "a small run's kit leaves out what it has none of, and counts each corner s
 
 test "legs add one line to the kit and to the download, just after the doghouse's" {
   plain = open_with(boarded)
-  (plain_rows, plain_lines) = (rows(plain), helpers.download(plain))
+  (plain_rows, plain_lines) = (kit_rows(plain), download(plain))
   expect plain_rows.last() == "Gabled house | 1.2 × 0.9 m | 1"
   house_at = plain_lines.find("  1 × Gabled house, 1.2 × 0.9 m") else panic("there's a doghouse")
   plain.close()
 
   tab = open_with(Design { ..boarded, leg_length: 20 })
-  expect rows(tab) == plain_rows + ["Doghouse leg | 0.2 m | 4"]
-  expect helpers.download(tab)
+  expect kit_rows(tab) == plain_rows + ["Doghouse leg | 0.2 m | 4"]
+  expect download(tab)
     == plain_lines[..house_at + 1] + ["  4 × Doghouse leg, 0.2 m"] + plain_lines[house_at + 1..]
   expect tab.is_visible("Shade to lie in all day on July 21")
 }
@@ -86,8 +81,7 @@ test "the download has the kit, the weak spots, the hours and the warning" {
     has_double_gate: false,
   })
 
-  tab.click("Download")
-  lines = tab.downloads()[0].text().lines().map(line => "{line}")
+  lines = download(tab)
   expect lines[0] == "Shady Run: 6 × 4 m, at latitude 0°, facing south"
   expect lines.has("  4 × Corner post, 2.4 m")
     and lines.has("  1 × Roll of mesh, to bury upright, 20 × 0.5 m")
@@ -111,9 +105,7 @@ test "the kit list and the download say what the kit leaves out" {
   for (design, notes) in cases {
     tab = open_with(design)
     expect tab.texts(css(".kit .left-out")) == notes
-    tab.click("Download")
-    download = (tab.downloads().last() else panic("nothing was downloaded")).text()
-    expect download.lines().filter(line => line.starts_with("The ")).join("\n") == notes.join("\n")
+    expect download(tab).filter(line => line.starts_with("The ")) == notes
     tab.close()
   }
 }
