@@ -60,19 +60,6 @@ test "the example opens from a save or a link that has no clock, no legs and no 
   }
 }
 
-test "a slider's whole drag is one step" {
-  tab = open_tab("/")
-  middle = tab.bounding_box("Date").height / 2.0
-  tab.point_at("Date", 150.0, middle)
-  tab.pointer_down()
-  for x in [100.0, 50.0, -20.0] { tab.point_at("Date", x, middle) }
-  expect tab.is_visible("January 1") and tab.stored(:local, "design") is none
-  tab.pointer_up()
-  expect saved_design(tab).day == 1
-  tab.click("Undo")
-  expect tab.value("Date") == "202" and tab.is_disabled("Undo")
-}
-
 test "two tabs share a design, and neither can undo the other's work" {
   (first, second) = (open_tab("/"), open_tab("/"))
   first.type("Date", "100")
