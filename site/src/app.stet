@@ -26,6 +26,7 @@ view Page() {
       </p>
     }
     <main>
+      // This isn't extra/panes, since the two columns need no resizing, and become one on a phone.
       <div class="workbench">
         <div class="sheet viewer" id="viewer">
           <Model design={plan.current}><Now/></Model>

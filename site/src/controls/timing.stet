@@ -100,6 +100,7 @@ fn remove_period(index: Int) {
   Window.focus("add-period")
 }
 
+// This isn't a slider with two thumbs, since a period may end before it starts.
 view PeriodFields(index: Int, period: Period) {
   <div class="period" role="group" aria-label="Period {index + 1}">
     <label>

@@ -1,4 +1,5 @@
-// The model of the run, which can be turned and zoomed.
+// The model of the run, which can be turned and zoomed. It has extra/zoomable's buttons but not its
+// frame, where a drag pans, since here a drag turns the model or moves the doghouse.
 import icons { Icon }
 import extra/zoomable/buttons
 import ../rules/design { Design }

@@ -31,6 +31,7 @@ task survey_year {
   (@surveyed, @days) = (design, found)
 }
 
+// This is a chart whose rows are buttons, so it isn't an extra/data_table.
 pub view Year() {
   live is_stale = @surveyed != @wanted
 
